@@ -1,0 +1,70 @@
+// The sectors that nobody owns. This index is only kept in memory, since on the card they're just
+// the gaps in the reverse map.
+
+import sorted { SortedMap }
+import ./range { Range }
+
+pub type FreeSpace {
+  // The start of each run, by its end. So the first key above a sector finds the run that has it.
+  runs: SortedMap<Int, Int>,
+  pub readonly count: Int,
+}
+
+// Which free sectors to take. With none left at or after a sector, `starting_at` takes the lowest.
+pub type Placement = lowest | highest | starting_at(Int)
+
+pub fn FreeSpace.new() -> FreeSpace { FreeSpace { runs: SortedMap.new(), count: 0 } }
+
+// Takes one run of up to `wanted` sectors. Returns none if no sector is free.
+pub fn FreeSpace.allocate(edit self, wanted: Int, placement: Placement) -> Range? {
+  require wanted > 0
+
+  run = try @choose_run(placement)
+  size = min(wanted, run.size())
+  start = if placement is :highest { run.end - size } else { run.start }
+  taken = Range(start, start + size)
+  @remove(taken)
+  taken
+}
+
+fn FreeSpace.choose_run(self, placement: Placement) -> Range? {
+  if placement is :starting_at(sector) and @run_ending_after(sector) is some(run) {
+    return Range(max(run.start, sector), run.end)
+  }
+
+  entry = try if placement is :highest { @runs.last() } else { @runs.first() }
+  Range(entry.value, entry.key)
+}
+
+// Takes these very sectors, which must all be free.
+pub fn FreeSpace.remove(edit self, sectors: Range) {
+  require not sectors.is_empty()
+
+  run = @run_ending_after(sectors.start) else panic("the sectors aren't free")
+  if sectors.start < run.start or run.end < sectors.end { panic("the sectors aren't free") }
+
+  _ = if sectors.end < run.end { @runs.put(run.end, sectors.end) } else { @runs.remove(run.end) }
+  if run.start < sectors.start { _ = @runs.put(sectors.start, run.start) }
+  @count -= sectors.size()
+}
+
+// Gives back sectors, none of which may be free already.
+pub fn FreeSpace.add(edit self, sectors: Range) {
+  require not sectors.is_empty()
+
+  var end = sectors.end
+  if @run_ending_after(sectors.start) is some(next) {
+    if next.start < sectors.end { panic("a sector was freed twice") }
+    if next.start == sectors.end { end = next.end }
+  }
+
+  start = @runs.remove(sectors.start) else sectors.start
+  _ = @runs.put(end, start)
+  @count += sectors.size()
+}
+
+fn FreeSpace.run_ending_after(self, sector: Int) -> Range? {
+  var later = @runs.iter().greater_than(sector)
+  entry = try later.next()
+  Range(entry.value, entry.key)
+}

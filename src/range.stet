@@ -1,0 +1,59 @@
+// Ranges of bytes or sectors.
+
+import ./card { sector_size }
+
+// The numbers from `start` up to `end`, which isn't included.
+pub data Range { start: Int, end: Int }
+
+Range is Shown {
+  fn text(self) -> Text { "{@start}..{@end}" }
+}
+
+pub fn Range.new(start: Int, end: Int) -> Range { Range { start, end } }
+
+pub fn Range.only(number: Int) -> Range { Range(number, number + 1) }
+
+pub fn Range.size(self) -> Int { @end - @start }
+
+pub fn Range.is_empty(self) -> Bool { @end <= @start }
+
+pub fn Range.has(self, number: Int) -> Bool { @start <= number < @end }
+
+pub fn Range.shifted(self, distance: Int) -> Range { Range(@start + distance, @end + distance) }
+
+pub fn Range.overlap(self, other: Range) -> Range? {
+  claim every number: Int {
+    (@has(number) and other.has(number)) == (result is some(both) and both.has(number))
+  }
+
+  shared = Range(max(@start, other.start), min(@end, other.end))
+  if shared.is_empty() { none } else { shared }
+}
+
+// Widens a range of bytes to whole sectors.
+pub fn whole_sectors(bytes: Range) -> Range {
+  require 0 <= bytes.start <= bytes.end
+
+  claim result.start % sector_size == 0 and result.end % sector_size == 0
+  claim 0 <= bytes.start - result.start < sector_size and 0 <= result.end - bytes.end < sector_size
+
+  Range(bytes.start - bytes.start % sector_size, bytes.end.round_up(sector_size))
+}
+
+// Returns what's left of `whole` without `parts`, which are inside it, in order and don't overlap.
+pub fn gaps(whole: Range, parts: [Range]) -> List<Range> {
+  var found = List<Range>(), start = whole.start
+  for part in parts {
+    if start < part.start { found.push(Range(start, part.start)) }
+    start = part.end
+  }
+
+  if start < whole.end { found.push(Range(start, whole.end)) }
+  found
+}
+
+test gaps {
+  Range(0, 9), []                                      => [Range(0, 9)]
+  Range(0, 9), [Range(0, 9)]                           => []
+  Range(0, 9), [Range(1, 2), Range(2, 4), Range(6, 8)] => [Range(0, 1), Range(4, 6), Range(8, 9)]
+}
