@@ -1,13 +1,9 @@
 // The nodes of a B+ tree, and how one is laid out in a sector: a byte for its level, a byte for the
 // number of entries, and then the entries. Numbers are little-endian.
 
-import crc
-import cursor { Cursor }
-import ./card { Card, sector_size }
-import ./problem { Problem }
-import ./sector_io { read_sector }
+part of tree
 
-pub const capacity = sector_size - 2
+const capacity = sector_size - 2
 const link_size = 24
 
 pub data TreeKey { group: u32, position: Int }
@@ -51,10 +47,10 @@ pub fn decode_address(edit input: Cursor) -> Address? {
 }
 
 // A leaf is at level 0 and has only records. A branch has only links. Neither is saved empty.
-pub data Node<R: Record> { level: u8, records: List<R> = [], links: List<Link<R>> = [] }
+data Node<R: Record> { level: u8, records: List<R> = [], links: List<Link<R>> = [] }
 
 // Leads to a node, and keeps that node in memory once it has been read.
-pub data Link<R: Record> {
+data Link<R: Record> {
   // Exactly the least key below this link, so a search never has to back up to an earlier leaf.
   key: TreeKey,
   address: Address? = none,
@@ -62,19 +58,19 @@ pub data Link<R: Record> {
   is_changed: Bool = false,
 }
 
-pub fn Node.is_leaf(self) -> Bool { @level == 0 }
+fn Node.is_leaf(self) -> Bool { @level == 0 }
 
-pub fn Node.entry_count(self) -> Int { @records.size + @links.size }
+fn Node.entry_count(self) -> Int { @records.size + @links.size }
 
-pub fn Node.least_key(self) -> TreeKey {
+fn Node.least_key(self) -> TreeKey {
   if @is_leaf() { @records[0].key() } else { @links[0].key }
 }
 
-pub fn Node.used_bytes(self) -> Int {
+fn Node.used_bytes(self) -> Int {
   @records.sum(record => record.encoded_size()) + @links.size * link_size
 }
 
-pub fn Node.encode(self) -> List<u8> {
+fn Node.encode(self) -> List<u8> {
   require @used_bytes() <= capacity
 
   var page = List<u8>()
@@ -108,14 +104,14 @@ fn decode_node<R: Record>(page: [u8]) -> Node<R>? {
 }
 
 // Returns none if the sector is dead, or doesn't hold the node that has this checksum.
-pub fn read_copy<R: Record>(edit card: Card, sector: Int, checksum: u32) -> Node<R>? {
+fn read_copy<R: Record>(edit card: Card, sector: Int, checksum: u32) -> Node<R>? {
   var page = [u8(0); sector_size]
   if not read_sector(edit card, sector, edit page) { return none }
   if crc.crc32c(0, page) != checksum { return none }
   decode_node<R>(page) catch cursor.Error(_) { none }
 }
 
-pub fn read_node<R: Record>(edit card: Card, address: Address) -> Node<R> {
+fn read_node<R: Record>(edit card: Card, address: Address) -> Node<R> {
   for sector in address.sectors() {
     node = read_copy<R>(edit card, sector, address.checksum) else continue
     return node

@@ -1,7 +1,7 @@
 // A record of any size, for testing nodes and trees.
 
 import cursor { Cursor }
-import ./node { Record, TreeKey }
+import ./tree { Record, TreeKey }
 
 pub data Sample { number: u16, padding: u8 }
 

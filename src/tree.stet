@@ -1,0 +1,234 @@
+// A copy-on-write B+ tree on the card. Edits stay in memory until the changed nodes are written to
+// new sectors, so the saved tree is never disturbed. The caller finds those sectors.
+
+part node
+
+import crc
+import cursor { Cursor }
+import ./card { Card, sector_size }
+import ./problem { Problem }
+import ./sector_io { read_sector }
+
+pub type Tree<R: Record> {
+  root: Link<R>?,
+  // Where the nodes that have been changed or removed were saved.
+  stale: List<Address> = [],
+}
+
+const lowest_key = TreeKey { group: 0, position: 0 }
+const beyond_all_keys = TreeKey { group: u32.max_value(), position: Int.max_value() }
+
+// An empty tree has no root.
+pub fn Tree.open(root: Address?) -> Tree<R> {
+  Tree { root: root.map(address => Link<R> { key: lowest_key, address }) }
+}
+
+// Returns the record with the greatest key up to `key`. It reads one node on each level.
+pub fn Tree.floor(edit self, edit card: Card, key: TreeKey) -> R? {
+  edit root = try @root
+  root.floor(edit card, key)
+}
+
+pub fn Tree.get(edit self, edit card: Card, key: TreeKey) -> R? {
+  record = try @floor(edit card, key)
+  if record.key() == key { record } else { none }
+}
+
+// Returns the records from the floor of `low`, up to but not including `high`.
+pub fn Tree.scan(edit self, edit card: Card, low: TreeKey, high: TreeKey) -> List<R> {
+  var found = List<R>()
+  if edit @root is some(root) { root.scan(edit card, low, high, edit found) }
+  found
+}
+
+pub fn Tree.records(edit self, edit card: Card) -> List<R> {
+  @scan(edit card, lowest_key, beyond_all_keys)
+}
+
+// Adds a record, or replaces the one that has its key.
+pub fn Tree.put(edit self, edit card: Card, take record: R) {
+  edit root = @root else {
+    @root = link_to(Node { level: 0, records: [record] })
+    return
+  }
+
+  root.put(edit card, record, edit @stale)
+  siblings = root.split_overflow()
+  if siblings.is_empty() { return }
+
+  level = root.loaded().level + 1
+  var links: List<Link<R>> = [replace(edit root, Link { key: lowest_key })]
+  links.append(siblings)
+  root = link_to(Node { level, links })
+}
+
+// Removes the record that has this key, which must exist.
+pub fn Tree.remove(edit self, edit card: Card, key: TreeKey) {
+  edit root = @root else panic("no record has the key")
+  root.remove(edit card, key, edit @stale)
+  while root.is_changed and root.loaded().links.size == 1 { root = root.loaded().links.remove(0) }
+  if root.is_changed and root.loaded().entry_count() == 0 { @root = none }
+}
+
+// Counts the nodes that `write` would write.
+pub fn Tree.changed_count(self) -> Int { @root?.changed_count() else 0 }
+
+// Hands over the addresses that the tree no longer uses.
+pub fn Tree.take_stale(edit self) -> List<Address> { @stale.take() }
+
+// Passes each changed node to `store`, children first. It can be repeated until `mark_saved`.
+pub fn Tree.write<R: Record, E>(edit self, store: fn([u8]) -> Address fails E) fails E {
+  if edit @root is some(root) { root.write(store) }
+}
+
+// Accepts the addresses from the last `write`, and returns the root's.
+pub fn Tree.mark_saved(edit self) -> Address? {
+  edit root = try @root
+  root.mark_saved()
+  root.address
+}
+
+fn link_to<R: Record>(take node: Node<R>) -> Link<R> {
+  Link { key: node.least_key(), node, is_changed: true }
+}
+
+fn Link.saved_address(self) -> Address { @address else panic("an unchanged node has an address") }
+
+fn Link.loaded(self) -> edit Node<R> { @node else panic("the node has been loaded") }
+
+fn Link.load(edit self, edit card: Card) {
+  if @node is none { @node = read_node<R>(edit card, @saved_address()) }
+}
+
+// Loads the node, and notes that its saved form is about to be out of date.
+fn Link.begin_change(edit self, edit card: Card, edit stale: List<Address>) {
+  @load(edit card)
+  if not @is_changed { stale.push(@saved_address()) }
+  @is_changed = true
+}
+
+// A key below the whole tree belongs in the first child.
+fn Node.child_for(self, key: TreeKey) -> Int {
+  @links[1..].partition_point(link => link.key <= key)
+}
+
+fn Node.count_up_to(self, key: TreeKey) -> Int {
+  @records.partition_point(record => record.key() <= key)
+}
+
+fn Link.floor(edit self, edit card: Card, key: TreeKey) -> R? {
+  @load(edit card)
+  edit node = @loaded()
+  if node.is_leaf() { return node.records.get(node.count_up_to(key) - 1) }
+  node.links[node.child_for(key)].floor(edit card, key)
+}
+
+fn Link.scan(edit self, edit card: Card, low: TreeKey, high: TreeKey, edit found: List<R>) {
+  @load(edit card)
+  edit node = @loaded()
+  if node.is_leaf() {
+    for record in node.records[max(node.count_up_to(low) - 1, 0)..] {
+      if record.key() >= high { break }
+      found.push(record)
+    }
+  } else {
+    for at in node.child_for(low)..node.links.size {
+      if node.links[at].key >= high { break }
+      node.links[at].scan(edit card, low, high, edit found)
+    }
+  }
+}
+
+// This may leave the node overfull, for its parent to split.
+fn Link.put(edit self, edit card: Card, take record: R, edit stale: List<Address>) {
+  @begin_change(edit card, edit stale)
+  edit node = @loaded()
+  key = record.key()
+  if node.is_leaf() {
+    at = node.count_up_to(key)
+    if at > 0 and node.records[at - 1].key() == key {
+      node.records[at - 1] = record
+    } else {
+      node.records.insert(at, record)
+    }
+  } else {
+    at = node.child_for(key)
+    node.links[at].put(edit card, record, edit stale)
+    siblings = node.links[at].split_overflow()
+    if not siblings.is_empty() { node.links.replace_range(at + 1, at + 1, siblings) }
+  }
+
+  @key = node.least_key()
+}
+
+// Halves the node until it fits in a sector, and returns links to the parts that were cut off.
+// Records differ in size, so a half may have to be split again.
+fn Link.split_overflow(edit self) -> List<Link<R>> {
+  edit node = @loaded()
+  var siblings = List<Link<R>>()
+  while node.used_bytes() > capacity {
+    records = node.records.split_off(node.records.size / 2)
+    links = node.links.split_off(node.links.size / 2)
+    var upper = link_to(Node { level: node.level, records, links })
+    siblings.replace_range(0, 0, upper.split_overflow())
+    siblings.insert(0, upper)
+  }
+
+  siblings
+}
+
+// This may leave the node empty, for its parent to drop.
+fn Link.remove(edit self, edit card: Card, key: TreeKey, edit stale: List<Address>) {
+  @begin_change(edit card, edit stale)
+  edit node = @loaded()
+  if node.is_leaf() {
+    removed = node.records.remove(node.count_up_to(key) - 1)
+    if removed.key() != key { panic("no record has the key") }
+  } else {
+    at = node.child_for(key)
+    node.links[at].remove(edit card, key, edit stale)
+    node.merge_if_small(edit card, at, edit stale)
+  }
+
+  if node.entry_count() > 0 { @key = node.least_key() }
+}
+
+fn Node.merge_if_small(edit self, edit card: Card, at: Int, edit stale: List<Address>) {
+  used = @links[at].loaded().used_bytes()
+  if used == 0 {
+    @links.remove(at)
+  } else if used < capacity / 3 {
+    for left in max(at - 1, 0)..min(at + 1, @links.size - 1) {
+      if @merge_children(edit card, left, edit stale) { break }
+    }
+  }
+}
+
+// Merges a child with the next one. Returns false if they wouldn't fit in one sector.
+fn Node.merge_children(edit self, edit card: Card, left: Int, edit stale: List<Address>) -> Bool {
+  edit pair = @links[left..left + 2]
+  for edit link in pair { link.load(edit card) }
+  if pair.sum(link => link.loaded().used_bytes()) > capacity { return false }
+
+  for edit link in pair { link.begin_change(edit card, edit stale) }
+  var upper = @links.remove(left + 1)
+  @links[left].loaded().records.append(upper.loaded().records.take())
+  @links[left].loaded().links.append(upper.loaded().links.take())
+  true
+}
+
+fn Link.changed_count(self) -> Int {
+  if @is_changed { 1 + @loaded().links.sum(link => link.changed_count()) } else { 0 }
+}
+
+fn Link.write<R: Record, E>(edit self, store: fn([u8]) -> Address fails E) fails E {
+  if not @is_changed { return }
+  for edit link in @loaded().links { link.write(store) }
+  @address = store(@loaded().encode())
+}
+
+fn Link.mark_saved(edit self) {
+  if not @is_changed { return }
+  for edit link in @loaded().links { link.mark_saved() }
+  @is_changed = false
+}

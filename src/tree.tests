@@ -1,0 +1,92 @@
+import random
+import ./sample_record { Sample, key_of }
+
+// Saves a tree to sectors that are never reused, and keeps track of those that it still holds.
+type Shelf { card: Card = Card(1 << 20), next: Int = 1, held: Set<Int> = Set() }
+
+fn Shelf.save(edit self, edit tree: Tree<Sample>) -> Address? {
+  for address in tree.take_stale() { expect @held.swap_remove(address.first) }
+  expected_next = @next + tree.changed_count()
+  tree.write(page => {
+    @card.write(@next, page)
+    @held.add(@next)
+    @next += 1
+    Address(@next - 1, @next - 1, page)
+  })
+
+  expect @next == expected_next
+  tree.mark_saved()
+}
+
+// Counts the nodes of a tree that's wholly in memory, and checks each link's key and level.
+fn Link.checked_count(self) -> Int {
+  node = @loaded()
+  for link in node.links {
+    expect link.key == link.loaded().least_key() and link.loaded().level + 1 == node.level
+  }
+
+  1 + node.links.sum(link => link.checked_count())
+}
+
+test "a tree agrees with a sorted list as it grows and shrinks" (seed: u32) {
+  var rng = random.new(seed), shelf = Shelf {}, tree = Tree<Sample>.open(none)
+  var model = List<Sample>()
+  for step in 0..400 {
+    if step < 200 {
+      sample = Sample { number: u16(rng.below(300)), padding: u8(rng.below(256)) }
+      tree.put(edit shelf.card, sample)
+      model.retain(other => other.number != sample.number)
+      model.insert(model.count(other => other.number < sample.number), sample)
+    } else if not model.is_empty() {
+      tree.remove(edit shelf.card, model.remove(rng.below(model.size)).key())
+    }
+
+    probe = rng.below(300)
+    expect tree.floor(edit shelf.card, key_of(probe)) == model.last_where(s => s.number <= probe)
+    expect tree.get(edit shelf.card, key_of(probe)) == model.first_where(s => s.number == probe)
+    if rng.chance(0.05) {
+      tree = Tree<Sample>.open(shelf.save(edit tree))
+      expect tree.records(edit shelf.card) == model
+      expect shelf.held.size == (tree.root?.checked_count() else 0)
+    }
+  }
+
+  expect shelf.save(edit tree) is none
+  expect shelf.held.is_empty()
+}
+
+fn even_numbers(edit shelf: Shelf) -> Address? {
+  var tree = Tree<Sample>.open(none)
+  for number in 0..4000 by 2 {
+    tree.put(edit shelf.card, Sample { number: u16(number), padding: 20 })
+  }
+
+  shelf.save(edit tree)
+}
+
+test "a search reads one node on each level, even between two leaves" {
+  var shelf = Shelf {}
+  root = even_numbers(edit shelf)
+  for number in 0..600 {
+    var tree = Tree<Sample>.open(root)
+    reads = shelf.card.reads
+    expect tree.floor(edit shelf.card, key_of(number))?.number == number - number % 2
+    expect shelf.card.reads == reads + 3
+  }
+}
+
+test "a scan starts at the floor of its low key" {
+  var shelf = Shelf {}
+  var tree = Tree<Sample>.open(even_numbers(edit shelf))
+  found = tree.scan(edit shelf.card, key_of(21), key_of(28))
+  expect found.map(sample => sample.number) == [20, 22, 24, 26]
+}
+
+test "saving a change leaves the earlier tree as it was" {
+  var shelf = Shelf {}
+  root = even_numbers(edit shelf)
+  var later = Tree<Sample>.open(root), earlier = Tree<Sample>.open(root)
+  later.remove(edit shelf.card, key_of(100))
+  _ = shelf.save(edit later)
+  expect earlier.records(edit shelf.card).size == 2000
+}
