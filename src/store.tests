@@ -1,0 +1,57 @@
+const start = FilePosition { file: 7, offset: 0 }
+
+// Sector 0 is set aside, as it is on a volume.
+fn new_store() -> Store {
+  var store = Store(Card(1024), ReverseMap.open(none, 0))
+  store.assign(Range.only(0), :bookkeeping(:header))
+  store.begin()
+  store
+}
+
+fn sectors_of_ones(count: Int) -> List<u8> { List.filled(count * sector_size, u8(1)) }
+
+test "contents go around the sectors that refuse them, which are retired" {
+  var store = new_store()
+  for sector in [32, 35, 36] { store.card.damage(sector, :weak) }
+  expect store.write_contents(start, sectors_of_ones(5)) == [Range(33, 35), Range(37, 40)]
+  expect store.owner_of(36) == :retired
+  expect store.owner_of(38) == :contents(FilePosition { file: 7, offset: 3 * 512 })
+}
+
+test "a released sector isn't reused until the change is finished" {
+  var store = new_store()
+  store.release(store.write_contents(start, sectors_of_ones(2))[0])
+  expect store.write_contents(start, sectors_of_ones(1)) == [Range(34, 35)]
+  store.finish()
+  expect store.write_contents(start, sectors_of_ones(1)) == [Range(32, 33)]
+}
+
+test "undoing a change gives back what it took" {
+  var store = new_store()
+  saved = copy store.reverse_map
+  expect store.write_contents(start, sectors_of_ones(1024)) fails :no_space
+  store.undo(saved)
+  expect store.free_count() == 1023 and store.owner_of(32) is none
+}
+
+test "a saved reverse map records its own nodes, even when their first places are bad" {
+  var store = new_store()
+  bad = each(0, 1, 40)
+  for distance in 1..=bad {
+    for sector in [distance, 1024 - distance] { store.card.damage(sector, :dead) }
+  }
+
+  for file in 0..60 {
+    _ = store.write_contents(FilePosition { file: u32(file), offset: 0 }, sectors_of_ones(1))
+    var saved = ReverseMap.open(store.save_reverse_map(), 0)
+    store.finish()
+
+    reads_before = store.card.reads
+    runs = saved.tree.records(edit store.card)
+    nodes = store.card.reads - reads_before
+    expect runs.count(run => run.owner == :bookkeeping(:reverse_map)) == 2 * nodes
+    expect runs.sum(run => run.sectors.size()) + store.free_count() == 1024
+  }
+
+  for sector in store.card.failing_sectors() { expect store.owner_of(sector) == :retired }
+}
