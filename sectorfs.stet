@@ -4,8 +4,21 @@
 pub module
 
 import ./src/card
+import ./src/owner
+import ./src/problem
+import ./src/range
+import ./src/volume
 
 pub const sector_size = card.sector_size
+
+pub type Volume = volume.Volume
+pub type Problem = problem.Problem
+pub type Range = range.Range
+
+pub type Owner = owner.Owner
+pub type FileId = owner.FileId
+pub type FilePosition = owner.FilePosition
+pub type Structure = owner.Structure
 
 pub type Card = card.Card
 pub type CardError = card.CardError

@@ -1,0 +1,116 @@
+// A file system on a card. Each call that changes it is saved before it returns, and one that fails
+// changes nothing.
+
+import ./card { Card, sector_size }
+import ./header { Header }
+import ./owner { Owner }
+import ./problem { Problem }
+import ./range { Range }
+import ./reverse_map { ReverseMap, Run }
+import ./store { Store }
+
+// Even the calls that only read take `edit self`, since they keep the nodes that they've read.
+pub type Volume { store: Store, saved: Header }
+
+// What a change is for, which decides how much free space it has to leave.
+type Purpose = growth | repair | removal
+
+// Makes an empty volume, in place of whatever the card held.
+pub fn Volume.format(take card: Card) -> Volume fails Problem {
+  // Carrying on from an earlier generation outranks any old header in a slot that can't be written.
+  earlier = header.read_newest(edit card)
+  var volume = Volume.open(card, Header { generation: earlier?.generation else 0 })
+  edit store = volume.store
+  for slot in header.slots(store.card) {
+    run = Run { sectors: Range.only(slot), owner: :bookkeeping(:header) }
+    store.reverse_map.assign(edit store.card, run)
+  }
+
+  store.begin()
+  volume.commit(volume.save_trees())
+  volume
+}
+
+pub fn Volume.mount(take card: Card) -> Volume fails Problem {
+  saved = header.read_newest(edit card) else fail :not_formatted
+  Volume.open(card, saved)
+}
+
+pub fn Volume.unmount(take self) -> Card { take @store.card }
+
+// The card in its slot, where a simulation can damage it.
+pub fn Volume.card(self) -> edit Card { @store.card }
+
+// Finds a sector's owner, by one search of the reverse map. Returns none if the sector is free.
+pub fn Volume.owner_of(edit self, sector: Int) -> Owner? fails Problem {
+  if not @store.card.has_sector(sector) { fail :no_such_sector(sector) }
+  @store.owner_of(sector)
+}
+
+// The room that's left for new files and their bookkeeping.
+pub fn Volume.free_bytes(edit self) -> Int fails Problem {
+  @store.begin()
+  max(@headroom() - @reserve(:growth), 0) * sector_size
+}
+
+fn Volume.open(take card: Card, saved: Header) -> Volume {
+  Volume { store: Store(card, saved_reverse_map(saved)), saved }
+}
+
+fn saved_reverse_map(saved: Header) -> ReverseMap {
+  ReverseMap.open(saved.reverse_map, saved.bookkeeping_sectors)
+}
+
+// Runs `work` and commits what it did, or else undoes all of it.
+fn Volume.change<T>(edit self, purpose: Purpose, work: fn(edit Volume) -> T fails Problem) -> T {
+  @store.begin()
+  live_slots = @live_slots()
+  @saved.refresh(edit @store.card, live_slots)
+  headroom_before = @headroom()
+  {
+    outcome = work(edit self)
+    next = @save_trees()
+    if purpose is not :removal and @headroom() < min(@reserve(purpose), headroom_before) {
+      fail Problem.no_space
+    }
+
+    @commit(next)
+    outcome
+  } catch problem {
+    @undo()
+    fail problem
+  }
+}
+
+// Returns the header that would commit the trees.
+fn Volume.save_trees(edit self) -> Header {
+  var next = Header { generation: @saved.generation + 1 }
+  next.reverse_map = @store.save_reverse_map()
+  next.bookkeeping_sectors = u32(@store.reverse_map.bookkeeping_sectors)
+  next
+}
+
+fn Volume.commit(edit self, next: Header) {
+  live_slots = @live_slots()
+  next.commit(edit @store.card, live_slots)
+  @saved = next
+  @store.finish()
+}
+
+fn Volume.undo(edit self) { @store.undo(saved_reverse_map(@saved)) }
+
+fn Volume.live_slots(edit self) -> List<Int> {
+  header.slots(@store.card).filter(slot => @store.owner_of(slot) != :retired)
+}
+
+// Even a removal needs free sectors, and removing a scattered file may rewrite nearly all of the
+// shared bookkeeping and split some of it. This is how many sectors are free beyond that.
+fn Volume.headroom(self) -> Int {
+  @store.free_count() - @store.reverse_map.bookkeeping_sectors * 5 / 4 - 8
+}
+
+// The headroom that a change mustn't use. A full card still needs somewhere to move failing
+// sectors.
+fn Volume.reserve(self, purpose: Purpose) -> Int {
+  if purpose is :growth { 16 + @store.card.sector_count / 128 } else { 0 }
+}

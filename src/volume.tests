@@ -1,0 +1,47 @@
+fn remounted(volume: Volume) -> Volume { Volume.mount(volume.card()) }
+
+test "a new volume knows who owns its own sectors" {
+  var volume = remounted(Volume.format(Card(each(128, 1000, 0xffff_ffff))))
+  last = volume.card().sector_count - 1
+  expect volume.owner_of(0) == :bookkeeping(:header)
+  expect volume.owner_of(1) == :bookkeeping(:reverse_map)
+  expect volume.owner_of(last) == :bookkeeping(:reverse_map)
+  expect volume.owner_of(2) is none
+  expect volume.owner_of(last + 1) fails :no_such_sector(_)
+  expect volume.owner_of(-1) fails :no_such_sector(-1)
+  expect volume.free_bytes() > last * sector_size / 2
+}
+
+test "a blank card can't be mounted" { expect Volume.mount(Card(128)) fails :not_formatted }
+
+test "any one header is enough to mount, but a change needs two" {
+  var card = Volume.format(Card(128)).unmount()
+  kept = each(0..8) * 16
+  for slot in header.slots(card) {
+    if slot != kept { card.damage(slot, :dead) }
+  }
+
+  var volume = Volume.mount(card)
+  expect volume.change(:growth, _ => ()) fails :worn_out
+}
+
+test "a garbled header is ignored, and mended by the next change" {
+  var card = Volume.format(Card(128)).unmount(), page = [u8(0); sector_size]
+  card.read(0, edit page)
+  page[12] = 0xff
+  card.write(0, page)
+
+  var volume = Volume.mount(card)
+  expect volume.saved.generation == 1
+  volume.change(:growth, _ => ())
+  for slot in 16..128 by 16 { volume.card().damage(slot, :dead) }
+  expect remounted(volume).saved.generation == 2
+}
+
+test "formatting outranks an old header that can't be overwritten" {
+  var volume = Volume.format(Card(128))
+  volume.change(:growth, _ => ())
+  volume.card().damage(0, :weak)
+  formatted = Volume.format(volume.unmount())
+  expect remounted(formatted).saved == formatted.saved
+}
