@@ -4,6 +4,7 @@
 pub module
 
 import ./src/card
+import ./src/catalog
 import ./src/owner
 import ./src/problem
 import ./src/range
@@ -14,6 +15,8 @@ pub const sector_size = card.sector_size
 pub type Volume = volume.Volume
 pub type Problem = problem.Problem
 pub type Range = range.Range
+pub type Info = volume.Info
+pub type Kind = catalog.Kind
 
 pub type Owner = owner.Owner
 pub type FileId = owner.FileId

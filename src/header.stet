@@ -4,6 +4,7 @@
 import crc
 import cursor
 import ./card { Card, sector_size }
+import ./owner { FileId }
 import ./problem { Problem }
 import ./sector_io { read_sector, write_sector }
 import ./tree { Address, decode_address, encode_address }
@@ -17,6 +18,9 @@ pub data Header {
   generation: u64,
   bookkeeping_sectors: u32 = 0,
   reverse_map: Address? = none,
+  last_id: FileId = 0,
+  catalog: Address? = none,
+  name_index: Address? = none,
 }
 
 pub fn slots(card: Card) -> List<Int> {
@@ -68,6 +72,9 @@ fn Header.encode(self) -> List<u8> {
   page.put_le64(@generation)
   page.put_le32(@bookkeeping_sectors)
   encode_address(@reverse_map, edit page)
+  page.put_le32(@last_id)
+  encode_address(@catalog, edit page)
+  encode_address(@name_index, edit page)
   page.grow_to(checksum_at, 0)
   page.put_le32(crc.crc32c(0, page))
   page
@@ -80,5 +87,8 @@ fn decode(page: [u8; sector_size]) -> Header? {
     generation: input.le64(),
     bookkeeping_sectors: input.le32(),
     reverse_map: decode_address(edit input),
+    last_id: input.le32(),
+    catalog: decode_address(edit input),
+    name_index: decode_address(edit input),
   }
 }

@@ -5,6 +5,13 @@ import ./owner { Structure }
 pub type Problem =
   | not_formatted
   | no_such_sector(Int)
+  | bad_path(Text)
+  | not_found(Text)
+  | already_exists(Text)
+  | not_a_folder(Text)
+  | not_empty(Text)
+  | inside_itself(Text)
+  | out_of_ids
   | no_space
   | worn_out
   | no_power
@@ -16,6 +23,13 @@ Problem is Shown {
     match self {
       :not_formatted => "the card has no readable header"
       :no_such_sector(sector) => "the card has no sector {sector}"
+      :bad_path(path) => "{path} isn't a path that a file or a folder can have"
+      :not_found(path) => "{path} doesn't exist"
+      :already_exists(path) => "{path} already exists"
+      :not_a_folder(path) => "{path} isn't a folder"
+      :not_empty(path) => "{path} isn't empty"
+      :inside_itself(path) => "{path} is inside the folder that's being moved"
+      :out_of_ids => "the volume has used all of its file ids"
       :no_space => "the card is full"
       :worn_out => "too few of the card's headers still work, so it can only be read"
       :no_power => "the card has no power"

@@ -1,16 +1,20 @@
 // A file system on a card. Each call that changes it is saved before it returns, and one that fails
 // changes nothing.
 
+part folders
+
 import ./card { Card, sector_size }
+import ./catalog { Catalog, Child, Entry, Kind }
 import ./header { Header }
-import ./owner { Owner }
+import ./owner { FileId, Owner }
 import ./problem { Problem }
 import ./range { Range }
 import ./reverse_map { ReverseMap, Run }
 import ./store { Store }
+import ./tree { Tree }
 
 // Even the calls that only read take `edit self`, since they keep the nodes that they've read.
-pub type Volume { store: Store, saved: Header }
+pub type Volume { store: Store, catalog: Catalog, saved: Header }
 
 // What a change is for, which decides how much free space it has to leave.
 type Purpose = growth | repair | removal
@@ -54,11 +58,19 @@ pub fn Volume.free_bytes(edit self) -> Int fails Problem {
 }
 
 fn Volume.open(take card: Card, saved: Header) -> Volume {
-  Volume { store: Store(card, saved_reverse_map(saved)), saved }
+  Volume { store: Store(card, saved_reverse_map(saved)), catalog: saved_catalog(saved), saved }
 }
 
 fn saved_reverse_map(saved: Header) -> ReverseMap {
   ReverseMap.open(saved.reverse_map, saved.bookkeeping_sectors)
+}
+
+fn saved_catalog(saved: Header) -> Catalog {
+  Catalog {
+    entries: Tree<Entry>.open(saved.catalog),
+    children: Tree<Child>.open(saved.name_index),
+    last_id: saved.last_id,
+  }
 }
 
 // Runs `work` and commits what it did, or else undoes all of it.
@@ -84,7 +96,9 @@ fn Volume.change<T>(edit self, purpose: Purpose, work: fn(edit Volume) -> T fail
 
 // Returns the header that would commit the trees.
 fn Volume.save_trees(edit self) -> Header {
-  var next = Header { generation: @saved.generation + 1 }
+  var next = Header { generation: @saved.generation + 1, last_id: @catalog.last_id }
+  next.catalog = @store.save_tree(edit @catalog.entries, :bookkeeping(:catalog))
+  next.name_index = @store.save_tree(edit @catalog.children, :bookkeeping(:name_index))
   next.reverse_map = @store.save_reverse_map()
   next.bookkeeping_sectors = u32(@store.reverse_map.bookkeeping_sectors)
   next
@@ -97,7 +111,10 @@ fn Volume.commit(edit self, next: Header) {
   @store.finish()
 }
 
-fn Volume.undo(edit self) { @store.undo(saved_reverse_map(@saved)) }
+fn Volume.undo(edit self) {
+  @store.undo(saved_reverse_map(@saved))
+  @catalog = saved_catalog(@saved)
+}
 
 fn Volume.live_slots(edit self) -> List<Int> {
   header.slots(@store.card).filter(slot => @store.owner_of(slot) != :retired)
