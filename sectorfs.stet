@@ -5,12 +5,14 @@ pub module
 
 import ./src/card
 import ./src/catalog
+import ./src/file_map
 import ./src/owner
 import ./src/problem
 import ./src/range
 import ./src/volume
 
 pub const sector_size = card.sector_size
+pub const max_file_size = file_map.max_file_size
 
 pub type Volume = volume.Volume
 pub type Problem = problem.Problem

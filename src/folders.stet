@@ -36,8 +36,12 @@ pub fn Volume.rename(edit self, path: Str, new_path: Str) fails Problem {
 
 // Removes a file or an empty folder.
 pub fn Volume.remove(edit self, path: Str) fails Problem {
-  entry = @entry_at(path)
-  @change(:removal, volume => volume.catalog.remove(edit volume.store.card, entry))
+  var file = OpenFile(@entry_at(path))
+  @change(:removal, volume => {
+    volume.catalog.remove(edit volume.store.card, file.entry)
+    volume.shrink(edit file, 0)
+    _ = file.map.save(edit volume.store)  // This releases the map's own sectors.
+  })
 }
 
 fn Volume.entry_at(edit self, path: Str) -> Entry {

@@ -8,13 +8,17 @@ pub type Problem =
   | bad_path(Text)
   | not_found(Text)
   | already_exists(Text)
+  | not_a_file(Text)
   | not_a_folder(Text)
   | not_empty(Text)
   | inside_itself(Text)
+  | too_large
   | out_of_ids
   | no_space
   | worn_out
   | no_power
+  // The call had to read this sector. Retire it to learn what was lost.
+  | dead_sector(Int)
   | map_destroyed
   | bookkeeping_lost(Structure)
 
@@ -26,13 +30,16 @@ Problem is Shown {
       :bad_path(path) => "{path} isn't a path that a file or a folder can have"
       :not_found(path) => "{path} doesn't exist"
       :already_exists(path) => "{path} already exists"
+      :not_a_file(path) => "{path} isn't a file"
       :not_a_folder(path) => "{path} isn't a folder"
       :not_empty(path) => "{path} isn't empty"
       :inside_itself(path) => "{path} is inside the folder that's being moved"
+      :too_large => "a file can't be larger than 2 TiB"
       :out_of_ids => "the volume has used all of its file ids"
       :no_space => "the card is full"
       :worn_out => "too few of the card's headers still work, so it can only be read"
       :no_power => "the card has no power"
+      :dead_sector(sector) => "sector {sector} can't be read, and hasn't been retired"
       :map_destroyed => "the file's map is destroyed, and has to be rebuilt"
       :bookkeeping_lost(structure) => "no copy is left of a part of the {structure.title}"
     }

@@ -19,8 +19,6 @@ pub fn Range.is_empty(self) -> Bool { @end <= @start }
 
 pub fn Range.has(self, number: Int) -> Bool { @start <= number < @end }
 
-pub fn Range.shifted(self, distance: Int) -> Range { Range(@start + distance, @end + distance) }
-
 pub fn Range.overlap(self, other: Range) -> Range? {
   claim every number: Int {
     (@has(number) and other.has(number)) == (result is some(both) and both.has(number))
@@ -38,6 +36,16 @@ pub fn whole_sectors(bytes: Range) -> Range {
   claim 0 <= bytes.start - result.start < sector_size and 0 <= result.end - bytes.end < sector_size
 
   Range(bytes.start - bytes.start % sector_size, bytes.end.round_up(sector_size))
+}
+
+// Splits a range of bytes into a part of one sector, then whole sectors, then a part of another.
+// Any of the three may be empty.
+pub fn split_at_sectors(bytes: Range) -> (Range, Range, Range) {
+  require 0 <= bytes.start <= bytes.end
+
+  first = min(bytes.start.round_up(sector_size), bytes.end)
+  second = max(bytes.end - bytes.end % sector_size, first)
+  (Range(bytes.start, first), Range(first, second), Range(second, bytes.end))
 }
 
 // Returns what's left of `whole` without `parts`, which are inside it, in order and don't overlap.

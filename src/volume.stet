@@ -1,15 +1,17 @@
 // A file system on a card. Each call that changes it is saved before it returns, and one that fails
 // changes nothing.
 
-part folders
+part folders, files
 
 import ./card { Card, sector_size }
 import ./catalog { Catalog, Child, Entry, Kind }
+import ./file_map { FileMap, max_file_size }
 import ./header { Header }
 import ./owner { FileId, Owner }
 import ./problem { Problem }
-import ./range { Range }
+import ./range { Range, split_at_sectors, whole_sectors }
 import ./reverse_map { ReverseMap, Run }
+import ./sector_io { read_sector }
 import ./store { Store }
 import ./tree { Tree }
 

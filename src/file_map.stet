@@ -1,0 +1,85 @@
+// A file's forward map: a tree of its own that says which sectors hold which of its bytes. Each
+// edit here makes the matching edit in the reverse map, through the store.
+
+import cursor { Cursor }
+import ./card { sector_size }
+import ./owner { FileId, FilePosition }
+import ./range { Range }
+import ./spans { Span }
+import ./store { Store }
+import ./tree { Address, Record, Tree, TreeKey }
+
+// Both maps store an offset as a number of sectors, in 32 bits. That makes 2 TiB.
+pub const max_file_size = (1 << 32) * sector_size
+
+const only_group = 0
+
+// Whole sectors of a file, which lie in a row on the card.
+pub data Extent { offset: Int, sectors: Range }
+
+pub fn Extent.bytes(self) -> Range { Range(@offset, @offset + @sectors.size() * sector_size) }
+
+pub Extent is Record {
+  if_lost = :map_destroyed
+
+  fn key(self) -> TreeKey { TreeKey { group: only_group, position: @offset } }
+
+  fn encoded_size(self) -> Int { 12 }
+
+  fn encode(self, edit out: List<u8>) {
+    for number in [@offset / sector_size, @sectors.start, @sectors.end] {
+      out.put_le32(u32(number))
+    }
+  }
+
+  fn decode(edit input: Cursor) -> Extent? {
+    Extent { offset: Int(input.le32()) * sector_size, sectors: Range(input.le32(), input.le32()) }
+  }
+}
+
+pub Extent is Span {
+  fn range(self) -> Range { @bytes() }
+
+  fn part(self, range: Range) -> Extent {
+    first = @sectors.start + (range.start - @offset) / sector_size
+    Extent { offset: range.start, sectors: Range(first, first + range.size() / sector_size) }
+  }
+
+  fn joined(self, next: Extent) -> Extent? {
+    if next.sectors.start != @sectors.end { return none }
+    Extent { offset: @offset, sectors: Range(@sectors.start, next.sectors.end) }
+  }
+}
+
+// Its methods take offsets and ranges of bytes that are whole sectors.
+pub type FileMap { file: FileId, tree: Tree<Extent> }
+
+pub fn FileMap.open(file: FileId, root: Address?) -> FileMap {
+  FileMap { file, tree: Tree<Extent>.open(root) }
+}
+
+pub fn FileMap.extents(edit self, edit store: Store, bytes: Range) -> List<Extent> {
+  spans.inside(edit @tree, edit store.card, only_group, bytes)
+}
+
+// Puts the bytes in new sectors, and releases the ones that they replace.
+pub fn FileMap.write(edit self, edit store: Store, offset: Int, bytes: [u8]) {
+  @release(edit store, Range(offset, offset + bytes.size))
+  var next = offset
+  for sectors in store.write_contents(FilePosition { file: @file, offset }, bytes) {
+    extent = Extent { offset: next, sectors }
+    spans.add(edit @tree, edit store.card, extent)
+    next = extent.bytes().end
+  }
+}
+
+pub fn FileMap.release(edit self, edit store: Store, bytes: Range) {
+  for extent in spans.cut(edit @tree, edit store.card, only_group, bytes) {
+    store.release(extent.sectors)
+  }
+}
+
+// Returns the new root.
+pub fn FileMap.save(edit self, edit store: Store) -> Address? {
+  store.save_tree(edit @tree, :file_map(@file))
+}

@@ -1,0 +1,139 @@
+// The calls that read and write files. A part of a file that has no sectors reads as zeros.
+
+part of volume
+
+// Returns a whole file.
+pub fn Volume.read(edit self, path: Str) -> List<u8> fails Problem {
+  @read_at(path, 0, max_file_size)
+}
+
+// Returns `size` bytes of a file, or fewer if it ends first.
+pub fn Volume.read_at(edit self, path: Str, offset: Size, size: Size) -> List<u8> fails Problem {
+  var file = @open_file(path)
+  wanted = Range(offset, offset + size).overlap(file.bytes()) else return []
+  covered = whole_sectors(wanted)
+  var bytes = @read_sectors(edit file, covered)
+  bytes.truncate(wanted.end - covered.start)
+  bytes.remove_range(0, wanted.start - covered.start)
+  bytes
+}
+
+// Creates a file in a folder that exists, or replaces all that the file held.
+pub fn Volume.write(edit self, path: Str, bytes: [u8]) fails Problem {
+  @change(:growth, volume => {
+    entry = volume.catalog.find(edit volume.store.card, path)
+      else volume.catalog.create(edit volume.store.card, path, :file)
+    if entry.kind is not :file { fail Problem.not_a_file(path) }
+
+    var file = OpenFile(entry)
+    volume.shrink(edit file, 0)
+    volume.overwrite(edit file, 0, bytes)
+    volume.save_file(file)
+  })
+}
+
+// Writes to a part of a file that exists. If `offset` is past its end, the gap reads as zeros.
+pub fn Volume.write_at(edit self, path: Str, offset: Size, bytes: [u8]) fails Problem {
+  @change(:growth, volume => {
+    var file = volume.open_file(path)
+    volume.overwrite(edit file, offset, bytes)
+    volume.save_file(file)
+  })
+}
+
+// Cuts a file short, or extends it with zeros.
+pub fn Volume.resize(edit self, path: Str, size: Size) fails Problem {
+  var file = @open_file(path)
+  is_growing = size > file.entry.size
+  @change(if is_growing { :growth } else { :removal }, volume => {
+    if is_growing { volume.grow(edit file, size) } else { volume.shrink(edit file, size) }
+    volume.save_file(file)
+  })
+}
+
+// A file's map is read anew by each call, so the first call after it's destroyed will notice.
+type OpenFile { entry: Entry, map: FileMap }
+
+fn OpenFile.new(entry: Entry) -> OpenFile {
+  OpenFile { entry, map: FileMap.open(entry.id, entry.map) }
+}
+
+fn OpenFile.bytes(self) -> Range { Range(0, @entry.size) }
+
+fn Volume.open_file(edit self, path: Str) -> OpenFile {
+  entry = @entry_at(path)
+  if entry.kind is not :file { fail Problem.not_a_file(path) }
+  OpenFile(entry)
+}
+
+fn Volume.save_file(edit self, take file: OpenFile) {
+  file.entry.map = file.map.save(edit @store)
+  @catalog.entries.put(edit @store.card, file.entry)
+}
+
+// Reads a range of bytes that's whole sectors.
+fn Volume.read_sectors(edit self, edit file: OpenFile, covered: Range) -> List<u8> {
+  var bytes = List.filled(covered.size(), u8(0))
+  for extent in file.map.extents(edit @store, covered) {
+    var at = extent.offset - covered.start
+    for sector in extent.sectors.start..extent.sectors.end {
+      if not read_sector(edit @store.card, sector, edit bytes[at..at + sector_size]) {
+        fail Problem.dead_sector(sector)
+      }
+
+      at += sector_size
+    }
+  }
+
+  bytes
+}
+
+fn Volume.overwrite(edit self, edit file: OpenFile, offset: Int, bytes: [u8]) {
+  if bytes.is_empty() { return }
+  end = offset + bytes.size
+  if end > max_file_size { fail Problem.too_large }
+  if offset > file.entry.size { @grow(edit file, offset) }
+
+  (head, middle, tail) = split_at_sectors(Range(offset, end))
+  @patch_sector(edit file, head.start, bytes[..head.size()])
+  if not middle.is_empty() {
+    file.map.write(edit @store, middle.start, bytes[head.size()..middle.end - offset])
+  }
+
+  @patch_sector(edit file, tail.start, bytes[tail.start - offset..])
+  file.entry.size = max(file.entry.size, end)
+}
+
+// Writes bytes that lie within one sector, and keeps whatever else of the file is in it.
+fn Volume.patch_sector(edit self, edit file: OpenFile, offset: Int, bytes: [u8]) {
+  if bytes.is_empty() { return }
+  covered = whole_sectors(Range(offset, offset + bytes.size))
+  at = offset - covered.start
+  keeps_some = at > 0 or offset + bytes.size < file.entry.size
+  var page = if keeps_some {
+    @read_sectors(edit file, covered)
+  } else {
+    List.filled(sector_size, u8(0))
+  }
+
+  page[at..at + bytes.size].copy_from(bytes)
+  file.map.write(edit @store, covered.start, page)
+}
+
+fn Volume.grow(edit self, edit file: OpenFile, size: Int) {
+  if size > max_file_size { fail Problem.too_large }
+
+  // The last sector may still hold bytes from before the file was cut short.
+  end = file.entry.size
+  last_sector = whole_sectors(Range(end, end))
+  if not file.map.extents(edit @store, last_sector).is_empty() {
+    @patch_sector(edit file, end, List.filled(last_sector.end - end, u8(0)))
+  }
+
+  file.entry.size = size
+}
+
+fn Volume.shrink(edit self, edit file: OpenFile, size: Int) {
+  file.map.release(edit @store, Range(size.round_up(sector_size), max_file_size))
+  file.entry.size = size
+}

@@ -1,0 +1,34 @@
+import random
+import sectorfs { Card, Owner, Volume }
+
+// Bytes that differ from sector to sector, and from one size to another.
+pub fn photo(size: Size) -> List<u8> {
+  var rng = random.new(size)
+  rng.bytes(size)
+}
+
+// Returns a volume with a file of 5000 bytes and one of 700, whose ids are 2 and 3.
+pub fn van() -> Volume {
+  var volume = Volume.format(Card(1024))
+  volume.make_folder("/van")
+  volume.write("/van/door.jpg", photo(5000))
+  volume.write("/van/name.sig", photo(700))
+  volume
+}
+
+// Mounts a copy of the card, so that only what was saved is seen.
+pub fn remounted(volume: Volume) -> Volume { Volume.mount(volume.card()) }
+
+pub fn sectors_where(edit volume: Volume, matches: fn(Owner) -> Bool) -> List<Int> {
+  var found = List<Int>()
+  for sector in 0..volume.card().sector_count {
+    if volume.owner_of(sector) is some(owner) and matches(owner) { found.push(sector) }
+  }
+
+  found
+}
+
+// Returns the sectors that hold a file's contents, in the card's order.
+pub fn sectors_of(edit volume: Volume, file: Int) -> List<Int> {
+  sectors_where(edit volume, owner => owner is :contents(position) and position.file == file)
+}
