@@ -103,19 +103,19 @@ fn decode_node<R: Record>(page: [u8]) -> Node<R>? {
   if node.entry_count() == 0 { none } else { node }
 }
 
-// Returns none if the sector is dead, or doesn't hold the node that has this checksum.
-fn read_copy<R: Record>(edit card: Card, sector: Int, checksum: u32) -> Node<R>? {
+// Returns false if the sector is dead, or doesn't hold this node.
+fn Address.read_copy(self, edit card: Card, sector: Int, edit page: [u8]) -> Bool {
+  read_sector(edit card, sector, edit page) and crc.crc32c(0, page) == @checksum
+}
+
+pub fn Address.bad_copies(self, edit card: Card) -> List<Int> {
   var page = [u8(0); sector_size]
-  if not read_sector(edit card, sector, edit page) { return none }
-  if crc.crc32c(0, page) != checksum { return none }
-  decode_node<R>(page) catch cursor.Error(_) { none }
+  @sectors().filter(sector => not @read_copy(edit card, sector, edit page))
 }
 
 fn read_node<R: Record>(edit card: Card, address: Address) -> Node<R> {
-  for sector in address.sectors() {
-    node = read_copy<R>(edit card, sector, address.checksum) else continue
-    return node
-  }
-
-  fail R.if_lost
+  var page = [u8(0); sector_size]
+  is_read = address.sectors().any(sector => address.read_copy(edit card, sector, edit page))
+  if not is_read { fail R.if_lost }
+  (decode_node<R>(page) catch cursor.Error(_) { none }) else fail R.if_lost
 }

@@ -16,3 +16,12 @@ pub table Structure | title: Str {
 pub data FilePosition { file: FileId, offset: Int }
 
 pub type Owner = contents(FilePosition) | file_map(FileId) | bookkeeping(Structure) | retired
+
+// The file whose contents or map this is.
+pub fn Owner.file(self) -> FileId? {
+  match self {
+    :contents(position) => position.file
+    :file_map(file) => file
+    :bookkeeping(_) | :retired => none
+  }
+}

@@ -70,6 +70,13 @@ pub fn Tree.remove(edit self, edit card: Card, key: TreeKey) {
   if root.is_changed and root.loaded().entry_count() == 0 { @root = none }
 }
 
+// Returns where every node of a saved tree is.
+pub fn Tree.addresses(edit self, edit card: Card) -> List<Address> {
+  var found = List<Address>()
+  if edit @root is some(root) { root.collect_addresses(edit card, edit found) }
+  found
+}
+
 // Counts the nodes that `write` would write.
 pub fn Tree.changed_count(self) -> Int { @root?.changed_count() else 0 }
 
@@ -215,6 +222,12 @@ fn Node.merge_children(edit self, edit card: Card, left: Int, edit stale: List<A
   @links[left].loaded().records.append(upper.loaded().records.take())
   @links[left].loaded().links.append(upper.loaded().links.take())
   true
+}
+
+fn Link.collect_addresses(edit self, edit card: Card, edit found: List<Address>) {
+  @load(edit card)
+  found.push(@saved_address())
+  for edit link in @loaded().links { link.collect_addresses(edit card, edit found) }
 }
 
 fn Link.changed_count(self) -> Int {

@@ -1,19 +1,19 @@
 // A file system on a card. Each call that changes it is saved before it returns, and one that fails
 // changes nothing.
 
-part folders, files
+part folders, files, check
 
 import ./card { Card, sector_size }
 import ./catalog { Catalog, Child, Entry, Kind }
-import ./file_map { FileMap, max_file_size }
+import ./file_map { Extent, FileMap, max_file_size }
 import ./header { Header }
-import ./owner { FileId, Owner }
+import ./owner { FileId, FilePosition, Owner }
 import ./problem { Problem }
 import ./range { Range, split_at_sectors, whole_sectors }
 import ./reverse_map { ReverseMap, Run }
 import ./sector_io { read_sector }
 import ./store { Store }
-import ./tree { Tree }
+import ./tree { Record, Tree }
 
 // Even the calls that only read take `edit self`, since they keep the nodes that they've read.
 pub type Volume { store: Store, catalog: Catalog, saved: Header }

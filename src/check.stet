@@ -1,0 +1,71 @@
+// Audits a volume, by working out every sector's owner from the forward side.
+
+part of volume
+
+// All three lists are empty on a healthy volume.
+pub data Findings {
+  // Sectors that should be retired: weak or dead ones, and those whose bookkeeping is garbled.
+  failing_sectors: List<Int> = [],
+  // The paths of files whose maps have to be rebuilt.
+  destroyed_maps: List<Text> = [],
+  // Runs of sectors that the forward and reverse maps don't record alike. Only a bug causes one.
+  disagreements: List<Range> = [],
+}
+
+// Reads every copy of the bookkeeping from the card, and compares the maps. It changes nothing.
+pub fn Volume.check(edit self) -> Findings fails Problem {
+  edit card = @store.card
+  var catalog = saved_catalog(@saved), reverse_map = saved_reverse_map(@saved)
+  var survey = Survey { failing: card.failing_sectors() }
+  survey.add_nodes(edit card, edit reverse_map.tree, :bookkeeping(:reverse_map))
+  survey.add_nodes(edit card, edit catalog.entries, :bookkeeping(:catalog))
+  survey.add_nodes(edit card, edit catalog.children, :bookkeeping(:name_index))
+  for slot in header.slots(card) {
+    if reverse_map.owner_of(edit card, slot) == :retired { continue }
+    survey.runs.push(Run { sectors: Range.only(slot), owner: :bookkeeping(:header) })
+  }
+
+  var destroyed = Set<FileId>()
+  for entry in catalog.entries.records(edit card) {
+    survey.add_file(edit card, entry) catch :map_destroyed { destroyed.add(entry.id) }
+  }
+
+  // A retired sector has no forward side, and nor does a file whose map is destroyed.
+  var recorded = reverse_map.tree.records(edit card)
+  recorded.retain(run => run.owner is not :retired)
+  recorded.retain(run => not (run.owner.file() is some(file) and destroyed.has(file)))
+
+  failing = Set.of(survey.failing).keys().sorted()
+  Findings {
+    failing_sectors: failing.filter(sector => reverse_map.owner_of(edit card, sector) != :retired),
+    destroyed_maps: destroyed.map(file => catalog.path_of(edit card, file)).sorted(),
+    disagreements: unmatched(survey.runs, recorded),
+  }
+}
+
+// What the forward side holds, and which sectors are failing.
+type Survey { runs: List<Run> = [], failing: List<Int> }
+
+fn Survey.add_nodes<R: Record>(edit self, edit card: Card, edit tree: Tree<R>, owner: Owner) {
+  for address in tree.addresses(edit card) {
+    for sector in address.sectors() { @runs.push(Run { sectors: Range.only(sector), owner }) }
+    @failing.append(address.bad_copies(edit card))
+  }
+}
+
+fn Survey.add_file(edit self, edit card: Card, entry: Entry) {
+  var map = Tree<Extent>.open(entry.map)
+  @add_nodes(edit card, edit map, :file_map(entry.id))
+  for extent in map.records(edit card) {
+    position = FilePosition { file: entry.id, offset: extent.offset }
+    @runs.push(Run { sectors: extent.sectors, owner: :contents(position) })
+  }
+}
+
+// Both maps join their records by the same rule, so if they agree, they do so record for record.
+fn unmatched(forward: [Run], recorded: [Run]) -> List<Range> {
+  var balance = Map<Run, Int>()
+  for run in forward { balance.get_or_insert(run, 0) += 1 }
+  for run in recorded { balance.get_or_insert(run, 0) -= 1 }
+  balance.filter_map((run, count) => if count == 0 { none } else { run.sectors })
+}
