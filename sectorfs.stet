@@ -20,6 +20,8 @@ pub type Range = range.Range
 pub type Info = volume.Info
 pub type Kind = catalog.Kind
 
+pub type FileRange = volume.FileRange
+pub type Impact = volume.Impact
 pub type Findings = volume.Findings
 
 pub type Owner = owner.Owner

@@ -65,3 +65,22 @@ test gaps {
   Range(0, 9), [Range(0, 9)]                           => []
   Range(0, 9), [Range(1, 2), Range(2, 4), Range(6, 8)] => [Range(0, 1), Range(4, 6), Range(8, 9)]
 }
+
+// Sorts ranges, and joins those that touch or overlap.
+pub fn merged(ranges: [Range]) -> List<Range> {
+  var joined = List<Range>()
+  for range in ranges.sorted_by(range => range.start) {
+    if edit joined.last() is some(last) and range.start <= last.end {
+      last.end = max(last.end, range.end)
+    } else {
+      joined.push(range)
+    }
+  }
+
+  joined
+}
+
+test merged {
+  [] => []
+  [Range(7, 8), Range(0, 5), Range(1, 2), Range(5, 6)] => [Range(0, 6), Range(7, 8)]
+}

@@ -1,15 +1,15 @@
 // A file system on a card. Each call that changes it is saved before it returns, and one that fails
 // changes nothing.
 
-part folders, files, check
+part folders, files, assess, check
 
 import ./card { Card, sector_size }
 import ./catalog { Catalog, Child, Entry, Kind }
 import ./file_map { Extent, FileMap, max_file_size }
 import ./header { Header }
-import ./owner { FileId, FilePosition, Owner }
+import ./owner { FileId, FilePosition, Owner, Structure }
 import ./problem { Problem }
-import ./range { Range, split_at_sectors, whole_sectors }
+import ./range { Range, merged, split_at_sectors, whole_sectors }
 import ./reverse_map { ReverseMap, Run }
 import ./sector_io { read_sector }
 import ./store { Store }

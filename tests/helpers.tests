@@ -1,5 +1,5 @@
 import random
-import sectorfs { Card, Owner, Volume }
+import sectorfs { Card, FileRange, Owner, Range, Volume }
 
 // Bytes that differ from sector to sector, and from one size to another.
 pub fn photo(size: Size) -> List<u8> {
@@ -31,4 +31,8 @@ pub fn sectors_where(edit volume: Volume, matches: fn(Owner) -> Bool) -> List<In
 // Returns the sectors that hold a file's contents, in the card's order.
 pub fn sectors_of(edit volume: Volume, file: Int) -> List<Int> {
   sectors_where(edit volume, owner => owner is :contents(position) and position.file == file)
+}
+
+pub fn door_bytes(start: Int, end: Int) -> FileRange {
+  FileRange { path: "/van/door.jpg", bytes: Range(start, end) }
 }

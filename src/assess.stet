@@ -1,0 +1,77 @@
+// Names what failing sectors hold.
+
+part of volume
+
+pub data FileRange { path: Text, bytes: Range }
+
+FileRange is Shown {
+  fn text(self) -> Text { "{@path} bytes {@bytes}" }
+}
+
+// Paths are in order, and ranges that touch are joined. Free and retired sectors affect nothing.
+pub data Impact {
+  contents: List<FileRange> = [],
+  // The paths of files whose maps are hit.
+  file_maps: List<Text> = [],
+  bookkeeping: List<Structure> = [],
+}
+
+// Says what the sectors hold. It changes nothing, and reads no file map.
+pub fn Volume.assess(edit self, sectors: [Int]) -> Impact fails Problem {
+  var contents = RangesByFile(), file_maps = Set<FileId>(), structures = Set<Structure>()
+  for run in @runs_in(@sector_ranges(sectors)) {
+    match run.owner {
+      :contents(first) => {
+        extent = Extent { offset: first.offset, sectors: run.sectors }
+        contents.get_or_insert(first.file, []).push(extent.bytes())
+      }
+      :file_map(file) => file_maps.add(file)
+      :bookkeeping(structure) => structures.add(structure)
+      :retired => {}
+    }
+  }
+
+  Impact {
+    contents: @named_ranges(contents),
+    file_maps: @sorted_paths(file_maps),
+    bookkeeping: Structure.all.filter(structure => structures.has(structure)),
+  }
+}
+
+// Ranges of bytes that are whole sectors.
+type RangesByFile = Map<FileId, List<Range>>
+
+// Turns a caller's sectors, in any order and with any repeats, into sorted runs.
+fn Volume.sector_ranges(self, sectors: [Int]) -> List<Range> {
+  for sector in sectors {
+    if not @store.card.has_sector(sector) { fail Problem.no_such_sector(sector) }
+  }
+
+  merged(sectors.map(sector => Range.only(sector)))
+}
+
+fn Volume.runs_in(edit self, ranges: [Range]) -> List<Run> {
+  ranges.flat_map(sectors => @store.reverse_map.runs_in(edit @store.card, sectors))
+}
+
+// Gives each range its file's path, and narrows it to the bytes that the file really has there.
+fn Volume.named_ranges(edit self, ranges_by_file: RangesByFile) -> List<FileRange> {
+  var named = List<FileRange>()
+  for file, ranges in ranges_by_file {
+    entry = @catalog.entry(edit @store.card, file)
+    path = @catalog.path_of(edit @store.card, file)
+    for covered in merged(ranges) {
+      named.push(FileRange { path, bytes: bytes_in_use(entry, covered) })
+    }
+  }
+
+  named.sorted_by(range => range.path[..])
+}
+
+fn bytes_in_use(entry: Entry, covered: Range) -> Range {
+  covered.overlap(Range(0, entry.size)) else panic("a file has no sector past its end")
+}
+
+fn Volume.sorted_paths(edit self, files: Set<FileId>) -> List<Text> {
+  files.map(file => @catalog.path_of(edit @store.card, file)).sorted()
+}
