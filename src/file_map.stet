@@ -5,6 +5,7 @@ import cursor { Cursor }
 import ./card { sector_size }
 import ./owner { FileId, FilePosition }
 import ./range { Range }
+import ./reverse_map { Run }
 import ./spans { Span }
 import ./store { Store }
 import ./tree { Address, Record, Tree, TreeKey }
@@ -56,6 +57,21 @@ pub type FileMap { file: FileId, tree: Tree<Extent> }
 
 pub fn FileMap.open(file: FileId, root: Address?) -> FileMap {
   FileMap { file, tree: Tree<Extent>.open(root) }
+}
+
+// Builds a map from all the runs that the file owns, and releases the sectors of its old map.
+pub fn FileMap.rebuild(edit store: Store, file: FileId, runs: [Run]) -> FileMap {
+  var map = FileMap.open(file, none)
+  for run in runs {
+    if run.owner is :contents(first) {
+      extent = Extent { offset: first.offset, sectors: run.sectors }
+      spans.add(edit map.tree, edit store.card, extent)
+    } else {
+      store.release(run.sectors)
+    }
+  }
+
+  map
 }
 
 pub fn FileMap.extents(edit self, edit store: Store, bytes: Range) -> List<Extent> {

@@ -1,7 +1,7 @@
 // A file system on a card. Each call that changes it is saved before it returns, and one that fails
 // changes nothing.
 
-part folders, files, assess, check
+part folders, files, assess, repair, check
 
 import ./card { Card, sector_size }
 import ./catalog { Catalog, Child, Entry, Kind }
