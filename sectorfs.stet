@@ -22,6 +22,7 @@ pub type Kind = catalog.Kind
 
 pub type FileRange = volume.FileRange
 pub type Impact = volume.Impact
+pub type Repair = volume.Repair
 pub type Findings = volume.Findings
 
 pub type Owner = owner.Owner

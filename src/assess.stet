@@ -18,7 +18,8 @@ pub data Impact {
 
 // Says what the sectors hold. It changes nothing, and reads no file map.
 pub fn Volume.assess(edit self, sectors: [Int]) -> Impact fails Problem {
-  var contents = RangesByFile(), file_maps = Set<FileId>(), structures = Set<Structure>()
+  var contents = Map<FileId, List<Range>>()
+  var file_maps = Set<FileId>(), structures = Set<Structure>()
   for run in @runs_in(@sector_ranges(sectors)) {
     match run.owner {
       :contents(first) => {
@@ -31,15 +32,13 @@ pub fn Volume.assess(edit self, sectors: [Int]) -> Impact fails Problem {
     }
   }
 
+  named = contents.keys().flat_map(file => @file_ranges(file, contents[file]))
   Impact {
-    contents: @named_ranges(contents),
-    file_maps: @sorted_paths(file_maps),
+    contents: named.sorted_by(range => range.path[..]),
+    file_maps: @sorted_paths(file_maps.keys()),
     bookkeeping: Structure.all.filter(structure => structures.has(structure)),
   }
 }
-
-// Ranges of bytes that are whole sectors.
-type RangesByFile = Map<FileId, List<Range>>
 
 // Turns a caller's sectors, in any order and with any repeats, into sorted runs.
 fn Volume.sector_ranges(self, sectors: [Int]) -> List<Range> {
@@ -54,24 +53,19 @@ fn Volume.runs_in(edit self, ranges: [Range]) -> List<Run> {
   ranges.flat_map(sectors => @store.reverse_map.runs_in(edit @store.card, sectors))
 }
 
-// Gives each range its file's path, and narrows it to the bytes that the file really has there.
-fn Volume.named_ranges(edit self, ranges_by_file: RangesByFile) -> List<FileRange> {
-  var named = List<FileRange>()
-  for file, ranges in ranges_by_file {
-    entry = @catalog.entry(edit @store.card, file)
-    path = @catalog.path_of(edit @store.card, file)
-    for covered in merged(ranges) {
-      named.push(FileRange { path, bytes: bytes_in_use(entry, covered) })
-    }
-  }
-
-  named.sorted_by(range => range.path[..])
+// Narrows ranges of whole sectors to the bytes that the file really has there, and adds its path.
+fn Volume.file_ranges(edit self, file: FileId, ranges: [Range]) -> List<FileRange> {
+  entry = @catalog.entry(edit @store.card, file)
+  path = @catalog.path_of(edit @store.card, file)
+  merged(ranges)
+    .flat_map(covered => @losses.intact(edit @store.card, file, bytes_in_use(entry, covered)))
+    .map(bytes => FileRange { path, bytes })
 }
 
 fn bytes_in_use(entry: Entry, covered: Range) -> Range {
   covered.overlap(Range(0, entry.size)) else panic("a file has no sector past its end")
 }
 
-fn Volume.sorted_paths(edit self, files: Set<FileId>) -> List<Text> {
+fn Volume.sorted_paths(edit self, files: [FileId]) -> List<Text> {
   files.map(file => @catalog.path_of(edit @store.card, file)).sorted()
 }

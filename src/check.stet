@@ -16,10 +16,12 @@ pub data Findings {
 pub fn Volume.check(edit self) -> Findings fails Problem {
   edit card = @store.card
   var catalog = saved_catalog(@saved), reverse_map = saved_reverse_map(@saved)
+  var losses = LossList.open(@saved.loss_list)
   var survey = Survey { failing: card.failing_sectors() }
   survey.add_nodes(edit card, edit reverse_map.tree, :bookkeeping(:reverse_map))
   survey.add_nodes(edit card, edit catalog.entries, :bookkeeping(:catalog))
   survey.add_nodes(edit card, edit catalog.children, :bookkeeping(:name_index))
+  survey.add_nodes(edit card, edit losses.tree, :bookkeeping(:loss_list))
   for slot in header.slots(card) {
     if reverse_map.owner_of(edit card, slot) == :retired { continue }
     survey.runs.push(Run { sectors: Range.only(slot), owner: :bookkeeping(:header) })

@@ -1,4 +1,5 @@
-// The calls that read and write files. A part of a file that has no sectors reads as zeros.
+// The calls that read and write files. A part of a file that has no sectors reads as zeros,
+// unless the loss list has it.
 
 part of volume
 
@@ -7,15 +8,23 @@ pub fn Volume.read(edit self, path: Str) -> List<u8> fails Problem {
   @read_at(path, 0, max_file_size)
 }
 
-// Returns `size` bytes of a file, or fewer if it ends first.
+// Returns `size` bytes of a file, or fewer if it ends first. It fails if any of them are lost.
 pub fn Volume.read_at(edit self, path: Str, offset: Size, size: Size) -> List<u8> fails Problem {
   var file = @open_file(path)
   wanted = Range(offset, offset + size).overlap(file.bytes()) else return []
+  if @losses.overlapping(edit @store.card, file.entry.id, wanted) is [lost, ..] { fail :lost(lost) }
+
   covered = whole_sectors(wanted)
   var bytes = @read_sectors(edit file, covered)
   bytes.truncate(wanted.end - covered.start)
   bytes.remove_range(0, wanted.start - covered.start)
   bytes
+}
+
+// Returns the ranges of a file that are lost, in order.
+pub fn Volume.lost_ranges(edit self, path: Str) -> List<Range> fails Problem {
+  file = @open_file(path)
+  @losses.overlapping(edit @store.card, file.entry.id, file.bytes())
 }
 
 // Creates a file in a folder that exists, or replaces all that the file held.
@@ -101,6 +110,7 @@ fn Volume.overwrite(edit self, edit file: OpenFile, offset: Int, bytes: [u8]) {
   }
 
   @patch_sector(edit file, tail.start, bytes[tail.start - offset..])
+  @losses.forget(edit @store.card, file.entry.id, Range(offset, end))
   file.entry.size = max(file.entry.size, end)
 }
 
@@ -135,5 +145,6 @@ fn Volume.grow(edit self, edit file: OpenFile, size: Int) {
 
 fn Volume.shrink(edit self, edit file: OpenFile, size: Int) {
   file.map.release(edit @store, Range(size.round_up(sector_size), max_file_size))
+  @losses.forget(edit @store.card, file.entry.id, Range(size, max_file_size))
   file.entry.size = size
 }

@@ -21,6 +21,7 @@ pub data Header {
   last_id: FileId = 0,
   catalog: Address? = none,
   name_index: Address? = none,
+  loss_list: Address? = none,
 }
 
 pub fn slots(card: Card) -> List<Int> {
@@ -75,6 +76,7 @@ fn Header.encode(self) -> List<u8> {
   page.put_le32(@last_id)
   encode_address(@catalog, edit page)
   encode_address(@name_index, edit page)
+  encode_address(@loss_list, edit page)
   page.grow_to(checksum_at, 0)
   page.put_le32(crc.crc32c(0, page))
   page
@@ -90,5 +92,6 @@ fn decode(page: [u8; sector_size]) -> Header? {
     last_id: input.le32(),
     catalog: decode_address(edit input),
     name_index: decode_address(edit input),
+    loss_list: decode_address(edit input),
   }
 }

@@ -1,6 +1,7 @@
 // The ways that a call on a volume can fail.
 
 import ./owner { Structure }
+import ./range { Range }
 
 pub type Problem =
   | not_formatted
@@ -17,6 +18,8 @@ pub type Problem =
   | no_space
   | worn_out
   | no_power
+  // The whole of the first lost range that the read touched.
+  | lost(Range)
   // The call had to read this sector. Retire it to learn what was lost.
   | dead_sector(Int)
   | map_destroyed
@@ -39,6 +42,7 @@ Problem is Shown {
       :no_space => "the card is full"
       :worn_out => "too few of the card's headers still work, so it can only be read"
       :no_power => "the card has no power"
+      :lost(bytes) => "bytes {bytes} of the file are lost"
       :dead_sector(sector) => "sector {sector} can't be read, and hasn't been retired"
       :map_destroyed => "the file's map is destroyed, and has to be rebuilt"
       :bookkeeping_lost(structure) => "no copy is left of a part of the {structure.title}"

@@ -2,15 +2,52 @@
 
 part of volume
 
+// What `retire` did. Paths are in order, and ranges that touch are joined.
+pub data Repair {
+  moved: List<FileRange> = [],
+  // The bytes that this call found to be lost. `lost_ranges` has a file's earlier losses too.
+  lost: List<FileRange> = [],
+  rebuilt_maps: List<Text> = [],
+}
+
+// Takes sectors out of use for good. Whatever can be read from them is moved, and contents that
+// can't are recorded as lost. Bookkeeping is restored from its other copy, and file maps are
+// rebuilt.
+pub fn Volume.retire(edit self, sectors: [Int]) -> Repair fails Problem {
+  ranges = @sector_ranges(sectors)
+  runs = @runs_in(ranges)
+  @change(:repair, volume => {
+    volume.store.retire(ranges)  // This comes first, so that nothing is moved onto one of them.
+    volume.move_bookkeeping(runs)
+    volume.repair_files(runs)
+  })
+}
+
 // Gives a file a new map, built from the reverse map alone, so it doesn't matter what's left of the
 // old one. It reads the whole reverse map.
 pub fn Volume.rebuild_map(edit self, path: Str) fails Problem {
   id = @open_file(path).entry.id
-  @change(:repair, volume => volume.rebuild_maps(Set.of([id])))
+  @change(:repair, volume => volume.rebuild_maps([id]))
 }
 
-fn Volume.rebuild_maps(edit self, files: Set<FileId>) {
-  var runs_by_file = Map.of(files.keys(), file => (file, List<Run>()))
+fn Volume.repair_files(edit self, runs: [Run]) -> Repair {
+  var runs_by_file = Map<FileId, List<Run>>()
+  for run in runs {
+    if run.owner.file() is some(file) { runs_by_file.get_or_insert(file, []).push(run) }
+  }
+
+  broken = runs_by_file.keys().filter(file => @needs_new_map(file, runs_by_file[file]))
+  if not broken.is_empty() { @rebuild_maps(broken) }
+
+  var repair = Repair { rebuilt_maps: @sorted_paths(broken) }
+  for file, owned in runs_by_file { @rescue(file, owned, edit repair) }
+  repair.moved.sort_by(range => range.path[..])
+  repair.lost.sort_by(range => range.path[..])
+  repair
+}
+
+fn Volume.rebuild_maps(edit self, files: [FileId]) {
+  var runs_by_file = Map.of(files, file => (file, List<Run>()))
   for run in @store.all_runs() {
     file = run.owner.file() else continue
     if edit runs_by_file.get(file) is some(runs) { runs.push(run) }
@@ -20,4 +57,55 @@ fn Volume.rebuild_maps(edit self, files: Set<FileId>) {
     entry = @catalog.entry(edit @store.card, file)
     @save_file(OpenFile { entry, map: FileMap.rebuild(edit @store, file, runs) })
   }
+}
+
+// Makes the next save write each node that has a copy in these runs to new sectors.
+fn Volume.move_bookkeeping(edit self, runs: [Run]) {
+  for owner, owned in runs.group_by(run => run.owner) {
+    :bookkeeping(structure) = owner else continue
+    sectors = Set.of(owned.map(run => run.sectors.start))  // A node's run is a single sector.
+    match structure {
+      :header => {}  // A header can't move, and the other slots carry on.
+      :reverse_map => @store.reverse_map.tree.move_off(edit @store.card, sectors)
+      :catalog => @catalog.entries.move_off(edit @store.card, sectors)
+      :name_index => @catalog.children.move_off(edit @store.card, sectors)
+      :loss_list => @losses.tree.move_off(edit @store.card, sectors)
+    }
+  }
+}
+
+// A map is rebuilt if it's in the runs, or if it has to be edited and is destroyed already.
+fn Volume.needs_new_map(edit self, file: FileId, runs: [Run]) -> Bool {
+  if runs.any(run => run.owner is :file_map(_)) { return true }
+  var map = FileMap.open(file, @catalog.entry(edit @store.card, file).map)
+  _ = map.extents(edit @store, Range(0, max_file_size)) catch :map_destroyed { return true }
+  false
+}
+
+// Moves what can be read of a file's contents in these runs, and records the rest as lost.
+fn Volume.rescue(edit self, id: FileId, runs: [Run], edit repair: Repair) {
+  var file = OpenFile(@catalog.entry(edit @store.card, id)), page = [u8(0); sector_size]
+  var moved = List<Range>(), lost = List<Range>()
+  for run in runs {
+    for sector in run.sectors.start..run.sectors.end {
+      :contents(position) = run.owner_at(sector) else continue
+      covered = Range(position.offset, position.offset + sector_size)
+      if read_sector(edit @store.card, sector, edit page) {
+        file.map.write(edit @store, covered.start, page)
+        moved.push(covered)
+      } else {
+        file.map.release(edit @store, covered)
+        lost.push(covered)
+      }
+    }
+  }
+
+  // The report leaves out bytes that are in the loss list, so it's made before they're added.
+  repair.moved.append(@file_ranges(id, moved))
+  repair.lost.append(@file_ranges(id, lost))
+  for covered in merged(lost) {
+    @losses.add(edit @store.card, id, bytes_in_use(file.entry, covered))
+  }
+
+  @save_file(file)
 }

@@ -59,7 +59,13 @@ pub fn add<S: Span>(edit tree: Tree<S>, edit card: Card, span: S) {
   tree.put(edit card, whole)
 }
 
-fn overlapping<S: Span>(edit tree: Tree<S>, edit card: Card, group: u32, range: Range) -> List<S> {
+// Returns the whole of each span that overlaps `range`, in order.
+pub fn overlapping<S: Span>(
+  edit tree: Tree<S>,
+  edit card: Card,
+  group: u32,
+  range: Range,
+) -> List<S> {
   low = TreeKey { group, position: range.start }
   var found = tree.scan(edit card, low, TreeKey { group, position: range.end })
   found.retain(span => span.key().group == group and span.range().overlap(range) is not none)

@@ -64,6 +64,22 @@ pub fn Store.release(edit self, sectors: Range) {
   @released.append(@reverse_map.release(edit @card, sectors))
 }
 
+// Retires sectors, whoever owns them. A change has to do this before it releases any, while the
+// gaps in the reverse map are still exactly the free space.
+pub fn Store.retire(edit self, ranges: [Range]) {
+  require @released.is_empty()
+
+  for sectors in ranges {
+    owned = @reverse_map.runs_in(edit @card, sectors).map(run => run.sectors)
+    for gap in gaps(sectors, owned) {
+      @free_space().remove(gap)
+      @taken.push(gap)
+    }
+
+    @reverse_map.retire(edit @card, sectors)
+  }
+}
+
 // Writes whole sectors of a file, and returns where they went.
 pub fn Store.write_contents(edit self, start: FilePosition, bytes: [u8]) -> List<Range> {
   require bytes.size % sector_size == 0

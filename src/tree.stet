@@ -70,6 +70,11 @@ pub fn Tree.remove(edit self, edit card: Card, key: TreeKey) {
   if root.is_changed and root.loaded().entry_count() == 0 { @root = none }
 }
 
+// Marks each node that has a copy in one of these sectors as changed, so it will be written anew.
+pub fn Tree.move_off(edit self, edit card: Card, sectors: Set<Int>) {
+  if edit @root is some(root) { root.move_off(edit card, sectors, edit @stale) }
+}
+
 // Returns where every node of a saved tree is.
 pub fn Tree.addresses(edit self, edit card: Card) -> List<Address> {
   var found = List<Address>()
@@ -222,6 +227,22 @@ fn Node.merge_children(edit self, edit card: Card, left: Int, edit stale: List<A
   @links[left].loaded().records.append(upper.loaded().records.take())
   @links[left].loaded().links.append(upper.loaded().links.take())
   true
+}
+
+fn Link.move_off(edit self, edit card: Card, sectors: Set<Int>, edit stale: List<Address>) {
+  @load(edit card)
+  has_branches = @loaded().level > 1  // A leaf only has to be read if it's hit.
+  for edit link in @loaded().links {
+    if has_branches or link.is_saved_in(sectors) { link.move_off(edit card, sectors, edit stale) }
+  }
+
+  if @is_saved_in(sectors) or @loaded().links.any(link => link.is_changed) {
+    @begin_change(edit card, edit stale)
+  }
+}
+
+fn Link.is_saved_in(self, sectors: Set<Int>) -> Bool {
+  @address is some(address) and (sectors.has(address.first) or sectors.has(address.second))
 }
 
 fn Link.collect_addresses(edit self, edit card: Card, edit found: List<Address>) {

@@ -7,6 +7,7 @@ import ./card { Card, sector_size }
 import ./catalog { Catalog, Child, Entry, Kind }
 import ./file_map { Extent, FileMap, max_file_size }
 import ./header { Header }
+import ./loss_list { LossList }
 import ./owner { FileId, FilePosition, Owner, Structure }
 import ./problem { Problem }
 import ./range { Range, merged, split_at_sectors, whole_sectors }
@@ -16,7 +17,7 @@ import ./store { Store }
 import ./tree { Record, Tree }
 
 // Even the calls that only read take `edit self`, since they keep the nodes that they've read.
-pub type Volume { store: Store, catalog: Catalog, saved: Header }
+pub type Volume { store: Store, catalog: Catalog, losses: LossList, saved: Header }
 
 // What a change is for, which decides how much free space it has to leave.
 type Purpose = growth | repair | removal
@@ -60,7 +61,12 @@ pub fn Volume.free_bytes(edit self) -> Int fails Problem {
 }
 
 fn Volume.open(take card: Card, saved: Header) -> Volume {
-  Volume { store: Store(card, saved_reverse_map(saved)), catalog: saved_catalog(saved), saved }
+  Volume {
+    store: Store(card, saved_reverse_map(saved)),
+    catalog: saved_catalog(saved),
+    losses: LossList.open(saved.loss_list),
+    saved,
+  }
 }
 
 fn saved_reverse_map(saved: Header) -> ReverseMap {
@@ -101,6 +107,7 @@ fn Volume.save_trees(edit self) -> Header {
   var next = Header { generation: @saved.generation + 1, last_id: @catalog.last_id }
   next.catalog = @store.save_tree(edit @catalog.entries, :bookkeeping(:catalog))
   next.name_index = @store.save_tree(edit @catalog.children, :bookkeeping(:name_index))
+  next.loss_list = @store.save_tree(edit @losses.tree, :bookkeeping(:loss_list))
   next.reverse_map = @store.save_reverse_map()
   next.bookkeeping_sectors = u32(@store.reverse_map.bookkeeping_sectors)
   next
@@ -116,6 +123,7 @@ fn Volume.commit(edit self, next: Header) {
 fn Volume.undo(edit self) {
   @store.undo(saved_reverse_map(@saved))
   @catalog = saved_catalog(@saved)
+  @losses = LossList.open(@saved.loss_list)
 }
 
 fn Volume.live_slots(edit self) -> List<Int> {

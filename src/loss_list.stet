@@ -1,0 +1,63 @@
+// The bytes of files that went with dead sectors. They're kept apart from the file maps, so that
+// they're still known to be lost after a map is rebuilt.
+
+import cursor { Cursor }
+import ./card { Card }
+import ./owner { FileId }
+import ./range { Range, gaps }
+import ./spans { Span }
+import ./tree { Address, Record, Tree, TreeKey }
+
+pub data Loss { file: FileId, bytes: Range }
+
+pub Loss is Record {
+  if_lost = :bookkeeping_lost(:loss_list)
+
+  fn key(self) -> TreeKey { TreeKey { group: @file, position: @bytes.start } }
+
+  fn encoded_size(self) -> Int { 20 }
+
+  fn encode(self, edit out: List<u8>) {
+    out.put_le32(@file)
+    out.put_le64(u64(@bytes.start))
+    out.put_le64(u64(@bytes.end))
+  }
+
+  fn decode(edit input: Cursor) -> Loss? {
+    Loss { file: input.le32(), bytes: Range(try Int.of(input.le64()), try Int.of(input.le64())) }
+  }
+}
+
+pub Loss is Span {
+  fn range(self) -> Range { @bytes }
+
+  fn part(self, range: Range) -> Loss { Loss { ..self, bytes: range } }
+
+  fn joined(self, next: Loss) -> Loss? {
+    Loss { ..self, bytes: Range(@bytes.start, next.bytes.end) }
+  }
+}
+
+pub data LossList { tree: Tree<Loss> }
+
+pub fn LossList.open(root: Address?) -> LossList { LossList { tree: Tree<Loss>.open(root) } }
+
+// Returns the whole of each lost range that has any of these bytes, in order.
+pub fn LossList.overlapping(edit self, edit card: Card, file: FileId, bytes: Range) -> List<Range> {
+  spans.overlapping(edit @tree, edit card, file, bytes).map(loss => loss.bytes)
+}
+
+// Returns the parts of a range that aren't lost.
+pub fn LossList.intact(edit self, edit card: Card, file: FileId, bytes: Range) -> List<Range> {
+  gaps(bytes, spans.inside(edit @tree, edit card, file, bytes).map(loss => loss.bytes))
+}
+
+// Some of the bytes may be lost already.
+pub fn LossList.add(edit self, edit card: Card, file: FileId, bytes: Range) {
+  @forget(edit card, file, bytes)
+  spans.add(edit @tree, edit card, Loss { file, bytes })
+}
+
+pub fn LossList.forget(edit self, edit card: Card, file: FileId, bytes: Range) {
+  _ = spans.cut(edit @tree, edit card, file, bytes)
+}
