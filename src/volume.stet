@@ -22,11 +22,14 @@ pub type Volume { store: Store, catalog: Catalog, losses: LossList, saved: Heade
 // What a change is for, which decides how much free space it has to leave.
 type Purpose = growth | repair | removal
 
-// Makes an empty volume, in place of whatever the card held.
+// Makes an empty volume, in place of whatever the card held. Retired sectors stay retired, unless
+// the reverse map that recorded them is lost.
 pub fn Volume.format(take card: Card) -> Volume fails Problem {
+  var earlier = Volume.open(header.read_newest(edit card) else Header { generation: 0 }, card)
+  earlier_runs = earlier.store.all_runs() catch :bookkeeping_lost(_) { [] }
+
   // Carrying on from an earlier generation outranks any old header in a slot that can't be written.
-  earlier = header.read_newest(edit card)
-  var volume = Volume.open(card, Header { generation: earlier?.generation else 0 })
+  var volume = Volume.open(Header { generation: earlier.saved.generation }, earlier.unmount())
   edit store = volume.store
   for slot in header.slots(store.card) {
     run = Run { sectors: Range.only(slot), owner: :bookkeeping(:header) }
@@ -34,13 +37,14 @@ pub fn Volume.format(take card: Card) -> Volume fails Problem {
   }
 
   store.begin()
+  store.retire(earlier_runs.filter(run => run.owner is :retired).map(run => run.sectors))
   volume.commit(volume.save_trees())
   volume
 }
 
 pub fn Volume.mount(take card: Card) -> Volume fails Problem {
   saved = header.read_newest(edit card) else fail :not_formatted
-  Volume.open(card, saved)
+  Volume.open(saved, card)
 }
 
 pub fn Volume.unmount(take self) -> Card { take @store.card }
@@ -60,7 +64,7 @@ pub fn Volume.free_bytes(edit self) -> Int fails Problem {
   max(@headroom() - @reserve(:growth), 0) * sector_size
 }
 
-fn Volume.open(take card: Card, saved: Header) -> Volume {
+fn Volume.open(saved: Header, take card: Card) -> Volume {
   Volume {
     store: Store(card, saved_reverse_map(saved)),
     catalog: saved_catalog(saved),

@@ -106,3 +106,22 @@ test "a full card still has room to move a few weak sectors" {
   expect damage_and_retire(edit volume, sectors, :weak).moved == [door_bytes(0, 5000)]
   expect volume.read(door) == photo(5000)
 }
+
+test "a retired sector isn't used again, even by a card that's filled after a format" {
+  var volume = van(), page = [u8(0); 512]
+  sectors = sectors_of(edit volume, 2) + [0, 1, 300, 1023]
+  _ = volume.retire(sectors)
+  for sector in sectors { volume.card().write(sector, photo(512)) }
+
+  volume.remove(door)
+  if each(false, true) { volume = Volume.format(volume.unmount()) }
+  for number in 0..1024 {
+    volume.write("/{number}", photo(9000)) catch :no_space { break }
+  }
+
+  expect volume.write("/tries every free sector", photo(1024 * 512)) fails :no_space
+  for sector in sectors {
+    volume.card().read(sector, edit page)
+    expect volume.owner_of(sector) == :retired and page == photo(512)
+  }
+}
