@@ -78,6 +78,11 @@ pub fn FileMap.extents(edit self, edit store: Store, bytes: Range) -> List<Exten
   spans.inside(edit @tree, edit store.card, only_group, bytes)
 }
 
+pub fn FileMap.is_destroyed(edit self, edit store: Store) -> Bool {
+  _ = @tree.addresses(edit store.card) catch :map_destroyed { return true }
+  false
+}
+
 // Puts the bytes in new sectors, and releases the ones that they replace.
 pub fn FileMap.write(edit self, edit store: Store, offset: Int, bytes: [u8]) {
   @release(edit store, Range(offset, offset + bytes.size))

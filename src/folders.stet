@@ -34,11 +34,18 @@ pub fn Volume.rename(edit self, path: Str, new_path: Str) fails Problem {
   @change(:growth, volume => volume.catalog.move(edit volume.store.card, entry, new_path))
 }
 
-// Removes a file or an empty folder.
+// Removes a file or an empty folder. It works on a file whose map is destroyed, since a full card
+// may have no room for a new map until something is removed.
 pub fn Volume.remove(edit self, path: Str) fails Problem {
   var file = OpenFile(@entry_at(path))
+  id = file.entry.id
   @change(:removal, volume => {
     volume.catalog.remove(edit volume.store.card, file.entry)
+    if file.map.is_destroyed(edit volume.store) {
+      runs = volume.runs_of([id])
+      file.map = FileMap.rebuild(edit volume.store, id, runs[id])
+    }
+
     volume.shrink(edit file, 0)
     _ = file.map.save(edit volume.store)  // This releases the map's own sectors.
   })

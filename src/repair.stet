@@ -46,14 +46,19 @@ fn Volume.repair_files(edit self, runs: [Run]) -> Repair {
   repair
 }
 
-fn Volume.rebuild_maps(edit self, files: [FileId]) {
+// Finds all that the files own, in one pass over the reverse map.
+fn Volume.runs_of(edit self, files: [FileId]) -> Map<FileId, List<Run>> {
   var runs_by_file = Map.of(files, file => (file, List<Run>()))
   for run in @store.all_runs() {
     file = run.owner.file() else continue
     if edit runs_by_file.get(file) is some(runs) { runs.push(run) }
   }
 
-  for file, runs in runs_by_file {
+  runs_by_file
+}
+
+fn Volume.rebuild_maps(edit self, files: [FileId]) {
+  for file, runs in @runs_of(files) {
     entry = @catalog.entry(edit @store.card, file)
     @save_file(OpenFile { entry, map: FileMap.rebuild(edit @store, file, runs) })
   }
@@ -78,8 +83,7 @@ fn Volume.move_bookkeeping(edit self, runs: [Run]) {
 fn Volume.needs_new_map(edit self, file: FileId, runs: [Run]) -> Bool {
   if runs.any(run => run.owner is :file_map(_)) { return true }
   var map = FileMap.open(file, @catalog.entry(edit @store.card, file).map)
-  _ = map.extents(edit @store, Range(0, max_file_size)) catch :map_destroyed { return true }
-  false
+  map.is_destroyed(edit @store)
 }
 
 // Moves what can be read of a file's contents in these runs, and records the rest as lost.

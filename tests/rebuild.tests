@@ -28,7 +28,7 @@ test "a destroyed map is rebuilt, and gives back the same file" {
   }
 
   expect volume.read("/van/door.jpg") fails :map_destroyed
-  expect volume.remove("/van/door.jpg") fails :map_destroyed
+  expect volume.write_at("/van/door.jpg", 0, contents) fails :map_destroyed
   expect volume.read("/van/name.sig") == photo(700)
 
   volume.rebuild_map("/van/door.jpg")
@@ -47,4 +47,15 @@ test "rebuilding a sound map, or an empty file's, does no harm" {
   expect volume.read("/other") == contents
   expect volume.check() == Findings {} and volume.free_bytes() == free
   expect volume.rebuild_map("/van") fails :not_a_file(_)
+}
+
+test "a file can be removed without its map" {
+  var volume = with_scattered_file()
+  for sector in sectors_where(edit volume, owner => owner == :file_map(2)) {
+    volume.card().write(sector, photo(512))
+  }
+
+  volume.remove("/van/door.jpg")
+  expect sectors_where(edit volume, owner => owner.file() == 2).is_empty()
+  expect volume.check() == Findings {}
 }
