@@ -1,0 +1,233 @@
+// Runs random calls, bad sectors and power cuts against a plain model, in which a file is a list of
+// bytes and a lost byte is none.
+
+import random { Rng }
+import sectorfs { Card, Fault, FileRange, Problem, Range, Repair, Volume }
+import ./helpers { sectors_where }
+
+// Three files can fill this card.
+const card_size = 192
+const paths = ["/a", "/b", "/c"]
+
+type World {
+  rng: Rng,
+  volume: Volume,
+  files: Map<Text, List<u8?>> = Map(),
+  // Each sector that has been seen to be retired, and what it held then.
+  retired: Map<Int, List<u8>?> = Map(),
+}
+
+test "a volume agrees with a plain model, whatever goes wrong" (seed: u32) {
+  set_time_limit(120s)
+  var world = World { rng: random.new(seed), volume: Volume.format(Card(card_size)) }
+  for _ in 0..30 {
+    world.step()
+    if world.rng.chance(0.3) { world.volume = Volume.mount(world.volume.unmount()) }
+    world.expect_same_files()
+    world.expect_retired_untouched()
+    findings = world.volume.check()
+    expect findings.disagreements.is_empty() and findings.destroyed_maps.is_empty()
+  }
+}
+
+fn World.step(edit self) {
+  path = paths[@rng.below(paths.size)]
+  size = @some_size()
+  bytes = @rng.bytes(size)
+  offset = @some_size()
+  match if @files.has(path) { @rng.below(12) } else { 0 } {
+    0 => if @attempt(size, volume => volume.write(path, bytes)) {
+      @files[path] = bytes.map(byte => some(byte))
+    }
+    1..=3 => if @attempt(size, volume => volume.write_at(path, offset, bytes)) and size > 0 {
+      edit file = @files[path]
+      file.grow_to(offset + size, 0)
+      for at, byte in bytes { file[offset + at] = byte }
+    }
+    4 => if @attempt(0, volume => volume.resize(path, size)) {
+      @files[path].truncate(size)
+      @files[path].grow_to(size, 0)
+    }
+    5 => if @attempt(none, volume => volume.remove(path)) { @files.swap_remove(path) }
+    6 => if paths.first_where(other => not @files.has(other)) is some(vacant) {
+      if @attempt(0, volume => volume.rename(path, vacant)) {
+        @files[vacant] = @files[path]
+        @files.swap_remove(path)
+      }
+    }
+    7 => @destroy_and_rebuild_maps()
+    8 => {
+      sector = @some_sector()
+      @volume.card().damage(sector, :weak)  // The volume isn't told of this one.
+    }
+    else => @damage_and_retire()
+  }
+}
+
+fn World.some_size(edit self) -> Size {
+  match @rng.below(12) {
+    0 => @rng.below(50_000)
+    1..=4 => @rng.below(6) * 512
+    5..=7 => @rng.below(40)
+    else => @rng.below(3000)
+  }
+}
+
+// Favors sectors that are in use. It spares two header slots, which a volume needs to be changed.
+fn World.some_sector(edit self) -> Int {
+  loop {
+    sector = @rng.below(card_size)
+    is_in_use = @volume.owner_of(sector) is some(owner) and owner is not :retired
+    if sector % (card_size / 2) != 0 and (is_in_use or @rng.chance(0.05)) { return sector }
+  }
+}
+
+// Makes a call, perhaps with a power cut, and returns whether it succeeded. If it needs room for
+// some bytes, it may also be refused, but only when the card is about that full.
+fn World.attempt(edit self, room: Int?, call: fn(edit Volume) fails Problem) -> Bool {
+  is_tight = room is some(size) and @volume.free_bytes() < size + 16 * 512
+  is_cut = @rng.chance(0.2)
+  if is_cut { @volume.card().cut_power_after(@rng.below(25)) }
+  is_done = {
+    call(edit @volume)
+    true
+  } catch problem {
+    expect (is_cut and problem is :no_power) or (is_tight and problem is :no_space)
+    false
+  }
+
+  @volume.card().restore_power()
+  is_done
+}
+
+fn World.destroy_and_rebuild_maps(edit self) {
+  for sector in sectors_where(edit @volume, owner => owner is :file_map(_)) {
+    @volume.card().damage(sector, :dead)
+  }
+
+  for path in @files.keys() {
+    @volume.rebuild_map(path) catch :no_space { return @empty_full_card() }
+  }
+}
+
+// Retires a dead sector, a weak one and a sound one. Only a sound one could be written by mistake.
+fn World.damage_and_retire(edit self) {
+  sectors = Set.of([@some_sector(), @some_sector(), @some_sector()]).keys()
+  (all, lost, moved) = (@held_by(sectors), @held_by(sectors[..1]), @held_by(sectors[1..]))
+  for at, fault in [Fault.dead, :weak].first_items(sectors.size) {
+    @volume.card().damage(sectors[at], fault)
+  }
+
+  if @retired.has(sectors[0]) { @retired[sectors[0]] = none }  // It can't be read any more.
+
+  expect @volume.assess(sectors).contents == all
+  repair = @volume.retire(sectors) catch :no_space {
+    @empty_full_card()
+    expect @volume.retire(sectors) == Repair {}
+    return
+  }
+
+  expect repair.lost == lost and repair.moved == moved
+  for range in lost {
+    @files[range.path][range.bytes.start..range.bytes.end].fill(none)
+  }
+
+  for sector in sectors { expect @volume.owner_of(sector) == :retired }
+}
+
+// Bad sectors can use up the room that's kept for repairs. Removing files must still work then.
+fn World.empty_full_card(edit self) {
+  expect @volume.free_bytes() == 0
+  for path, _ in @files { @volume.remove(path) }
+  @files.clear()
+}
+
+// Finds which bytes the sectors hold without using the reverse map: it inverts each sector on a
+// copy of the card, and sees which bytes of the files change.
+fn World.held_by(self, sectors: [Int]) -> List<FileRange> {
+  var found = List<FileRange>()
+  for path in paths {
+    file = @files.get(path) else continue
+    readable = ranges_where(file, byte => byte is not none)
+    var is_held = List.filled(file.size, false)
+    for sector in sectors {
+      var card = copy @volume.card()
+      var volume = Volume.mount(with_inverted(edit card, sector))
+      for range in readable {
+        bytes = volume.read_at(path, range.start, range.size()) catch :map_destroyed { break }
+        for at, byte in bytes {
+          if file[range.start + at] != byte { is_held[range.start + at] = true }
+        }
+      }
+    }
+
+    for bytes in ranges_where(is_held, flag => flag) { found.push(FileRange { path, bytes }) }
+  }
+
+  found
+}
+
+// Copies what can be read to a new card, since the sector may be too weak to write on this one.
+fn with_inverted(edit card: Card, inverted: Int) -> Card {
+  var image = Card(card_size)
+  for sector in 0..card_size {
+    bytes = raw_sector(edit card, sector) else continue
+    image.write(sector, if sector == inverted { bytes.map(byte => ~byte) } else { bytes })
+  }
+
+  image
+}
+
+fn World.expect_same_files(edit self) {
+  expect @volume.list("/").map(info => "/{info.name}") == @files.keys().sorted()
+  for path, file in @files {
+    expect @volume.info(path)?.size == file.size
+    for range in ranges_where(file, byte => byte is not none) {
+      bytes = @volume.read_at(path, range.start, range.size())
+      expect bytes == file[range.start..range.end].filter_map(byte => byte)
+    }
+
+    lost = ranges_where(file, byte => byte is none)
+    expect @volume.lost_ranges(path) == lost
+    for range in lost {
+      for offset in [range.start, range.end - 1] {
+        _ = @volume.read_at(path, offset, 1) catch problem {
+          expect problem == :lost(range)
+          continue
+        }
+
+        panic("a lost byte was read")
+      }
+    }
+  }
+}
+
+fn World.expect_retired_untouched(edit self) {
+  retired = sectors_where(edit @volume, owner => owner is :retired)
+  for sector in retired {
+    bytes = raw_sector(edit @volume.card(), sector)
+    expect @retired.get_or_insert(sector, bytes) == bytes
+  }
+
+  expect @retired.size == retired.size
+}
+
+fn raw_sector(edit card: Card, sector: Int) -> List<u8>? {
+  var bytes = List.filled(512, u8(0))
+  card.read(sector, edit bytes) catch :bad_sector { return none }
+  bytes
+}
+
+fn ranges_where<T>(items: [T], matches: fn(T) -> Bool) -> List<Range> {
+  var ranges = List<Range>()
+  for at, item in items {
+    if not matches(item) { continue }
+    if edit ranges.last() is some(last) and last.end == at {
+      last.end += 1
+    } else {
+      ranges.push(Range { start: at, end: at + 1 })
+    }
+  }
+
+  ranges
+}
