@@ -32,9 +32,12 @@ pub fn Volume.check(edit self) -> Findings fails Problem {
     survey.add_file(edit card, entry) catch :map_destroyed { destroyed.add(entry.id) }
   }
 
-  // A retired sector has no forward side, and nor does a file whose map is destroyed.
+  // Retired sectors have no forward side. Nor do the reverse map's spares, or a file whose map is
+  // destroyed.
+  used = Set.of(survey.runs.map(run => run.sectors.start))
   var recorded = reverse_map.tree.records(edit card)
   recorded.retain(run => run.owner is not :retired)
+  recorded.retain(run => run.owner != :bookkeeping(:reverse_map) or used.has(run.sectors.start))
   recorded.retain(run => not (run.owner.file() is some(file) and destroyed.has(file)))
 
   failing = Set.of(survey.failing).keys().sorted()

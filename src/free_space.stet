@@ -15,16 +15,25 @@ pub type Placement = lowest | highest | starting_at(Int)
 
 pub fn FreeSpace.new() -> FreeSpace { FreeSpace { runs: SortedMap.new(), count: 0 } }
 
+pub fn FreeSpace.has(self, sector: Int) -> Bool {
+  @run_ending_after(sector) is some(run) and run.has(sector)
+}
+
 // Takes one run of up to `wanted` sectors. Returns none if no sector is free.
 pub fn FreeSpace.allocate(edit self, wanted: Int, placement: Placement) -> Range? {
   require wanted > 0
 
+  taken = try @propose(wanted, placement)
+  @remove(taken)
+  taken
+}
+
+// Returns what `allocate` would take.
+pub fn FreeSpace.propose(self, wanted: Int, placement: Placement) -> Range? {
   run = try @choose_run(placement)
   size = min(wanted, run.size())
   start = if placement is :highest { run.end - size } else { run.start }
-  taken = Range(start, start + size)
-  @remove(taken)
-  taken
+  Range(start, start + size)
 }
 
 fn FreeSpace.choose_run(self, placement: Placement) -> Range? {

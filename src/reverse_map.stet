@@ -65,8 +65,7 @@ pub Run is Span {
 
   fn part(self, range: Range) -> Run { Run { sectors: range, owner: @owner_at(range.start) } }
 
-  // Nodes keep a record for each sector, so that releasing one never adds a record, and assigning
-  // one never removes any. Store.place_reverse_map relies on that to finish.
+  // Nodes keep a record for each sector, so that releasing one never has to add a record.
   fn joined(self, next: Run) -> Run? {
     if @owner is :file_map(_) | :bookkeeping(_) { return none }
     both = Run { sectors: Range(@sectors.start, next.sectors.end), owner: @owner }

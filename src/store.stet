@@ -1,8 +1,10 @@
 // Hands out the card's sectors, writes to them, and keeps the reverse map in step.
 //
-// A change runs from `begin` to `finish` or `undo`. It only writes to sectors that were free when
+// A change runs from `begin` to `finish` or `undo`. It only writes to sectors that were unused when
 // it began, so the saved volume is intact until a new header replaces it. A sector that refuses a
 // write is retired, and the write goes elsewhere.
+
+part node_pool
 
 import ./card { Card, sector_size }
 import ./free_space { FreeSpace, Placement }
@@ -17,11 +19,16 @@ pub type Store {
   pub card: Card,
   pub reverse_map: ReverseMap,
   // This is built by the first change, so a volume can be read without its reverse map.
-  free: FreeSpace? = none,
-  // What the current change has taken from `free`, and what it will give back if it's finished.
-  taken: List<Range> = [],
+  index: Index? = none,
+  is_index_changed: Bool = false,
+  // What will become free, and what will become spare, if the current change is finished.
   released: List<Range> = [],
+  vacated: List<Int> = [],
 }
+
+// What can be written to. Spares are sectors that the reverse map owns but has no node in, and
+// `node_count` is how many nodes it has.
+type Index { free: FreeSpace, spares: FreeSpace, node_count: Int }
 
 // Bad sectors come in clusters, so a node's copies go at opposite ends of the free space.
 const copy_placements = [Placement.lowest, :highest]
@@ -37,43 +44,63 @@ pub fn Store.owner_of(edit self, sector: Int) -> Owner? {
 pub fn Store.all_runs(edit self) -> List<Run> { @reverse_map.tree.records(edit @card) }
 
 pub fn Store.begin(edit self) {
-  if @free is not none { return }
-  var free = FreeSpace()
-  owned = @all_runs().map(run => run.sectors)
-  for gap in gaps(Range(0, @card.sector_count), owned) { free.add(gap) }
-  @free = free
+  if @index is not none { return }
+  runs = @all_runs()
+  nodes = @reverse_map.tree.addresses(edit @card)
+  var index = Index { free: FreeSpace(), spares: FreeSpace(), node_count: nodes.size }
+  owned = runs.map(run => run.sectors)
+  for gap in gaps(Range(0, @card.sector_count), owned) { index.free.add(gap) }
+  for run in runs {
+    if run.owner == :bookkeeping(:reverse_map) { index.spares.add(run.sectors) }
+  }
+
+  for sector in nodes.flat_map(node => node.sectors()) { index.spares.remove(Range.only(sector)) }
+  @index = index
 }
 
 pub fn Store.finish(edit self) {
-  for sectors in @released.take() { @free_space().add(sectors) }
-  @taken.clear()
+  for sectors in @released.take() { @indexed().free.add(sectors) }
+  for sector in @vacated.take() { @indexed().spares.add(Range.only(sector)) }
+  @is_index_changed = false
 }
 
 pub fn Store.undo(edit self, take saved: ReverseMap) {
-  for sectors in @taken.take() { @free_space().add(sectors) }
+  if @is_index_changed { @index = none }
+  @is_index_changed = false
   @released.clear()
+  @vacated.clear()
   @reverse_map = saved
 }
 
-// How many sectors will be free once the change is finished.
-pub fn Store.free_count(self) -> Int {
-  @free_space().count + @released.sum(sectors => sectors.size())
+// How many sectors will be free or spare once the change is finished.
+pub fn Store.unused_count(self) -> Int {
+  @indexed().free.count + @released.sum(sectors => sectors.size()) + @spare_count()
+}
+
+// How many sectors the shared bookkeeping has in use.
+pub fn Store.bookkeeping_count(self) -> Int { @reverse_map.bookkeeping_sectors - @spare_count() }
+
+pub fn Store.give_to_header(edit self, sector: Int) {
+  @is_index_changed = true
+  @indexed().free.remove(Range.only(sector))
+  @assign(Range.only(sector), :bookkeeping(:header))
 }
 
 pub fn Store.release(edit self, sectors: Range) {
   @released.append(@reverse_map.release(edit @card, sectors))
 }
 
-// Retires sectors, whoever owns them. A change has to do this before it releases any, while the
-// gaps in the reverse map are still exactly the free space.
+// Retires sectors, whoever owns them. A change has to do this before it releases any, or one
+// that's retired could be freed when the change is finished.
 pub fn Store.retire(edit self, ranges: [Range]) {
   require @released.is_empty()
 
+  @is_index_changed = true
   for sectors in ranges {
-    owned = @reverse_map.runs_in(edit @card, sectors).map(run => run.sectors)
-    for gap in gaps(sectors, owned) {
-      @free_space().remove(gap)
-      @taken.push(gap)
+    edit index = @indexed()
+    for sector in sectors.start..sectors.end {
+      if index.free.has(sector) { index.free.remove(Range.only(sector)) }
+      if index.spares.has(sector) { index.spares.remove(Range.only(sector)) }
     }
 
     @reverse_map.retire(edit @card, sectors)
@@ -118,7 +145,10 @@ fn write_until_refused(edit card: Card, sectors: Range, bytes: [u8]) -> Int {
 // Writes a tree's changed nodes, and returns its root. A file map gets a single copy, since the
 // reverse map can rebuild it.
 pub fn Store.save_tree<R: Record>(edit self, edit tree: Tree<R>, owner: Owner) -> Address? {
-  @release_nodes(tree.take_stale())
+  for address in tree.take_stale() {
+    for sector in address.sectors() { @release(Range.only(sector)) }
+  }
+
   tree.write(page => {
     first = @write_copy(page, owner, copy_placements[0])
     second = if owner is :file_map(_) {
@@ -141,61 +171,6 @@ fn Store.write_copy(edit self, page: [u8], owner: Owner, placement: Placement) -
   }
 }
 
-// Writes the reverse map's changed nodes, and returns its root. Saving any other tree changes this
-// one, so it comes last.
-pub fn Store.save_reverse_map(edit self) -> Address? {
-  var places = [List<Int>(), List<Int>()]
-  loop {
-    @place_reverse_map(edit places)
-    var refused = List<Int>(), written = 0
-    @reverse_map.tree.write(page => {
-      address = Address(places[0][written], places[1][written], page)
-      written += 1
-      for sector in address.sectors() {
-        if not write_sector(edit @card, sector, page) { refused.push(sector) }
-      }
-
-      address
-    })
-
-    if refused.is_empty() { return @reverse_map.tree.mark_saved() }
-    for sector in refused { @retire_refused(sector) }
-    for edit sectors in places { sectors.retain(sector => not refused.has(sector)) }
-  }
-}
-
-// Adjusts each list of places until it has exactly one sector for each changed node. Recording a
-// place may itself change, split or merge nodes, so this goes round until nothing moves.
-//
-// It ends because a saved node goes stale only once. After that, adding a place can only raise the
-// number that's needed, by an occasional split, and dropping one can only lower it.
-fn Store.place_reverse_map(edit self, edit places: [List<Int>; 2]) {
-  loop {
-    stale = @reverse_map.tree.take_stale()
-    if not stale.is_empty() {
-      @release_nodes(stale)
-      continue
-    }
-
-    needed = @reverse_map.tree.changed_count()
-    if places.find_where(sectors => sectors.size < needed) is some(side) {
-      while places[side].size < needed {
-        places[side].push(@allocate_node(:bookkeeping(:reverse_map), copy_placements[side]))
-      }
-    } else if places.find_where(sectors => sectors.size > needed) is some(side) {
-      @release(Range.only(places[side].remove(needed)))
-    } else {
-      return
-    }
-  }
-}
-
-fn Store.release_nodes(edit self, addresses: [Address]) {
-  for address in addresses {
-    for sector in address.sectors() { @release(Range.only(sector)) }
-  }
-}
-
 fn Store.allocate_node(edit self, owner: Owner, placement: Placement) -> Int {
   sectors = @allocate(1, placement)
   @assign(sectors, owner)
@@ -203,9 +178,8 @@ fn Store.allocate_node(edit self, owner: Owner, placement: Placement) -> Int {
 }
 
 fn Store.allocate(edit self, wanted: Int, placement: Placement) -> Range {
-  sectors = @free_space().allocate(wanted, placement) else fail Problem.no_space
-  @taken.push(sectors)
-  sectors
+  @is_index_changed = true
+  @indexed().free.allocate(wanted, placement) else fail Problem.no_space
 }
 
 fn Store.assign(edit self, sectors: Range, owner: Owner) {
@@ -216,4 +190,4 @@ fn Store.retire_refused(edit self, sector: Int) {
   @reverse_map.retire(edit @card, Range.only(sector))
 }
 
-fn Store.free_space(self) -> edit FreeSpace { @free else panic("a change has begun") }
+fn Store.indexed(self) -> edit Index { @index else panic("a change has begun") }

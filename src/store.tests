@@ -3,8 +3,8 @@ const start = FilePosition { file: 7, offset: 0 }
 // Sector 0 is set aside, as it is on a volume.
 fn new_store() -> Store {
   var store = Store(Card(1024), ReverseMap.open(none, 0))
-  store.assign(Range.only(0), :bookkeeping(:header))
   store.begin()
+  store.give_to_header(0)
   store
 }
 
@@ -28,10 +28,12 @@ test "a released sector isn't reused until the change is finished" {
 
 test "undoing a change gives back what it took" {
   var store = new_store()
-  saved = copy store.reverse_map
+  saved = ReverseMap.open(store.save_reverse_map(), 3)
+  store.finish()
   expect store.write_contents(start, sectors_of_ones(1024)) fails :no_space
   store.undo(saved)
-  expect store.free_count() == 1023 and store.owner_of(32) is none
+  store.begin()
+  expect store.unused_count() == 1021 and store.owner_of(32) is none
 }
 
 test "a saved reverse map records its own nodes, even when their first places are bad" {
@@ -49,8 +51,10 @@ test "a saved reverse map records its own nodes, even when their first places ar
     reads_before = store.card.reads
     runs = saved.tree.records(edit store.card)
     nodes = store.card.reads - reads_before
-    expect runs.count(run => run.owner == :bookkeeping(:reverse_map)) == 2 * nodes
-    expect runs.sum(run => run.sectors.size()) + store.free_count() == 1024
+    spares = store.spare_count()
+    expect runs.count(run => run.owner == :bookkeeping(:reverse_map)) == 2 * nodes + spares
+    expect spares <= 2 * nodes and store.indexed().node_count == nodes
+    expect runs.sum(run => run.sectors.size()) + store.indexed().free.count == 1024
   }
 
   for sector in store.card.failing_sectors() { expect store.owner_of(sector) == :retired }

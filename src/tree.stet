@@ -209,7 +209,7 @@ fn Node.merge_if_small(edit self, edit card: Card, at: Int, edit stale: List<Add
   used = @links[at].loaded().used_bytes()
   if used == 0 {
     @links.remove(at)
-  } else if used < capacity / 3 {
+  } else if used < capacity / 2 {
     for left in max(at - 1, 0)..min(at + 1, @links.size - 1) {
       if @merge_children(edit card, left, edit stale) { break }
     }

@@ -31,12 +31,8 @@ pub fn Volume.format(take card: Card) -> Volume fails Problem {
   // Carrying on from an earlier generation outranks any old header in a slot that can't be written.
   var volume = Volume.open(Header { generation: earlier.saved.generation }, earlier.unmount())
   edit store = volume.store
-  for slot in header.slots(store.card) {
-    run = Run { sectors: Range.only(slot), owner: :bookkeeping(:header) }
-    store.reverse_map.assign(edit store.card, run)
-  }
-
   store.begin()
+  for slot in header.slots(store.card) { store.give_to_header(slot) }
   store.retire(earlier_runs.filter(run => run.owner is :retired).map(run => run.sectors))
   volume.commit(volume.save_trees())
   volume
@@ -137,7 +133,7 @@ fn Volume.live_slots(edit self) -> List<Int> {
 // Even a removal needs free sectors, and removing a scattered file may rewrite nearly all of the
 // shared bookkeeping and split some of it. This is how many sectors are free beyond that.
 fn Volume.headroom(self) -> Int {
-  @store.free_count() - @store.reverse_map.bookkeeping_sectors * 5 / 4 - 8
+  @store.unused_count() - @store.bookkeeping_count() * 5 / 4 - 8
 }
 
 // The headroom that a change mustn't use. A full card still needs somewhere to move failing

@@ -61,3 +61,14 @@ test "a file that's scattered all over a full card can be removed" {
   volume.remove("/3")
   expect volume.check() == Findings {}
 }
+
+test "a small change writes few sectors, however many holes the removals have left" {
+  set_time_limit(120s)
+  var volume = Volume.format(Card(1 << 20))
+  for number in 0..4000 { volume.write("/{number}", "x") }
+  for number in 0..4000 by 20 {
+    writes = volume.card().writes
+    volume.remove("/{number}")
+    expect volume.card().writes - writes < 120
+  }
+}
