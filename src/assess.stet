@@ -18,6 +18,8 @@ pub data Impact {
 
 // Says what the sectors hold. It changes nothing, and reads no file map.
 pub fn Volume.assess(edit self, sectors: [Int]) -> Impact fails Problem {
+  claim Card.write never called
+
   var contents = Map<FileId, List<Range>>()
   var file_maps = Set<FileId>(), structures = Set<Structure>()
   for run in @runs_in(@sector_ranges(sectors)) {

@@ -14,6 +14,8 @@ pub data Findings {
 
 // Reads every copy of the bookkeeping from the card, and compares the maps. It changes nothing.
 pub fn Volume.check(edit self) -> Findings fails Problem {
+  claim Card.write never called
+
   edit card = @store.card
   var catalog = saved_catalog(@saved), reverse_map = saved_reverse_map(@saved)
   var losses = LossList.open(@saved.loss_list)

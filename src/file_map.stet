@@ -20,6 +20,9 @@ pub data Extent { offset: Int, sectors: Range }
 
 pub fn Extent.bytes(self) -> Range { Range(@offset, @offset + @sectors.size() * sector_size) }
 
+// Adding this to the offset of a byte in the file gives its position on the card.
+spec fn Extent.displacement(self) -> Int { @sectors.start * sector_size - @offset }
+
 pub Extent is Record {
   if_lost = :map_destroyed
 
@@ -42,11 +45,24 @@ pub Extent is Span {
   fn range(self) -> Range { @bytes() }
 
   fn part(self, range: Range) -> Extent {
+    claim if (range.start - @offset) % sector_size == 0 and range.size() % sector_size == 0 {
+      result.bytes() == range and result.displacement() == @displacement()
+    }
+
     first = @sectors.start + (range.start - @offset) / sector_size
     Extent { offset: range.start, sectors: Range(first, first + range.size() / sector_size) }
   }
 
   fn joined(self, next: Extent) -> Extent? {
+    claim if next.offset == @bytes().end {
+      (result is not none) == (next.displacement() == @displacement())
+    }
+
+    claim if result is some(both) {
+      both.displacement() == @displacement()
+        and both.sectors == Range(@sectors.start, next.sectors.end)
+    }
+
     if next.sectors.start != @sectors.end { return none }
     Extent { offset: @offset, sectors: Range(@sectors.start, next.sectors.end) }
   }

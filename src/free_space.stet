@@ -9,6 +9,11 @@ pub type FreeSpace {
   runs: SortedMap<Int, Int>,
   pub readonly count: Int,
 }
+  claim @runs.is_valid()
+
+spec fn FreeSpace.is_free(self, sector: Int) -> Bool {
+  any run in @runs.entries() { run.value <= sector < run.key }
+}
 
 // Which free sectors to take. With none left at or after a sector, `starting_at` takes the lowest.
 pub type Placement = lowest | highest | starting_at(Int)
@@ -22,6 +27,11 @@ pub fn FreeSpace.has(self, sector: Int) -> Bool {
 // Takes one run of up to `wanted` sectors. Returns none if no sector is free.
 pub fn FreeSpace.allocate(edit self, wanted: Int, placement: Placement) -> Range? {
   require wanted > 0
+
+  claim (result is none) == (old @runs).is_empty()
+  claim if result is some(run) {
+    0 < run.size() <= wanted and every sector in run.start..run.end { (old self).is_free(sector) }
+  }
 
   taken = try @propose(wanted, placement)
   @remove(taken)

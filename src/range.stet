@@ -43,13 +43,29 @@ pub fn whole_sectors(bytes: Range) -> Range {
 pub fn split_at_sectors(bytes: Range) -> (Range, Range, Range) {
   require 0 <= bytes.start <= bytes.end
 
+  claim result.0.start == bytes.start and result.0.end == result.1.start
+  claim result.1.end == result.2.start and result.2.end == bytes.end
+  claim result.1.size() == 0
+    or (result.1.start % sector_size == 0 and result.1.end % sector_size == 0)
+  claim result.1.size() >= 0 and is_within_a_sector(result.0) and is_within_a_sector(result.2)
+
   first = min(bytes.start.round_up(sector_size), bytes.end)
   second = max(bytes.end - bytes.end % sector_size, first)
   (Range(bytes.start, first), Range(first, second), Range(second, bytes.end))
 }
 
+spec fn is_within_a_sector(bytes: Range) -> Bool {
+  bytes.start <= bytes.end <= bytes.start - bytes.start % sector_size + sector_size
+}
+
 // Returns what's left of `whole` without `parts`, which are inside it, in order and don't overlap.
 pub fn gaps(whole: Range, parts: [Range]) -> List<Range> {
+  claim if are_ordered(parts) {
+    every gap in result {
+      every part in parts { gap.end <= part.start or part.end <= gap.start }
+    }
+  }
+
   var found = List<Range>(), start = whole.start
   for part in parts {
     if start < part.start { found.push(Range(start, part.start)) }
@@ -58,6 +74,13 @@ pub fn gaps(whole: Range, parts: [Range]) -> List<Range> {
 
   if start < whole.end { found.push(Range(start, whole.end)) }
   found
+}
+
+spec fn are_ordered(parts: [Range]) -> Bool {
+  every later in 0..parts.size {
+    parts[later].start <= parts[later].end
+      and every earlier in 0..later { parts[earlier].end <= parts[later].start }
+  }
 }
 
 test gaps {

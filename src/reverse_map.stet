@@ -23,6 +23,16 @@ pub fn Run.owner_at(self, sector: Int) -> Owner {
   })
 }
 
+// Whether two runs would give any one sector the same owner, and the same offset in a file.
+spec fn Run.agrees_with(self, other: Run) -> Bool {
+  if @owner is :contents(ours) and other.owner is :contents(theirs) {
+    ours.file == theirs.file
+      and ours.offset - theirs.offset == (@sectors.start - other.sectors.start) * sector_size
+  } else {
+    @owner == other.owner
+  }
+}
+
 pub Run is Record {
   if_lost = :bookkeeping_lost(:reverse_map)
 
@@ -63,10 +73,20 @@ pub Run is Record {
 pub Run is Span {
   fn range(self) -> Range { @sectors }
 
-  fn part(self, range: Range) -> Run { Run { sectors: range, owner: @owner_at(range.start) } }
+  fn part(self, range: Range) -> Run {
+    claim result.sectors == range and result.agrees_with(self)
+
+    Run { sectors: range, owner: @owner_at(range.start) }
+  }
 
   // Nodes keep a record for each sector, so that releasing one never has to add a record.
   fn joined(self, next: Run) -> Run? {
+    claim if result is some(both) {
+      both.sectors == Range(@sectors.start, next.sectors.end)
+        and both.agrees_with(self)
+        and both.agrees_with(next)
+    }
+
     if @owner is :file_map(_) | :bookkeeping(_) { return none }
     both = Run { sectors: Range(@sectors.start, next.sectors.end), owner: @owner }
     if both.owner_at(next.sectors.start) == next.owner { both } else { none }
