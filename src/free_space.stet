@@ -10,6 +10,12 @@ pub type FreeSpace {
   pub readonly count: Int,
 }
   claim @runs.is_valid()
+  claim every run in @runs.entries() { run.value < run.key }
+  claim every run in @runs.entries() {
+    every later in @runs.entries() {
+      if run.key < later.key { run.key <= later.value }
+    }
+  }
 
 spec fn FreeSpace.is_free(self, sector: Int) -> Bool {
   any run in @runs.entries() { run.value <= sector < run.key }
@@ -31,6 +37,11 @@ pub fn FreeSpace.allocate(edit self, wanted: Int, placement: Placement) -> Range
   claim (result is none) == (old @runs).is_empty()
   claim if result is some(run) {
     0 < run.size() <= wanted and every sector in run.start..run.end { (old self).is_free(sector) }
+  }
+
+  claim every sector: Int {
+    @is_free(sector)
+      == ((old self).is_free(sector) and not (result is some(run) and run.has(sector)))
   }
 
   taken = try @propose(wanted, placement)
@@ -59,6 +70,10 @@ fn FreeSpace.choose_run(self, placement: Placement) -> Range? {
 pub fn FreeSpace.remove(edit self, sectors: Range) {
   require not sectors.is_empty()
 
+  claim every sector: Int {
+    @is_free(sector) == ((old self).is_free(sector) and not sectors.has(sector))
+  }
+
   run = @run_ending_after(sectors.start) else panic("the sectors aren't free")
   if sectors.start < run.start or run.end < sectors.end { panic("the sectors aren't free") }
 
@@ -70,6 +85,10 @@ pub fn FreeSpace.remove(edit self, sectors: Range) {
 // Gives back sectors, none of which may be free already.
 pub fn FreeSpace.add(edit self, sectors: Range) {
   require not sectors.is_empty()
+
+  claim every sector: Int {
+    @is_free(sector) == ((old self).is_free(sector) or sectors.has(sector))
+  }
 
   var end = sectors.end
   if @run_ending_after(sectors.start) is some(next) {
@@ -83,6 +102,15 @@ pub fn FreeSpace.add(edit self, sectors: Range) {
 }
 
 fn FreeSpace.run_ending_after(self, sector: Int) -> Range? {
+  claim if result is some(found) {
+    sector < found.end
+      and any run in @runs.entries() { run.key == found.end and run.value == found.start }
+  }
+
+  claim every run in @runs.entries() {
+    if sector < run.key { result is some(found) and found.end <= run.key }
+  }
+
   var later = @runs.iter().greater_than(sector)
   entry = try later.next()
   Range(entry.value, entry.key)
