@@ -1,5 +1,7 @@
 // A copy-on-write B+ tree on the card. Edits stay in memory until the changed nodes are written to
 // new sectors, so the saved tree is never disturbed. The caller finds those sectors.
+//
+// A link has its child's checksum, so damage can't make a cycle for a walk to get stuck in.
 
 part node
 
@@ -128,6 +130,7 @@ fn Node.count_up_to(self, key: TreeKey) -> Int {
   @records.partition_point(record => record.key() <= key)
 }
 
+// allow(may-not-terminate): It goes down one level with each call.
 fn Link.floor(edit self, edit card: Card, key: TreeKey) -> R? {
   @load(edit card)
   edit node = @loaded()
@@ -135,6 +138,7 @@ fn Link.floor(edit self, edit card: Card, key: TreeKey) -> R? {
   node.links[node.child_for(key)].floor(edit card, key)
 }
 
+// allow(may-not-terminate): It goes down one level with each call.
 fn Link.scan(edit self, edit card: Card, low: TreeKey, high: TreeKey, edit found: List<R>) {
   @load(edit card)
   edit node = @loaded()
@@ -152,6 +156,7 @@ fn Link.scan(edit self, edit card: Card, low: TreeKey, high: TreeKey, edit found
 }
 
 // This may leave the node overfull, for its parent to split.
+// allow(may-not-terminate): It goes down one level with each call.
 fn Link.put(edit self, edit card: Card, take record: R, edit stale: List<Address>) {
   @begin_change(edit card, edit stale)
   edit node = @loaded()
@@ -175,6 +180,7 @@ fn Link.put(edit self, edit card: Card, take record: R, edit stale: List<Address
 
 // Halves the node until it fits in a sector, and returns links to the parts that were cut off.
 // Records differ in size, so a half may have to be split again.
+// allow(may-not-terminate): Each call has half of the entries, and any one entry fits.
 fn Link.split_overflow(edit self) -> List<Link<R>> {
   edit node = @loaded()
   var siblings = List<Link<R>>()
@@ -190,6 +196,7 @@ fn Link.split_overflow(edit self) -> List<Link<R>> {
 }
 
 // This may leave the node empty, for its parent to drop.
+// allow(may-not-terminate): It goes down one level with each call.
 fn Link.remove(edit self, edit card: Card, key: TreeKey, edit stale: List<Address>) {
   @begin_change(edit card, edit stale)
   edit node = @loaded()
@@ -229,6 +236,7 @@ fn Node.merge_children(edit self, edit card: Card, left: Int, edit stale: List<A
   true
 }
 
+// allow(may-not-terminate): It goes down one level with each call.
 fn Link.move_off(edit self, edit card: Card, sectors: Set<Int>, edit stale: List<Address>) {
   @load(edit card)
   has_branches = @loaded().level > 1  // A leaf only has to be read if it's hit.
@@ -245,6 +253,7 @@ fn Link.is_saved_in(self, sectors: Set<Int>) -> Bool {
   @address is some(address) and (sectors.has(address.first) or sectors.has(address.second))
 }
 
+// allow(may-not-terminate): It goes down one level with each call.
 fn Link.collect_addresses(edit self, edit card: Card, edit found: List<Address>) {
   @load(edit card)
   found.push(@saved_address())
@@ -255,12 +264,14 @@ fn Link.changed_count(self) -> Int {
   if @is_changed { 1 + @loaded().links.sum(link => link.changed_count()) } else { 0 }
 }
 
+// allow(may-not-terminate): It goes down one level with each call.
 fn Link.write<R: Record, E>(edit self, store: fn([u8]) -> Address fails E) fails E {
   if not @is_changed { return }
   for edit link in @loaded().links { link.write(store) }
   @address = store(@loaded().encode())
 }
 
+// allow(may-not-terminate): It goes down one level with each call.
 fn Link.mark_saved(edit self) {
   if not @is_changed { return }
   for edit link in @loaded().links { link.mark_saved() }
