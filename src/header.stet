@@ -16,12 +16,18 @@ const checksum_at = sector_size - 4
 pub data Header {
   // Counts the changes, to tell which copy is the newest.
   generation: u64,
+  sector_count: u32,
   bookkeeping_sectors: u32 = 0,
   reverse_map: Address? = none,
   last_id: FileId = 0,
   catalog: Address? = none,
   name_index: Address? = none,
   loss_list: Address? = none,
+}
+
+// A header with no trees.
+pub fn Header.blank(card: Card, generation: u64) -> Header {
+  Header { generation, sector_count: u32(card.sector_count) }
 }
 
 pub fn slots(card: Card) -> List<Int> {
@@ -46,6 +52,7 @@ pub fn Header.refresh(self, edit card: Card, live_slots: [Int]) {
   var page = [u8(0); sector_size]
   behind =
     live_slots.filter(slot => not read_sector(edit card, slot, edit page) or page != expected)
+  if behind.size == live_slots.size { fail Problem.wrong_card }
   failed = behind.count(slot => not write_sector(edit card, slot, expected))
 
   // With only one copy, a power cut while it's being replaced would lose the whole volume.
@@ -71,6 +78,7 @@ pub fn Header.commit(self, edit card: Card, live_slots: [Int]) {
 fn Header.encode(self) -> List<u8> {
   var page = copy magic.bytes
   page.put_le64(@generation)
+  page.put_le32(@sector_count)
   page.put_le32(@bookkeeping_sectors)
   encode_address(@reverse_map, edit page)
   page.put_le32(@last_id)
@@ -87,6 +95,7 @@ fn decode(page: [u8; sector_size]) -> Header? {
   var input = cursor.new(try page.strip_prefix(magic))
   Header {
     generation: input.le64(),
+    sector_count: input.le32(),
     bookkeeping_sectors: input.le32(),
     reverse_map: decode_address(edit input),
     last_id: input.le32(),

@@ -5,6 +5,7 @@ import ./range { Range }
 
 pub type Problem =
   | not_formatted
+  | wrong_card
   | no_such_sector(Int)
   | bad_path(Text)
   | not_found(Text)
@@ -29,6 +30,7 @@ Problem is Shown {
   fn text(self) -> Text {
     match self {
       :not_formatted => "the card has no readable header"
+      :wrong_card => "this isn't the card that the volume was made on"
       :no_such_sector(sector) => "the card has no sector {sector}"
       :bad_path(path) => "{path} isn't a path that a file or a folder can have"
       :not_found(path) => "{path} doesn't exist"

@@ -25,11 +25,13 @@ type Purpose = growth | repair | removal
 // Makes an empty volume, in place of whatever the card held. Retired sectors stay retired, unless
 // the reverse map that recorded them is lost.
 pub fn Volume.format(take card: Card) -> Volume fails Problem {
-  var earlier = Volume.open(header.read_newest(edit card) else Header { generation: 0 }, card)
-  earlier_runs = earlier.store.all_runs() catch :bookkeeping_lost(_) { [] }
+  newest = header.read_newest(edit card) else Header.blank(card, 0)
+  whole_card = Range(0, card.sector_count)
+  var earlier = Volume.open(newest, card)
+  earlier_runs = earlier.runs_in([whole_card]) catch :bookkeeping_lost(_) { [] }
 
   // Carrying on from an earlier generation outranks any old header in a slot that can't be written.
-  var volume = Volume.open(Header { generation: earlier.saved.generation }, earlier.unmount())
+  var volume = Volume.open(Header.blank(earlier.card(), newest.generation), earlier.unmount())
   edit store = volume.store
   store.begin()
   for slot in header.slots(store.card) { store.give_to_header(slot) }
@@ -40,6 +42,9 @@ pub fn Volume.format(take card: Card) -> Volume fails Problem {
 
 pub fn Volume.mount(take card: Card) -> Volume fails Problem {
   saved = header.read_newest(edit card) else fail :not_formatted
+
+  // The header slots depend on the card's size, so on another card they'd overwrite files.
+  if saved.sector_count != card.sector_count { fail :wrong_card }
   Volume.open(saved, card)
 }
 
@@ -106,7 +111,7 @@ fn Volume.change<T>(edit self, purpose: Purpose, work: fn(edit Volume) -> T fail
 
 // Returns the header that would commit the trees.
 fn Volume.save_trees(edit self) -> Header {
-  var next = Header { generation: @saved.generation + 1, last_id: @catalog.last_id }
+  var next = Header { ..@saved, generation: @saved.generation + 1, last_id: @catalog.last_id }
   next.catalog = @store.save_tree(edit @catalog.entries, :bookkeeping(:catalog))
   next.name_index = @store.save_tree(edit @catalog.children, :bookkeeping(:name_index))
   next.loss_list = @store.save_tree(edit @losses.tree, :bookkeeping(:loss_list))

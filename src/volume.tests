@@ -45,3 +45,29 @@ test "formatting outranks an old header that can't be overwritten" {
   formatted = Volume.format(volume.unmount())
   expect remounted(formatted).saved == formatted.saved
 }
+
+test "a volume that's copied to a card of another size is refused, and can be formatted over" {
+  var original = Volume.format(Card(256)).unmount(), page = [u8(0); sector_size]
+  var other = Card(each(128, 512))
+  for sector in 0..min(other.sector_count, 256) {
+    original.read(sector, edit page)
+    other.write(sector, page)
+  }
+
+  expect Volume.mount(other) fails :wrong_card
+  expect Volume.mount(Volume.format(other).unmount()) succeeds
+}
+
+test "nothing is written to a card that's swapped in under a volume" {
+  var volume = Volume.format(Card(128))
+  volume.card() = Card(128)
+  expect volume.write("/a", "x") fails :wrong_card
+  expect volume.card().writes == 0
+}
+
+test "a change fails if no header can be written" {
+  var volume = Volume.format(Card(128))
+  for slot in 0..128 by 16 { volume.card().damage(slot, :weak) }
+  expect volume.write("/a", "x") fails :worn_out
+  expect volume.info("/a") is none and volume.check().disagreements.is_empty()
+}
