@@ -56,6 +56,7 @@ pub fn Volume.card(self) -> edit Card { @store.card }
 // Finds a sector's owner, by one search of the reverse map. Returns none if the sector is free.
 pub fn Volume.owner_of(edit self, sector: Int) -> Owner? fails Problem {
   claim Tree.floor.calls.size <= 1
+  claim Tree.scan never called
 
   if not @store.card.has_sector(sector) { fail :no_such_sector(sector) }
   @store.owner_of(sector)
