@@ -6,7 +6,8 @@
   Bookkeeping has checksums anyway. The contents of files don't.
 - **What if the reverse map itself is hit?** SPEC.md only asks to rebuild file maps. We keep two
   copies of the reverse map and of the other shared bookkeeping, and mend one from the other.
-  If both copies of a node are lost, the calls that need it fail.
+  If both copies of a node are lost, the calls that need it fail with `:bookkeeping_lost`. Files
+  can still be read without the reverse map.
 
 ## Rules that must always hold
 1. The forward and reverse maps agree exactly after every completed call.
@@ -15,4 +16,22 @@
    file stays readable.
 4. A repair loses nothing that could still be read, and a rebuilt file map gives back the same file.
 5. Finding a sector's owner takes one tree search.
-6. A call that fails, or that a power cut interrupts, leaves every file as it was.
+6. A change happens wholly or not at all, even if the power is cut. If it fails, it didn't happen.
+
+## Other rules
+- A path starts at the top folder, with or without a `/`. Names are compared byte for byte, have at
+  most 255 bytes, and can't be `.` or `..`. `rename` never replaces anything.
+- A card has 128 to 2^32 - 1 sectors, and a file has at most 2 TiB. Gaps in a file take no room and
+  read as zeros. `read` puts the whole file in memory, gaps included.
+- Writing over lost bytes, or cutting them off, clears just those bytes from the list of losses.
+- A read never retires anything. A call that needs a dead sector's contents fails with
+  `:dead_sector` until the caller retires it.
+- A sector that refuses a write is retired as part of that change, unless it's a header's.
+- `retire` rebuilds any destroyed map that it needs, and `remove` works without the map.
+- A file that's replaced needs room for both its old and its new contents.
+- New data leaves room for removals, and 16 sectors plus 1/128 of the card for repairs. Once bad
+  sectors have used that up, a repair fails with `:no_space` until something is removed.
+- The reverse map keeps spare sectors for its nodes, and counts as their owner.
+- With fewer than two working headers, a volume can only be read. If every current header dies,
+  `mount` may find an old one in a weak or retired slot, and can't tell that it's out of date.
+- A volume can't be mounted on a card of another size. Copy its files instead.
