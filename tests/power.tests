@@ -1,43 +1,133 @@
-import sectorfs { Volume }
-import ./helpers { photo, remounted, sectors_of, van }
+import sectorfs { Info, Problem, Range, Volume, sector_size }
+import ./helpers { door_bytes, photo, remounted, sectors_of, sectors_where, van }
 
-type Call = create | replace | patch | rename | remove | rebuild | retire
+const door = "/van/door.jpg"
+
+type Call =
+  | create
+  | replace
+  | patch
+  | shrink
+  | grow
+  | make_folder
+  | rename
+  | remove
+  | rebuild
+  | retire
 
 fn make(edit volume: Volume, call: Call, sectors: [Int]) {
   match call {
     :create => volume.write("/van/new.jpg", photo(1500))
-    :replace => volume.write("/van/door.jpg", photo(1500))
-    :patch => volume.write_at("/van/door.jpg", 100, photo(1500))
-    :rename => volume.rename("/van/door.jpg", "/van/gate.jpg")
-    :remove => volume.remove("/van/door.jpg")
-    :rebuild => volume.rebuild_map("/van/door.jpg")
+    :replace => volume.write(door, photo(1500))
+    :patch => volume.write_at(door, 100, photo(1500))
+    :shrink => volume.resize(door, 1500)
+    :grow => volume.resize(door, 9000)
+    :make_folder => volume.make_folder("/van/monday")
+    :rename => volume.rename(door, "/van/gate.jpg")
+    :remove => volume.remove(door)
+    :rebuild => volume.rebuild_map(door)
     :retire => _ = volume.retire(sectors)
   }
 }
 
-fn saved_files(volume: Volume) -> List<(Text, List<u8>)> {
+// All that a user can see of a volume.
+data View { files: List<FileView>, retired: List<Int> }
+data FileView { info: Info, lost: List<Range> = [], sectors: List<Reading> = [] }
+type Reading = bytes(List<u8>) | refused(Problem)
+
+fn view(edit volume: Volume) -> View {
+  expect volume.check().disagreements.is_empty()
+  View {
+    files: volume.list("/van").map(info => file_view(edit volume, info)),
+    retired: sectors_where(edit volume, owner => owner is :retired),
+  }
+}
+
+fn file_view(edit volume: Volume, info: Info) -> FileView {
+  if info.kind is :folder { return FileView { info } }
+  path = "/van/{info.name}"
+  var file = FileView { info, lost: volume.lost_ranges(path) }
+  for offset in 0..info.size by sector_size {
+    reading = Reading.bytes(volume.read_at(path, offset, sector_size)) catch problem {
+      Reading.refused(problem)
+    }
+
+    file.sectors.push(reading)
+  }
+
+  file
+}
+
+fn saved_view(volume: Volume) -> View {
   var saved = remounted(volume)
-  expect saved.check().disagreements.is_empty()
-  saved.list("/van").map(info => (info.name, saved.read("/van/{info.name}")))
+  view(edit saved)
+}
+
+// Cuts the power at each of the call's writes. A call that failed has to work when it's repeated.
+fn expect_all_or_nothing(start: Volume, call: Call, sectors: [Int]) {
+  var finished = copy start
+  make(edit finished, call, sectors)
+  (before, after) = (saved_view(start), saved_view(finished))
+  var failures = 0
+  for writes in 0..finished.card().writes - start.card().writes {
+    var volume = copy start, is_done = true
+    volume.card().cut_power_after(writes)
+    make(edit volume, call, sectors) catch :no_power { is_done = false }
+    volume.card().restore_power()
+    if not is_done {
+      failures += 1
+      expect saved_view(volume) == before and view(edit volume) == before
+      make(edit volume, call, sectors)
+    }
+
+    expect saved_view(volume) == after and view(edit volume) == after
+  }
+
+  expect failures > 0
+}
+
+// Bytes 1024..2048 of the photo are lost.
+fn with_loss() -> Volume {
+  var volume = van()
+  dead = copy sectors_of(edit volume, 2)[2..4]
+  for sector in dead { volume.card().damage(sector, :dead) }
+  _ = volume.retire(dead)
+  volume
 }
 
 test "a power cut at any write leaves a call either done or not begun" {
-  call = each(Call.all)
-  var start = van(), finished = van()
+  var start = if each(false, true) { with_loss() } else { van() }
   sectors = sectors_of(edit start, 2)
-  make(edit finished, call, sectors)
-  for writes in 0..finished.card().writes - start.card().writes {
-    var volume = copy start, expected = saved_files(finished)
-    volume.card().cut_power_after(writes)
-    make(edit volume, call, sectors) catch :no_power { expected = saved_files(start) }
-    volume.card().restore_power()
-    expect saved_files(volume) == expected
+  expect_all_or_nothing(start, each(Call.all), sectors)
+}
+
+test "a power cut while a loss is recorded never turns lost bytes into zeros" {
+  var start = with_loss()
+  contents = sectors_of(edit start, 2)
+  others = sectors_where(edit start, owner => owner is :file_map(2) | :bookkeeping(:loss_list))
+  var failing = [contents[2], contents[7]].list()
+  if each(false, true) { failing.extend(others[..2]) }
+  for sector in failing { start.card().damage(sector, :dead) }
+  start.card().damage(contents[0], :weak)
+  failing.push(contents[0])
+
+  expect_all_or_nothing(remounted(start), :retire, failing)
+  expect start.retire(failing).lost == [door_bytes(2048, 2560), door_bytes(4608, 5000)]
+  expect start.lost_ranges(door) == [Range(1024, 2560), Range(4608, 5000)]
+}
+
+test "a power cut while a destroyed map is rebuilt leaves it destroyed or whole" {
+  var start = with_loss()
+  for sector in sectors_where(edit start, owner => owner == :file_map(2)) {
+    start.card().damage(sector, :dead)
   }
+
+  expect_all_or_nothing(start, each(Call.rebuild, :remove), [])
 }
 
 test "headers that a power cut left behind never lead to reused sectors" {
   var start = van(), finished = van()
-  before = saved_files(start)
+  before = saved_view(start)
   finished.remove("/van/door.jpg")
 
   // Of the eight headers, only the first gets written.
@@ -52,5 +142,5 @@ test "headers that a power cut left behind never lead to reused sectors" {
   expect volume.write("/van/new.jpg", photo(20 * 512)) fails :no_power
   volume.card().restore_power()
   volume.card().damage(0, :dead)
-  expect saved_files(volume) == if later_writes == 0 { before } else { saved_files(finished) }
+  expect saved_view(volume) == if later_writes == 0 { before } else { saved_view(finished) }
 }
