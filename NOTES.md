@@ -17,6 +17,7 @@
 4. A repair loses nothing that could still be read, and a rebuilt file map gives back the same file.
 5. Finding a sector's owner takes one tree search.
 6. A change happens wholly or not at all, even if the power is cut. If it fails, it didn't happen.
+7. A read returns the bytes that the file holds, or fails. Only `mount_lossy` gives that up.
 
 ## Other rules
 - A path starts at the top folder, with or without a `/`. Names are compared byte for byte, have at
@@ -32,6 +33,7 @@
 - New data leaves room for removals, and 16 sectors plus 1/128 of the card for repairs. Once bad
   sectors have used that up, a repair fails with `:no_space` until something is removed.
 - The reverse map keeps spare sectors for its nodes, and counts as their owner.
-- With fewer than two working headers, a volume can only be read. If every current header dies,
-  `mount` may find an old one in a weak or retired slot, and can't tell that it's out of date.
+- With fewer than two sound headers, a volume can only be read, and `retire` won't leave it so.
+- If only weak slots have a header, and another slot may have had a newer one, `mount` fails with
+  `:header_lost`. `mount_lossy` opens such a card for reading, and may then return wrong bytes.
 - A volume can't be mounted on a card of another size. Copy its files instead.

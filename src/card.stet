@@ -75,6 +75,9 @@ pub fn Card.damage(edit self, sector: Int, fault: Fault) {
   if @faults.get(sector) is not some(:dead) { @faults[sector] = fault }
 }
 
+// Whether the sector is neither weak nor dead.
+pub fn Card.is_sound(self, sector: Int) -> Bool { @has_sector(sector) and not @faults.has(sector) }
+
 // The card's health report: its weak and dead sectors, in order.
 pub fn Card.failing_sectors(self) -> List<Int> { @faults.keys().sorted() }
 

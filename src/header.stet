@@ -1,5 +1,8 @@
 // The header leads to everything else on the card, so writing one is what commits a change. It has
 // to be found without a map, so it has a copy in each of several fixed slots.
+//
+// An old header leads to sectors that may have been reused. A slot that's sound never has one: it
+// gets every new header until it's retired, and then it's cleared.
 
 import crc
 import cursor
@@ -10,6 +13,7 @@ import ./sector_io { read_sector, write_sector }
 import ./tree { Address, decode_address, encode_address }
 
 const magic = "sectorfs1"
+const cleared_mark = "sectorfs: cleared"
 const slot_count = 8
 const checksum_at = sector_size - 4
 
@@ -34,15 +38,41 @@ pub fn slots(card: Card) -> List<Int> {
   List.filled_by(slot_count, slot => slot * card.sector_count / slot_count)
 }
 
-pub fn read_newest(edit card: Card) -> Header? {
-  var found = List<Header>(), page = [u8(0); sector_size]
+// What the slots hold.
+pub data Search {
+  newest: Header? = none,
+  // Whether a sound slot has a header. If so, nothing that `newest` leads to has been reused.
+  is_confirmed: Bool = false,
+  has_cleared_slot: Bool = false,
+  without_header: List<Int> = [],
+}
+
+pub fn search(edit card: Card) -> Search {
+  var found = Search {}, page = [u8(0); sector_size]
   for slot in slots(card) {
-    if not read_sector(edit card, slot, edit page) { continue }
-    header = decode(page) catch _ { panic("a header fits in a sector") }
-    found.push(header else continue)
+    is_read = read_sector(edit card, slot, edit page)
+    if is_read and decode(page) is some(header) {
+      if card.is_sound(slot) { found.is_confirmed = true }
+      if header.generation > (found.newest?.generation else 0) { found.newest = header }
+    } else {
+      if is_read and page.starts_with(cleared_mark) { found.has_cleared_slot = true }
+      found.without_header.push(slot)
+    }
   }
 
-  found.max_by(header => header.generation)
+  found
+}
+
+// With only one sound slot, a power cut while it's being written would leave no header to trust.
+pub fn require_two_sound(card: Card, live_slots: [Int]) {
+  if live_slots.count(slot => card.is_sound(slot)) < 2 { fail Problem.worn_out }
+}
+
+// Removes the headers from slots that are about to be retired.
+pub fn clear(edit card: Card, leaving_slots: [Int]) {
+  var page = copy cleared_mark.bytes
+  page.grow_to(sector_size, 0)
+  for slot in leaving_slots { _ = write_sector(edit card, slot, page) }
 }
 
 // Brings any slot that a power cut left behind up to date. That has to come before a change, which
@@ -53,10 +83,7 @@ pub fn Header.refresh(self, edit card: Card, live_slots: [Int]) {
   behind =
     live_slots.filter(slot => not read_sector(edit card, slot, edit page) or page != expected)
   if behind.size == live_slots.size { fail Problem.wrong_card }
-  failed = behind.count(slot => not write_sector(edit card, slot, expected))
-
-  // With only one copy, a power cut while it's being replaced would lose the whole volume.
-  if live_slots.size - failed < 2 { fail Problem.worn_out }
+  for slot in behind { _ = write_sector(edit card, slot, expected) }
 }
 
 // The change is committed as soon as one slot has the header, whatever happens to the others.
@@ -92,7 +119,11 @@ fn Header.encode(self) -> List<u8> {
 
 fn decode(page: [u8; sector_size]) -> Header? {
   if crc.crc32c(0, page[..checksum_at]) != page.load_le32(checksum_at) { return none }
-  var input = cursor.new(try page.strip_prefix(magic))
+  decode_fields(try page.strip_prefix(magic)) catch _ { panic("a header fits in a sector") }
+}
+
+fn decode_fields(fields: [u8]) -> Header {
+  var input = cursor.new(fields)
   Header {
     generation: input.le64(),
     sector_count: input.le32(),

@@ -6,6 +6,8 @@ import ./range { Range }
 pub type Problem =
   | not_formatted
   | wrong_card
+  // A slot that can't be read may have had a newer header than any that's left.
+  | header_lost
   | no_such_sector(Int)
   | bad_path(Text)
   | not_found(Text)
@@ -31,6 +33,7 @@ Problem is Shown {
     match self {
       :not_formatted => "the card has no readable header"
       :wrong_card => "this isn't the card that the volume was made on"
+      :header_lost => "the card's newest header may be lost"
       :no_such_sector(sector) => "the card has no sector {sector}"
       :bad_path(path) => "{path} isn't a path that a file or a folder can have"
       :not_found(path) => "{path} doesn't exist"

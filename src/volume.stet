@@ -6,7 +6,7 @@ part folders, files, assess, repair, check
 import ./card { Card, sector_size }
 import ./catalog { Catalog, Child, Entry, Kind }
 import ./file_map { Extent, FileMap, max_file_size }
-import ./header { Header }
+import ./header { Header, Search }
 import ./loss_list { LossList }
 import ./owner { FileId, FilePosition, Owner, Structure }
 import ./problem { Problem }
@@ -17,7 +17,14 @@ import ./store { Store }
 import ./tree { Record, Tree }
 
 // Even the calls that only read take `edit self`, since they keep the nodes that they've read.
-pub type Volume { store: Store, catalog: Catalog, losses: LossList, saved: Header }
+pub type Volume {
+  store: Store,
+  catalog: Catalog,
+  losses: LossList,
+  saved: Header,
+  // Whether `saved` may be out of date, in which case nothing can be changed.
+  is_in_doubt: Bool = false,
+}
 
 // What a change is for, which decides how much free space it has to leave.
 type Purpose = growth | repair | removal
@@ -25,7 +32,7 @@ type Purpose = growth | repair | removal
 // Makes an empty volume, in place of whatever the card held. Retired sectors stay retired, unless
 // the reverse map that recorded them is lost.
 pub fn Volume.format(take card: Card) -> Volume fails Problem {
-  newest = header.read_newest(edit card) else Header.blank(card, 0)
+  newest = header.search(edit card).newest else Header.blank(card, 0)
   whole_card = Range(0, card.sector_count)
   var earlier = Volume.open(newest, card)
   earlier_runs = earlier.runs_in([whole_card]) catch :bookkeeping_lost(_) { [] }
@@ -36,16 +43,35 @@ pub fn Volume.format(take card: Card) -> Volume fails Problem {
   store.begin()
   for slot in header.slots(store.card) { store.give_to_header(slot) }
   store.retire(earlier_runs.filter(run => run.owner is :retired).map(run => run.sectors))
-  volume.commit(volume.save_trees())
+  volume.commit(volume.save_trees(), [])
   volume
 }
 
+// Fails with `:header_lost` if the newest header that can be read may be out of date.
 pub fn Volume.mount(take card: Card) -> Volume fails Problem {
-  saved = header.read_newest(edit card) else fail :not_formatted
+  volume = Volume.mount_lossy(card)
+  if volume.is_in_doubt { fail :header_lost }
+  volume
+}
+
+// Like `mount`, but it accepts a header that may be out of date, as a last resort. The volume can
+// then only be read, and a read may return bytes that the file never held.
+pub fn Volume.mount_lossy(take card: Card) -> Volume fails Problem {
+  found = header.search(edit card)
+  saved = found.newest else fail if found.has_cleared_slot { :header_lost } else { :not_formatted }
 
   // The header slots depend on the card's size, so on another card they'd overwrite files.
   if saved.sector_count != card.sector_count { fail :wrong_card }
-  Volume.open(saved, card)
+  var volume = Volume.open(saved, card)
+  volume.is_in_doubt = volume.may_have_newer_header(found)
+  volume
+}
+
+fn Volume.may_have_newer_header(edit self, found: Search) -> Bool {
+  if found.is_confirmed { return false }
+  found.without_header.any(slot => @store.owner_of(slot) != :retired) catch :bookkeeping_lost(_) {
+    true
+  }
 }
 
 pub fn Volume.unmount(take self) -> Card { take @store.card }
@@ -91,8 +117,10 @@ fn saved_catalog(saved: Header) -> Catalog {
 
 // Runs `work` and commits what it did, or else undoes all of it.
 fn Volume.change<T>(edit self, purpose: Purpose, work: fn(edit Volume) -> T fails Problem) -> T {
+  if @is_in_doubt { fail Problem.header_lost }
   @store.begin()
   live_slots = @live_slots()
+  header.require_two_sound(@store.card, live_slots)
   @saved.refresh(edit @store.card, live_slots)
   headroom_before = @headroom()
   {
@@ -102,7 +130,7 @@ fn Volume.change<T>(edit self, purpose: Purpose, work: fn(edit Volume) -> T fail
       fail Problem.no_space
     }
 
-    @commit(next)
+    @commit(next, live_slots)
     outcome
   } catch problem {
     @undo()
@@ -121,8 +149,11 @@ fn Volume.save_trees(edit self) -> Header {
   next
 }
 
-fn Volume.commit(edit self, next: Header) {
+// `earlier_slots` are the ones that were live when the change began.
+fn Volume.commit(edit self, next: Header, earlier_slots: [Int]) {
   live_slots = @live_slots()
+  header.require_two_sound(@store.card, live_slots)
+  header.clear(edit @store.card, earlier_slots.filter(slot => not live_slots.has(slot)))
   next.commit(edit @store.card, live_slots)
   @saved = next
   @store.finish()

@@ -116,6 +116,10 @@ test "a power cut while a loss is recorded never turns lost bytes into zeros" {
   expect start.lost_ranges(door) == [Range(1024, 2560), Range(4608, 5000)]
 }
 
+test "a power cut while headers are retired leaves enough of them" {
+  expect_all_or_nothing(van(), :retire, [0, 128, 384, 512, 768, 896])
+}
+
 test "a power cut while a destroyed map is rebuilt leaves it destroyed or whole" {
   var start = with_loss()
   for sector in sectors_where(edit start, owner => owner == :file_map(2)) {

@@ -1,0 +1,94 @@
+// A slot that's weak or retired stops getting new headers. An old one that's left there leads to
+// sectors that have since been reused, and the contents of files have no checksums to show it.
+
+import sectorfs { Card, Fault, Findings, Volume }
+import ./helpers { photo, remounted, van }
+
+const door = "/van/door.jpg"
+
+// Where a card of 1024 sectors has its headers.
+const slots = [0, 128, 256, 384, 512, 640, 768, 896]
+
+type Neglect = weak | retired | weak_and_retired
+
+fn damage(edit volume: Volume, sectors: [Int], fault: Fault) {
+  for sector in sectors { volume.card().damage(sector, fault) }
+}
+
+// Each rewrite goes in the sectors that the one before it gave up.
+fn rewrite_files(edit volume: Volume, times: Int) {
+  for time in 0..times {
+    volume.write(["/van/name.sig", door][time % 2], photo(600 + time))
+  }
+}
+
+test "a volume isn't mounted from a header that was left behind" {
+  var volume = van()
+  left_behind = each(slots)
+  neglect = each(Neglect.all)
+  if neglect is not :retired { volume.card().damage(left_behind, :weak) }
+  if neglect is not :weak { _ = volume.retire([left_behind]) }
+  rewrite_files(edit volume, each(1, 2, 5))
+  expect remounted(volume).list("/van") == volume.list("/van")
+
+  damage(edit volume, slots.filter(slot => slot != left_behind), :dead)
+  expect remounted(volume) fails :header_lost
+}
+
+test "one newer header that dies is enough to cast doubt on an older one" {
+  var volume = van()
+  damage(edit volume, slots[2..], :weak)
+  rewrite_files(edit volume, 3)
+  volume.card().damage(slots[0], :weak)
+  volume.card().damage(slots[1], :dead)
+  expect remounted(volume) fails :header_lost
+}
+
+test "headers that all went weak can still be trusted, even beside a retired one" {
+  var volume = van()
+  volume.card().damage(slots[3], each(Fault.all))
+  _ = volume.retire([slots[3], slots[4]])
+  volume.write(door, photo(900))
+  damage(edit volume, slots, :weak)
+  volume = remounted(volume)
+  expect volume.read(door) == photo(900)
+}
+
+test "a lossy mount reads through a header that's in doubt, and never writes" {
+  var volume = van()
+  volume.card().damage(slots[0], :weak)
+  for slot in slots[1..] { volume.card().write(slot, photo(512)) }
+  expect remounted(volume) fails :header_lost
+
+  volume = Volume.mount_lossy(volume.unmount())
+  writes = volume.card().writes
+  expect volume.read(door) == photo(5000)
+  expect volume.remove(door) fails :header_lost
+  expect volume.card().writes == writes
+}
+
+test "a lossy mount of a sound card is an ordinary one" {
+  var volume = Volume.mount_lossy(van().unmount())
+  volume.remove(door)
+  expect volume.check() == Findings {}
+  expect Volume.mount_lossy(Card(128)) fails :not_formatted
+}
+
+test "a change that could tear the last sound header is refused" {
+  var volume = van()
+  damage(edit volume, slots[1..], :weak)
+  expect volume.remove(door) fails :worn_out
+  volume = remounted(volume)
+  expect volume.read(door) == photo(5000)
+}
+
+test "retiring headers has to leave two that work" {
+  var volume = van()
+  expect volume.retire(slots[each(0, 1)..]) fails :worn_out
+  volume = remounted(volume)
+  expect volume.owner_of(slots[7]) == :bookkeeping(:header)
+
+  _ = volume.retire(slots[2..])
+  volume.remove(door)
+  expect volume.check() == Findings {}
+}
