@@ -36,4 +36,6 @@
 - With fewer than two sound headers, a volume can only be read, and `retire` won't leave it so.
 - If only weak slots have a header, and another slot may have had a newer one, `mount` fails with
   `:header_lost`. `mount_lossy` opens such a card for reading, and may then return wrong bytes.
+- `format` fails if the record of a retired sector may be lost. `format_lossy` goes ahead, and forgets
+  just those sectors. A card with no trace of a header, or with another card's, counts as new.
 - A volume can't be mounted on a card of another size. Copy its files instead.

@@ -27,6 +27,8 @@ pub data Header {
   catalog: Address? = none,
   name_index: Address? = none,
   loss_list: Address? = none,
+  // This tells a format whether a lost part of the reverse map recorded any retired sectors.
+  retired_sectors: u32 = 0,
 }
 
 // A header with no trees.
@@ -112,6 +114,7 @@ fn Header.encode(self) -> List<u8> {
   encode_address(@catalog, edit page)
   encode_address(@name_index, edit page)
   encode_address(@loss_list, edit page)
+  page.put_le32(@retired_sectors)
   page.grow_to(checksum_at, 0)
   page.put_le32(crc.crc32c(0, page))
   page
@@ -133,5 +136,6 @@ fn decode_fields(fields: [u8]) -> Header {
     catalog: decode_address(edit input),
     name_index: decode_address(edit input),
     loss_list: decode_address(edit input),
+    retired_sectors: input.le32(),
   }
 }

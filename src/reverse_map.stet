@@ -97,12 +97,17 @@ fn key_of(sector: Int) -> TreeKey { TreeKey { group: only_group, position: secto
 
 pub type ReverseMap {
   pub tree: Tree<Run>,
-  // How many sectors the shared bookkeeping owns.
+  // How many sectors the shared bookkeeping owns, and how many are retired.
   pub readonly bookkeeping_sectors: Int,
+  pub readonly retired_sectors: Int,
 }
 
-pub fn ReverseMap.open(root: Address?, bookkeeping_sectors: Int) -> ReverseMap {
-  ReverseMap { tree: Tree<Run>.open(root), bookkeeping_sectors }
+pub fn ReverseMap.open(
+  root: Address?,
+  bookkeeping_sectors: Int,
+  retired_sectors: Int,
+) -> ReverseMap {
+  ReverseMap { tree: Tree<Run>.open(root), bookkeeping_sectors, retired_sectors }
 }
 
 // Returns none if the sector is free. This is one tree search.
@@ -118,7 +123,7 @@ pub fn ReverseMap.runs_in(edit self, edit card: Card, sectors: Range) -> List<Ru
 // Records the owner of sectors that have none. It panics sooner than reassign a retired sector.
 pub fn ReverseMap.assign(edit self, edit card: Card, run: Run) {
   spans.add(edit @tree, edit card, run)
-  if run.owner is :bookkeeping(_) { @bookkeeping_sectors += run.sectors.size() }
+  @tally(run.owner, run.sectors.size())
 }
 
 // Takes sectors from their owners, and returns those that are now free. Retired ones stay retired.
@@ -140,6 +145,11 @@ pub fn ReverseMap.retire(edit self, edit card: Card, sectors: Range) {
 
 fn ReverseMap.erase(edit self, edit card: Card, sectors: Range) {
   for run in spans.cut(edit @tree, edit card, only_group, sectors) {
-    if run.owner is :bookkeeping(_) { @bookkeeping_sectors -= run.sectors.size() }
+    @tally(run.owner, -run.sectors.size())
   }
+}
+
+fn ReverseMap.tally(edit self, owner: Owner, sectors: Int) {
+  if owner is :bookkeeping(_) { @bookkeeping_sectors += sectors }
+  if owner is :retired { @retired_sectors += sectors }
 }

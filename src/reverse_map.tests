@@ -7,7 +7,7 @@ fn contents(file: u32, block: Int) -> Owner {
 }
 
 test "the reverse map agrees with an owner for each sector" (steps: List<(Action, Start, Length)>) {
-  var card = Card(128), map = ReverseMap.open(none, 0), owners = List<Owner?>.filled(60, none)
+  var card = Card(128), map = ReverseMap.open(none, 0, 0), owners = List<Owner?>.filled(60, none)
   for (action, start, length) in steps {
     sectors = Range(start, start + length)
     if action is :release {
@@ -34,11 +34,12 @@ test "the reverse map agrees with an owner for each sector" (steps: List<(Action
 
     for sector, owner in owners { expect map.owner_of(edit card, sector) == owner }
     expect map.bookkeeping_sectors == owners.count(owner => owner is some(:bookkeeping(_)))
+    expect map.retired_sectors == owners.count(owner => owner is some(:retired))
   }
 }
 
 test "runs are joined only where both the sectors and the file's bytes carry on" {
-  var card = Card(128), map = ReverseMap.open(none, 0)
+  var card = Card(128), map = ReverseMap.open(none, 0, 0)
   for (sector, file, block) in [(10, 1, 0), (12, 1, 2), (11, 1, 1), (13, 1, 4), (14, 2, 5)] {
     map.assign(edit card, Run { sectors: Range.only(sector), owner: contents(u32(file), block) })
   }

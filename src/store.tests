@@ -2,7 +2,7 @@ const start = FilePosition { file: 7, offset: 0 }
 
 // Sector 0 is set aside, as it is on a volume.
 fn new_store() -> Store {
-  var store = Store(Card(1024), ReverseMap.open(none, 0))
+  var store = Store(Card(1024), ReverseMap.open(none, 0, 0))
   store.begin()
   store.give_to_header(0)
   store
@@ -28,7 +28,7 @@ test "a released sector isn't reused until the change is finished" {
 
 test "undoing a change gives back what it took" {
   var store = new_store()
-  saved = ReverseMap.open(store.save_reverse_map(), 3)
+  saved = ReverseMap.open(store.save_reverse_map(), 3, 0)
   store.finish()
   expect store.write_contents(start, sectors_of_ones(1024)) fails :no_space
   store.undo(saved)
@@ -45,7 +45,7 @@ test "a saved reverse map records its own nodes, even when their first places ar
 
   for file in 0..60 {
     _ = store.write_contents(FilePosition { file: u32(file), offset: 0 }, sectors_of_ones(1))
-    var saved = ReverseMap.open(store.save_reverse_map(), 0)
+    var saved = ReverseMap.open(store.save_reverse_map(), 0, 0)
     store.finish()
 
     reads_before = store.card.reads

@@ -47,6 +47,13 @@ pub fn Tree.records(edit self, edit card: Card) -> List<R> {
   @scan(edit card, lowest_key, beyond_all_keys)
 }
 
+// Returns the records of every leaf that can still be reached, in order.
+pub fn Tree.salvage(edit self, edit card: Card) -> List<R> {
+  var found = List<R>()
+  if edit @root is some(root) { root.salvage(edit card, edit found) }
+  found
+}
+
 // Adds a record, or replaces the one that has its key.
 pub fn Tree.put(edit self, edit card: Card, take record: R) {
   edit root = @root else {
@@ -153,6 +160,17 @@ fn Link.scan(edit self, edit card: Card, low: TreeKey, high: TreeKey, edit found
       node.links[at].scan(edit card, low, high, edit found)
     }
   }
+}
+
+// allow(may-not-terminate): It goes down one level with each call.
+fn Link.salvage(edit self, edit card: Card, edit found: List<R>) {
+  @load(edit card) catch problem {
+    if problem == R.if_lost { return }
+    fail problem
+  }
+
+  found.extend(@loaded().records)
+  for edit link in @loaded().links { link.salvage(edit card, edit found) }
 }
 
 // This may leave the node overfull, for its parent to split.

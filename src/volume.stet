@@ -1,7 +1,7 @@
 // A file system on a card. Each call that changes it is saved before it returns, and one that fails
 // changes nothing.
 
-part folders, files, assess, repair, check
+part format, folders, files, assess, repair, check
 
 import ./card { Card, sector_size }
 import ./catalog { Catalog, Child, Entry, Kind }
@@ -28,24 +28,6 @@ pub type Volume {
 
 // What a change is for, which decides how much free space it has to leave.
 type Purpose = growth | repair | removal
-
-// Makes an empty volume, in place of whatever the card held. Retired sectors stay retired, unless
-// the reverse map that recorded them is lost.
-pub fn Volume.format(take card: Card) -> Volume fails Problem {
-  newest = header.search(edit card).newest else Header.blank(card, 0)
-  whole_card = Range(0, card.sector_count)
-  var earlier = Volume.open(newest, card)
-  earlier_runs = earlier.runs_in([whole_card]) catch :bookkeeping_lost(_) { [] }
-
-  // Carrying on from an earlier generation outranks any old header in a slot that can't be written.
-  var volume = Volume.open(Header.blank(earlier.card(), newest.generation), earlier.unmount())
-  edit store = volume.store
-  store.begin()
-  for slot in header.slots(store.card) { store.give_to_header(slot) }
-  store.retire(earlier_runs.filter(run => run.owner is :retired).map(run => run.sectors))
-  volume.commit(volume.save_trees(), [])
-  volume
-}
 
 // Fails with `:header_lost` if the newest header that can be read may be out of date.
 pub fn Volume.mount(take card: Card) -> Volume fails Problem {
@@ -104,7 +86,7 @@ fn Volume.open(saved: Header, take card: Card) -> Volume {
 }
 
 fn saved_reverse_map(saved: Header) -> ReverseMap {
-  ReverseMap.open(saved.reverse_map, saved.bookkeeping_sectors)
+  ReverseMap.open(saved.reverse_map, saved.bookkeeping_sectors, saved.retired_sectors)
 }
 
 fn saved_catalog(saved: Header) -> Catalog {
@@ -146,6 +128,7 @@ fn Volume.save_trees(edit self) -> Header {
   next.loss_list = @store.save_tree(edit @losses.tree, :bookkeeping(:loss_list))
   next.reverse_map = @store.save_reverse_map()
   next.bookkeeping_sectors = u32(@store.reverse_map.bookkeeping_sectors)
+  next.retired_sectors = u32(@store.reverse_map.retired_sectors)
   next
 }
 
