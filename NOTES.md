@@ -38,4 +38,6 @@
   `:header_lost`. `mount_lossy` opens such a card for reading, and may then return wrong bytes.
 - `format` fails if the record of a retired sector may be lost. `format_lossy` goes ahead, and forgets
   just those sectors. A card with no trace of a header, or with another card's, counts as new.
+- `format` leaves the old volume whole until the new one is saved, so it needs a few free sectors.
+  `format_lossy` doesn't.
 - A volume can't be mounted on a card of another size. Copy its files instead.

@@ -5,22 +5,17 @@ part of volume
 // Makes an empty volume, in place of whatever the card held. Retired sectors stay retired. If the
 // record of any may be lost, it fails with `:bookkeeping_lost` or `:header_lost`.
 pub fn Volume.format(take card: Card) -> Volume fails Problem {
-  var earlier = Volume.found_on(card)
-  if earlier.is_in_doubt { fail :header_lost }
-  retired = earlier.readable_retired()
-  if retired.sum(sectors => sectors.size()) < earlier.saved.retired_sectors {
-    fail :bookkeeping_lost(:reverse_map)
-  }
-
-  earlier.emptied(retired)
+  var volume = Volume.found_on(card)
+  volume.erase_safely()
+  volume
 }
 
-// Like `format`, but it forgets any retired sectors whose record is lost, as a last resort. Those
-// that still fail are retired again when they refuse a write, and the rest will be used.
+// A last resort for a card that `format` refuses. It forgets any retired sectors whose record is
+// lost, and writes over the old volume, so a power cut may leave that damaged.
 pub fn Volume.format_lossy(take card: Card) -> Volume fails Problem {
-  var earlier = Volume.found_on(card)
-  retired = earlier.readable_retired()
-  earlier.emptied(retired)
+  var volume = Volume.found_on(card)
+  volume.erase(volume.readable_retired(), [])
+  volume
 }
 
 // Opens the volume that a card holds. One that has none, or has another card's, gets a blank
@@ -40,21 +35,60 @@ fn Volume.found_on(take card: Card) -> Volume {
   }
 }
 
+// Keeps every retired sector, and leaves the old volume whole until the new one is committed.
+fn Volume.erase_safely(edit self) {
+  if @is_in_doubt { fail Problem.header_lost }
+  retired = @readable_retired()
+  if retired.sum(sectors => sectors.size()) < @saved.retired_sectors {
+    fail Problem.bookkeeping_lost(:reverse_map)
+  }
+
+  if @saved.reverse_map is not none { @saved.refresh(edit @store.card, @working_slots(retired)) }
+  @erase(retired, @readable_in_use())
+}
+
+// Commits an empty volume, without writing to the `spared` sectors.
+fn Volume.erase(edit self, retired: [Range], spared: [Range]) {
+  live_slots = @working_slots(retired)
+
+  // Carrying on from an earlier generation outranks any old header in a slot that can't be written.
+  @saved = Header.blank(@store.card, @saved.generation)
+  @undo()
+  @store.begin()
+  for slot in header.slots(@store.card) { @store.give_to_header(slot) }
+  @store.retire(retired)
+  for sectors in spared { @store.withhold(sectors) }
+  @commit(@save_trees(), live_slots)
+}
+
+fn Volume.working_slots(self, retired: [Range]) -> List<Int> {
+  live_slots =
+    header.slots(@store.card).filter(slot => not retired.any(sectors => sectors.has(slot)))
+  header.require_two_sound(@store.card, live_slots)
+  live_slots
+}
+
 fn Volume.readable_retired(edit self) -> List<Range> {
-  runs = @store.reverse_map.tree.salvage(edit @store.card)
+  runs = @store.reverse_map.tree.salvage(edit @store.card).records
   runs.filter(run => run.owner is :retired).map(run => run.sectors)
 }
 
-fn Volume.emptied(take self, retired: [Range]) -> Volume {
-  // Carrying on from an earlier generation outranks any old header in a slot that can't be written.
-  blank = Header.blank(@store.card, @saved.generation)
-  var volume = Volume.open(blank, @unmount())
-  edit store = volume.store
-  store.begin()
-  for slot in header.slots(store.card) { store.give_to_header(slot) }
-  store.retire(retired)
-  live_slots = volume.live_slots()
-  header.require_two_sound(volume.store.card, live_slots)
-  volume.commit(volume.save_trees(), live_slots)
-  volume
+// A file can be read from its own map or rebuilt from the reverse map, so this looks at both.
+fn Volume.readable_in_use(edit self) -> List<Range> {
+  edit card = @store.card
+  runs = @store.reverse_map.tree.salvage(edit card)
+  entries = @catalog.entries.salvage(edit card)
+  var nodes = runs.nodes + entries.nodes
+  nodes.append(@catalog.children.salvage(edit card).nodes)
+  nodes.append(@losses.tree.salvage(edit card).nodes)
+
+  var in_use = runs.records.filter(run => run.owner is :contents(_)).map(run => run.sectors)
+  for entry in entries.records {
+    var map = Tree<Extent>.open(entry.map)
+    extents = map.salvage(edit card)
+    nodes.append(extents.nodes)
+    in_use.append(extents.records.map(extent => extent.sectors))
+  }
+
+  merged(in_use + nodes.flat_map(node => node.sectors()).map(sector => Range.only(sector)))
 }

@@ -82,6 +82,17 @@ pub fn FreeSpace.remove(edit self, sectors: Range) {
   @count -= sectors.size()
 }
 
+// Takes whichever of these sectors are free, and returns them.
+pub fn FreeSpace.take_within(edit self, sectors: Range) -> List<Range> {
+  var taken = List<Range>()
+  while @run_ending_after(sectors.start)?.overlap(sectors) is some(part) {
+    @remove(part)
+    taken.push(part)
+  }
+
+  taken
+}
+
 // Gives back sectors, none of which may be free already.
 pub fn FreeSpace.add(edit self, sectors: Range) {
   require not sectors.is_empty()

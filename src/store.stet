@@ -86,6 +86,12 @@ pub fn Store.give_to_header(edit self, sector: Int) {
   @assign(Range.only(sector), :bookkeeping(:header))
 }
 
+// Keeps whichever of these sectors are free from being allocated until the change is finished.
+pub fn Store.withhold(edit self, sectors: Range) {
+  @is_index_changed = true
+  @released.append(@indexed().free.take_within(sectors))
+}
+
 pub fn Store.release(edit self, sectors: Range) {
   @released.append(@reverse_map.release(edit @card, sectors))
 }
@@ -98,11 +104,8 @@ pub fn Store.retire(edit self, ranges: [Range]) {
   @is_index_changed = true
   for sectors in ranges {
     edit index = @indexed()
-    for sector in sectors.start..sectors.end {
-      if index.free.has(sector) { index.free.remove(Range.only(sector)) }
-      if index.spares.has(sector) { index.spares.remove(Range.only(sector)) }
-    }
-
+    _ = index.free.take_within(sectors)
+    _ = index.spares.take_within(sectors)
     @reverse_map.retire(edit @card, sectors)
   }
 }

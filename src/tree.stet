@@ -47,9 +47,11 @@ pub fn Tree.records(edit self, edit card: Card) -> List<R> {
   @scan(edit card, lowest_key, beyond_all_keys)
 }
 
-// Returns the records of every leaf that can still be reached, in order.
-pub fn Tree.salvage(edit self, edit card: Card) -> List<R> {
-  var found = List<R>()
+// The nodes of a saved tree that can still be reached, and their records in order.
+pub data Remains<R: Record> { nodes: List<Address> = [], records: List<R> = [] }
+
+pub fn Tree.salvage(edit self, edit card: Card) -> Remains<R> {
+  var found = Remains<R> {}
   if edit @root is some(root) { root.salvage(edit card, edit found) }
   found
 }
@@ -163,13 +165,14 @@ fn Link.scan(edit self, edit card: Card, low: TreeKey, high: TreeKey, edit found
 }
 
 // allow(may-not-terminate): It goes down one level with each call.
-fn Link.salvage(edit self, edit card: Card, edit found: List<R>) {
+fn Link.salvage(edit self, edit card: Card, edit found: Remains<R>) {
   @load(edit card) catch problem {
     if problem == R.if_lost { return }
     fail problem
   }
 
-  found.extend(@loaded().records)
+  found.nodes.push(@saved_address())
+  found.records.extend(@loaded().records)
   for edit link in @loaded().links { link.salvage(edit card, edit found) }
 }
 

@@ -67,6 +67,11 @@ test "whichever node is lost, a format is refused just when a retirement went wi
   expect counts_kept == Set.of([0, 1, 2, 3])
 }
 
+test "a format gives back all the room that the old files took" {
+  var formatted = Volume.format(with_many_files([]).unmount()), fresh = Volume.format(Card(8192))
+  expect formatted.free_bytes() == fresh.free_bytes()
+}
+
 test "a card with no retired sectors can be formatted without any of its reverse map" {
   var volume = van()
   nodes = sectors_where(edit volume, owner => owner == :bookkeeping(:reverse_map))

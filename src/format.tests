@@ -1,0 +1,70 @@
+// `format` drops the card if it fails, so these tests make the call that it's built on.
+
+const retired = [2, 128, 300, 1020]
+
+fn contents(number: Int) -> List<u8> { List.filled(1500, u8(number)) }
+
+// Files fill the card, so a new node that went anywhere but a free sector would damage one.
+fn full_volume() -> Volume {
+  var volume = Volume.format(Card(1024))
+  _ = volume.retire(retired)
+  for number in 0..256 {
+    volume.write("/{number}", contents(number)) catch :no_space { break }
+  }
+
+  volume
+}
+
+fn expect_old_or_empty(card: Card, files: Int) {
+  var start = Volume.found_on(card), finished = copy start
+  finished.erase_safely()
+  for writes in 0..finished.card().writes - card.writes {
+    var volume = copy start, left = 0
+    volume.card().cut_power_after(writes)
+    volume.erase_safely() catch :no_power { left = files }
+    volume.card().restore_power()
+
+    volume = Volume.mount(volume.unmount())
+    expect volume.list("/").size == left
+    for number in 0..left { expect volume.read("/{number}") == contents(number) }
+    volume = Volume.format(volume.unmount())
+    for sector in retired { expect volume.owner_of(sector) == :retired }
+  }
+}
+
+test "a power cut during a format leaves the old files or none, and every retired sector" {
+  var volume = full_volume()
+  files = volume.list("/").size
+  expect_old_or_empty(volume.card(), files)
+}
+
+test "the same goes for files whose part of the reverse map is lost" {
+  set_time_limit(120s)
+  var volume = full_volume(), tried = 0
+  files = volume.list("/").size
+  for node in volume.store.reverse_map.tree.addresses(edit volume.store.card) {
+    var card = copy volume.card()
+    for sector in node.sectors() { card.damage(sector, :dead) }
+    _ = Volume.format(card) catch :bookkeeping_lost(_) { continue }
+    expect_old_or_empty(card, files)
+    tried += 1
+  }
+
+  expect tried > 10
+}
+
+test "headers that a power cut left behind don't lead to sectors that a format has written" {
+  var volume = full_volume(), finished = copy volume
+  finished.remove("/0")
+  volume.card().cut_power_after(finished.card().writes - volume.card().writes - 6)
+  volume.remove("/0")  // Only the first header is written.
+  volume.card().restore_power()
+
+  volume = Volume.found_on(volume.unmount())
+  volume.card().cut_power_after(each(0..8))
+  expect volume.erase_safely() fails :no_power
+  volume.card().restore_power()
+  volume.card().damage(0, :dead)
+  volume = Volume.mount(volume.unmount())
+  expect volume.check() == Findings { failing_sectors: [0] }
+}
