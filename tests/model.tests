@@ -22,12 +22,16 @@ test "a volume agrees with a plain model, whatever goes wrong" (seed: u32) {
   var world = World { rng: random.new(seed), volume: Volume.format(Card(card_size)) }
   for _ in 0..30 {
     world.step()
-    if world.rng.chance(0.3) { world.volume = Volume.mount(world.volume.unmount()) }
+    world.maybe_remount()
     world.expect_same_files()
+    world.expect_true_owners()
     world.expect_retired_untouched()
     findings = world.volume.check()
     expect findings.disagreements.is_empty() and findings.destroyed_maps.is_empty()
   }
+
+  world.format_and_fill()
+  world.expect_retired_untouched()
 }
 
 fn World.step(edit self) {
@@ -87,7 +91,7 @@ fn World.some_sector(edit self) -> Int {
 fn World.attempt(edit self, room: Int?, call: fn(edit Volume) fails Problem) -> Bool {
   is_tight = room is some(size) and @volume.free_bytes() < size + 16 * 512
   is_cut = @rng.chance(0.2)
-  if is_cut { @volume.card().cut_power_after(@rng.below(25)) }
+  if is_cut { @cut_power_soon() }
   is_done = {
     call(edit @volume)
     true
@@ -100,13 +104,45 @@ fn World.attempt(edit self, room: Int?, call: fn(edit Volume) fails Problem) -> 
   is_done
 }
 
+// Makes a repair, perhaps with a power cut. One that's cut has to leave no trace, and is made
+// again.
+fn World.repair<T: Copy>(edit self, call: fn(edit Volume) -> T fails Problem) -> T {
+  if @rng.chance(0.5) {
+    retired = sectors_where(edit @volume, owner => owner is :retired)
+    @cut_power_soon()
+    outcome = some(call(edit @volume)) catch problem {
+      expect problem is :no_power | :no_space
+      none
+    }
+
+    @volume.card().restore_power()
+    if outcome is some(done) { return done }
+    @maybe_remount()
+    expect sectors_where(edit @volume, owner => owner is :retired) == retired
+    for path, file in @files {
+      expect @volume.lost_ranges(path) == ranges_where(file, byte => byte is none)
+    }
+  }
+
+  call(edit @volume)
+}
+
+fn World.cut_power_soon(edit self) {
+  writes = @rng.below(if @rng.chance(0.5) { 25 } else { 60 })
+  @volume.card().cut_power_after(writes)
+}
+
+fn World.maybe_remount(edit self) {
+  if @rng.chance(0.3) { @volume = Volume.mount(@volume.unmount()) }
+}
+
 fn World.destroy_and_rebuild_maps(edit self) {
   for sector in sectors_where(edit @volume, owner => owner is :file_map(_)) {
     @volume.card().damage(sector, :dead)
   }
 
   for path in @files.keys() {
-    @volume.rebuild_map(path) catch :no_space { return @empty_full_card() }
+    @repair(volume => volume.rebuild_map(path)) catch :no_space { return @empty_full_card() }
   }
 }
 
@@ -121,7 +157,7 @@ fn World.damage_and_retire(edit self) {
   if @retired.has(sectors[0]) { @retired[sectors[0]] = none }  // It can't be read any more.
 
   expect @volume.assess(sectors).contents == all
-  repair = @volume.retire(sectors) catch :no_space {
+  repair = @repair(volume => volume.retire(sectors)) catch :no_space {
     @empty_full_card()
     expect @volume.retire(sectors) == Repair {}
     return
@@ -140,6 +176,12 @@ fn World.empty_full_card(edit self) {
   expect @volume.free_bytes() == 0
   for path, _ in @files { @volume.remove(path) }
   @files.clear()
+}
+
+fn World.format_and_fill(edit self) {
+  @volume = Volume.format(@volume.unmount())
+  expect @volume.list("/").is_empty()
+  expect @volume.write("/too large", @rng.bytes(card_size * 512)) fails :no_space
 }
 
 // Finds which bytes the sectors hold without using the reverse map: it inverts each sector on a
@@ -198,6 +240,27 @@ fn World.expect_same_files(edit self) {
 
         panic("a lost byte was read")
       }
+    }
+  }
+}
+
+// Compares the reverse map with the model, so that it doesn't rest on `check` alone. Putting each
+// sector where its owner says has to give back the files.
+fn World.expect_true_owners(edit self) {
+  var pieces = Map<(Text, Int), List<u8>>()
+  for sector in 0..card_size {
+    :contents(position) = (@volume.owner_of(sector) else continue) else continue
+    path = @volume.path_of(position.file) else panic("a removed file owns a sector")
+    expect position.offset < @files[path].size
+    piece = raw_sector(edit @volume.card(), sector) else panic("a file has a dead sector")
+    expect pieces.put((path, position.offset), piece) is none
+  }
+
+  zeros = List.filled(512, u8(0))
+  for path, file in @files {
+    for offset in 0..file.size by 512 {
+      piece = pieces.get((path, offset)) else zeros
+      for at, byte in file[offset..].first_items(512) { expect byte is none or byte == piece[at] }
     }
   }
 }
