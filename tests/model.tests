@@ -2,16 +2,15 @@
 // bytes and a lost byte is none.
 
 import random { Rng }
-import sectorfs { Card, Fault, FileRange, Problem, Range, Repair, Volume }
-import ./helpers { sectors_where }
-
-// Three files can fill this card.
-const card_size = 192
-const paths = ["/a", "/b", "/c"]
+import sectorfs { Card, Fault, FileRange, Problem, Range, Repair, SectorCount, Structure, Volume }
+import ./helpers { sectors_of, sectors_where }
 
 type World {
   rng: Rng,
   volume: Volume,
+  folders: List<Text>,
+  // The paths that a step picks from. One that's repeated is picked more often.
+  paths: List<Text>,
   files: Map<Text, List<u8?>> = Map(),
   // Each sector that has been seen to be retired, and what it held then.
   retired: Map<Int, List<u8>?> = Map(),
@@ -19,26 +18,90 @@ type World {
 
 test "a volume agrees with a plain model, whatever goes wrong" (seed: u32) {
   set_time_limit(120s)
-  var world = World { rng: random.new(seed), volume: Volume.format(Card(card_size)) }
-  for _ in 0..30 {
-    world.step()
-    world.maybe_remount()
-    world.expect_same_files()
-    world.expect_true_owners()
-    world.expect_retired_untouched()
-    findings = world.volume.check()
+  var world = World {
+    rng: random.new(seed),
+    volume: Volume.format(Card(192)),  // Three files can fill this card.
+    folders: [""],
+    paths: ["/a", "/b", "/c"],
+  }
+
+  world.run(30)
+}
+
+test "a volume with deep trees agrees with the model too" (seed: u32) {
+  set_time_limit(120s)
+  var world = deep_world(seed)
+  world.run(20)
+}
+
+// Has enough names, pieces and losses that no tree fits in one node.
+fn deep_world(seed: u32) -> World {
+  var world = World {
+    rng: random.new(seed),
+    volume: Volume.format(Card(1536)),
+    folders: ["", "/van", "/van/day"],
+    paths: List.filled(40, "/van/scattered"),
+  }
+
+  for folder in world.folders[1..] { world.volume.make_folder(folder) }
+  for number in 0..60 {
+    path = "{world.folders[number % 3]}/{number}" + "x".repeat(number * 4)
+    world.paths.push(path)
+    if number < 50 { world.create(path, number * 20) }
+  }
+
+  world.create("/van/scattered", 100 * 512 - 9)
+  scattered_id = world.folders.size - 1 + world.files.size
+  dead = sectors_of(edit world.volume, scattered_id).filter(sector => sector % 2 == 0)
+  for sector in dead {
+    :contents(position) = (world.volume.owner_of(sector) else continue) else continue
+    edit file = world.files["/van/scattered"]
+    file[position.offset..min(position.offset + 512, file.size)].fill(none)
+    world.volume.card().damage(sector, :dead)
+  }
+
+  _ = world.volume.retire(dead)
+  for structure in [Structure.reverse_map, :catalog, :name_index, :loss_list] {
+    expect sectors_where(edit world.volume, owner => owner == :bookkeeping(structure)).size >= 6
+  }
+
+  expect world.maps_of(["/van/scattered"]).size >= 3
+  world
+}
+
+fn World.create(edit self, path: Str, size: Size) {
+  bytes = @rng.bytes(size)
+  @volume.write(path, bytes)
+  @files[path] = bytes.map(byte => some(byte))
+}
+
+fn World.card_size(self) -> SectorCount { @volume.card().sector_count }
+
+fn World.run(edit self, steps: Int) {
+  for _ in 0..steps {
+    @step()
+    @maybe_remount()
+    @expect_same_files()
+    @expect_true_owners()
+    @expect_retired_untouched()
+    findings = @volume.check()
     expect findings.disagreements.is_empty() and findings.destroyed_maps.is_empty()
   }
 
-  world.format_and_fill()
-  world.expect_retired_untouched()
+  @format_and_fill()
+  @expect_retired_untouched()
 }
 
 fn World.step(edit self) {
-  path = paths[@rng.below(paths.size)]
+  path = @some_path()
   size = @some_size()
   bytes = @rng.bytes(size)
-  offset = @some_size()
+  offset = if @rng.chance(0.5) {
+    @some_size()
+  } else {
+    @rng.below((@files.get(path)?.size else 0) + 1)
+  }
+
   match if @files.has(path) { @rng.below(12) } else { 0 } {
     0 => if @attempt(size, volume => volume.write(path, bytes)) {
       @files[path] = bytes.map(byte => some(byte))
@@ -53,13 +116,13 @@ fn World.step(edit self) {
       @files[path].grow_to(size, 0)
     }
     5 => if @attempt(none, volume => volume.remove(path)) { @files.swap_remove(path) }
-    6 => if paths.first_where(other => not @files.has(other)) is some(vacant) {
+    6 => if @vacant_path() is some(vacant) {
       if @attempt(0, volume => volume.rename(path, vacant)) {
         @files[vacant] = @files[path]
         @files.swap_remove(path)
       }
     }
-    7 => @destroy_and_rebuild_maps()
+    7 => @destroy_and_rebuild_maps(path)
     8 => {
       sector = @some_sector()
       @volume.card().damage(sector, :weak)  // The volume isn't told of this one.
@@ -67,6 +130,13 @@ fn World.step(edit self) {
     else => @damage_and_retire()
   }
 }
+
+fn World.some_path(edit self) -> Text {
+  at = @rng.below(@paths.size)
+  @paths[at]
+}
+
+fn World.vacant_path(self) -> Text? { @paths.first_where(path => not @files.has(path)) }
 
 fn World.some_size(edit self) -> Size {
   match @rng.below(12) {
@@ -79,6 +149,7 @@ fn World.some_size(edit self) -> Size {
 
 // Favors sectors that are in use. It spares two header slots, which a volume needs to be changed.
 fn World.some_sector(edit self) -> Int {
+  card_size = @card_size()
   loop {
     sector = @rng.below(card_size)
     is_in_use = @volume.owner_of(sector) is some(owner) and owner is not :retired
@@ -136,14 +207,19 @@ fn World.maybe_remount(edit self) {
   if @rng.chance(0.3) { @volume = Volume.mount(@volume.unmount()) }
 }
 
-fn World.destroy_and_rebuild_maps(edit self) {
-  for sector in sectors_where(edit @volume, owner => owner is :file_map(_)) {
-    @volume.card().damage(sector, :dead)
+// Destroys the maps of up to three files at once.
+fn World.destroy_and_rebuild_maps(edit self, path: Str) {
+  others = @files.keys().filter(other => other != path)
+  victims = others.last_items(2).list() + [path]
+  for sector in @maps_of(victims) { @volume.card().damage(sector, :dead) }
+  for victim in victims {
+    @repair(volume => volume.rebuild_map(victim)) catch :no_space { return @empty_full_card() }
   }
+}
 
-  for path in @files.keys() {
-    @repair(volume => volume.rebuild_map(path)) catch :no_space { return @empty_full_card() }
-  }
+fn World.maps_of(edit self, paths: [Text]) -> List<Int> {
+  maps = sectors_where(edit @volume, owner => owner is :file_map(_))
+  maps.filter(sector => @volume.assess([sector]).file_maps.any(path => paths.has(path)))
 }
 
 // Retires a dead sector, a weak one and a sound one. Only a sound one could be written by mistake.
@@ -181,20 +257,20 @@ fn World.empty_full_card(edit self) {
 fn World.format_and_fill(edit self) {
   @volume = Volume.format(@volume.unmount())
   expect @volume.list("/").is_empty()
-  expect @volume.write("/too large", @rng.bytes(card_size * 512)) fails :no_space
+  too_large = List.filled(@card_size() * 512, u8(7))
+  expect @volume.write("/a", too_large) fails :no_space
 }
 
 // Finds which bytes the sectors hold without using the reverse map: it inverts each sector on a
 // copy of the card, and sees which bytes of the files change.
 fn World.held_by(self, sectors: [Int]) -> List<FileRange> {
-  var found = List<FileRange>()
-  for path in paths {
-    file = @files.get(path) else continue
+  var card = copy @volume.card(), found = List<FileRange>()
+  var volumes = sectors.map(sector => Volume.mount(with_inverted(edit card, sector)))
+  for path in @files.keys().sorted() {
+    file = @files[path]
     readable = ranges_where(file, byte => byte is not none)
     var is_held = List.filled(file.size, false)
-    for sector in sectors {
-      var card = copy @volume.card()
-      var volume = Volume.mount(with_inverted(edit card, sector))
+    for edit volume in volumes {
       for range in readable {
         bytes = volume.read_at(path, range.start, range.size()) catch :map_destroyed { break }
         for at, byte in bytes {
@@ -211,8 +287,8 @@ fn World.held_by(self, sectors: [Int]) -> List<FileRange> {
 
 // Copies what can be read to a new card, since the sector may be too weak to write on this one.
 fn with_inverted(edit card: Card, inverted: Int) -> Card {
-  var image = Card(card_size)
-  for sector in 0..card_size {
+  var image = Card(card.sector_count)
+  for sector in 0..card.sector_count {
     bytes = raw_sector(edit card, sector) else continue
     image.write(sector, if sector == inverted { bytes.map(byte => ~byte) } else { bytes })
   }
@@ -221,7 +297,8 @@ fn with_inverted(edit card: Card, inverted: Int) -> Card {
 }
 
 fn World.expect_same_files(edit self) {
-  expect @volume.list("/").map(info => "/{info.name}") == @files.keys().sorted()
+  listed = @folders.flat_map(folder => @volume.list(folder).map(info => "{folder}/{info.name}"))
+  expect listed.sorted() == (@files.keys() + @folders[1..]).sorted()
   for path, file in @files {
     expect @volume.info(path)?.size == file.size
     for range in ranges_where(file, byte => byte is not none) {
@@ -248,7 +325,7 @@ fn World.expect_same_files(edit self) {
 // sector where its owner says has to give back the files.
 fn World.expect_true_owners(edit self) {
   var pieces = Map<(Text, Int), List<u8>>()
-  for sector in 0..card_size {
+  for sector in 0..@card_size() {
     :contents(position) = (@volume.owner_of(sector) else continue) else continue
     path = @volume.path_of(position.file) else panic("a removed file owns a sector")
     expect position.offset < @files[path].size
