@@ -7,7 +7,7 @@
 part node_pool
 
 import ./card { Card, sector_size }
-import ./free_space { FreeSpace, Placement }
+import ./sector_set { SectorSet, Placement }
 import ./owner { FilePosition, Owner }
 import ./problem { Problem }
 import ./range { Range, gaps }
@@ -28,7 +28,7 @@ pub type Store {
 
 // What can be written to. Spares are sectors that the reverse map owns but has no node in, and
 // `node_count` is how many nodes it has.
-type Index { free: FreeSpace, spares: FreeSpace, node_count: Int }
+type Index { free: SectorSet, spares: SectorSet, node_count: Int }
 
 // Bad sectors come in clusters, so a node's copies go at opposite ends of the free space.
 const copy_placements = [Placement.lowest, :highest]
@@ -47,7 +47,7 @@ pub fn Store.begin(edit self) {
   if @index is not none { return }
   runs = @all_runs()
   nodes = @reverse_map.tree.addresses(edit @card)
-  var index = Index { free: FreeSpace(), spares: FreeSpace(), node_count: nodes.size }
+  var index = Index { free: SectorSet(), spares: SectorSet(), node_count: nodes.size }
   owned = runs.map(run => run.sectors)
   for gap in gaps(Range(0, @card.sector_count), owned) { index.free.add(gap) }
   for run in runs {

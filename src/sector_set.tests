@@ -1,8 +1,8 @@
 type Small = Int where 1 <= it <= 40
 type Step = lowest(Small) | highest(Small) | starting_at(Small, Small) | give_back(Small)
 
-test "free space agrees with a flag for each sector" (steps: List<Step>) {
-  var free = FreeSpace(), is_free = List.filled(100, true), held = List<Range>()
+test "allocating agrees with a flag for each sector" (steps: List<Step>) {
+  var free = SectorSet(), is_free = List.filled(100, true), held = List<Range>()
   free.add(Range(0, 100))
   for step in steps {
     (wanted, placement) = match step {
