@@ -56,7 +56,7 @@ fn Volume.erase(edit self, retired: [Range], spared: [Range]) {
   @undo()
   @store.begin()
   for slot in header.slots(@store.card) { @store.give_to_header(slot) }
-  @store.retire(retired)
+  for sectors in retired { @store.retire(sectors) }
   for sectors in spared { @store.withhold(sectors) }
   @commit(@save_trees(), live_slots)
 }

@@ -25,11 +25,11 @@ pub fn Store.save_reverse_map(edit self) -> Address? {
     })
 
     if refused.is_empty() {
-      @indexed().node_count += written
+      @node_count += written
       return @reverse_map.tree.mark_saved()
     }
 
-    for sector in refused { @retire_refused(sector) }
+    for sector in refused { @retire(Range.only(sector)) }
     for edit sectors in places { sectors.retain(sector => not refused.has(sector)) }
   }
 }
@@ -40,17 +40,17 @@ pub fn Store.save_reverse_map(edit self) -> Address? {
 fn Store.place_nodes(edit self, edit places: [List<Int>; 2]) {
   loop {
     for address in @reverse_map.tree.take_stale() {
-      @indexed().node_count -= 1
-      kept = address.sectors().filter(sector => @owner_of(sector) != :retired)
-      @vacated.append(kept)
+      @node_count -= 1
+      kept = address.sectors().filter(sector => @space.is_in_service(sector))
+      @space.vacate(kept)
     }
 
     needed = @reverse_map.tree.changed_count()
     if places.find_where(sectors => sectors.size != needed) is some(side) {
       while places[side].size < needed { places[side].push(@take_place(copy_placements[side])) }
-      @vacated.append(places[side].split_off(needed))
-    } else if @spare_count() > 2 * (@indexed().node_count + needed) {
-      @release_spares()
+      @space.vacate(places[side].split_off(needed))
+    } else if @space.spare_count() > 2 * (@node_count + needed) {
+      for sectors in @space.take_all_spares() { @release(sectors) }
     } else {
       return
     }
@@ -62,25 +62,16 @@ fn Store.place_nodes(edit self, edit places: [List<Int>; 2]) {
 fn Store.take_place(edit self, placement: Placement) -> Int {
   card_size = @card.sector_count
   edge = if placement is :highest { card_size } else { 0 }
-  edit index = @indexed()
-  if index.spares.propose(1, placement) is some(spare) {
+  if @space.spares.propose(1, placement) is some(spare) {
     distance = (spare.start - edge).abs()
     is_misplaced = distance > card_size / 2
-      and index.free.propose(1, placement) is some(free)
+      and @space.free.propose(1, placement) is some(free)
       and (free.start - edge).abs() < distance
     if not is_misplaced {
-      index.spares.remove(spare)
+      @space.take_spare(spare.start)
       return spare.start
     }
   }
 
   @allocate_node(:bookkeeping(:reverse_map), placement)
 }
-
-fn Store.release_spares(edit self) {
-  for sector in @vacated.take() { @release(Range.only(sector)) }
-  while @indexed().spares.allocate(1, :lowest) is some(spare) { @release(spare) }
-}
-
-// How many spares there will be once the change is finished.
-fn Store.spare_count(self) -> Int { @indexed().spares.count + @vacated.size }

@@ -17,7 +17,8 @@ pub fn Volume.retire(edit self, sectors: [Int]) -> Repair fails Problem {
   ranges = @sector_ranges(sectors)
   runs = @runs_in(ranges)
   @change(:repair, volume => {
-    volume.store.retire(ranges)  // This comes first, so that nothing is moved onto one of them.
+    // This comes first, so that nothing is moved onto one of them.
+    for range in ranges { volume.store.retire(range) }
     volume.move_bookkeeping(runs)
     volume.repair_files(runs)
   })

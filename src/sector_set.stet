@@ -35,6 +35,14 @@ pub fn SectorSet.has(self, sector: Int) -> Bool {
   @run_ending_after(sector) is some(run) and run.has(sector)
 }
 
+pub fn SectorSet.ranges(self) -> List<Range> {
+  claim every sector: Int {
+    @holds(sector) == any range in result { range.has(sector) }
+  }
+
+  @runs.iter().map((end, start) => Range(start, end))
+}
+
 // Takes one run of up to `wanted` sectors. Returns none if the set is empty.
 pub fn SectorSet.allocate(edit self, wanted: Int, placement: Placement) -> Range? {
   require wanted > 0

@@ -7,28 +7,25 @@
 part node_pool
 
 import ./card { Card, sector_size }
-import ./sector_set { SectorSet, Placement }
 import ./owner { FilePosition, Owner }
 import ./problem { Problem }
-import ./range { Range, gaps }
+import ./range { Range }
 import ./reverse_map { ReverseMap, Run }
 import ./sector_io { write_sector }
+import ./sector_set { Placement }
+import ./space { Space }
 import ./tree { Address, Record, Tree }
 
 pub type Store {
   pub card: Card,
   pub reverse_map: ReverseMap,
-  // This is built by the first change, so a volume can be read without its reverse map.
-  index: Index? = none,
+  // This is loaded by the first change, so a volume can be read without its reverse map.
+  pub readonly space: Space = Space(),
+  is_indexed: Bool = false,
   is_index_changed: Bool = false,
-  // What will become free, and what will become spare, if the current change is finished.
-  released: List<Range> = [],
-  vacated: List<Int> = [],
+  // How many nodes the reverse map has.
+  node_count: Int = 0,
 }
-
-// What can be written to. Spares are sectors that the reverse map owns but has no node in, and
-// `node_count` is how many nodes it has.
-type Index { free: SectorSet, spares: SectorSet, node_count: Int }
 
 // Bad sectors come in clusters, so a node's copies go at opposite ends of the free space.
 const copy_placements = [Placement.lowest, :highest]
@@ -44,70 +41,52 @@ pub fn Store.owner_of(edit self, sector: Int) -> Owner? {
 pub fn Store.all_runs(edit self) -> List<Run> { @reverse_map.tree.records(edit @card) }
 
 pub fn Store.begin(edit self) {
-  if @index is not none { return }
+  if @is_indexed { return }
   runs = @all_runs()
   nodes = @reverse_map.tree.addresses(edit @card)
-  var index = Index { free: SectorSet(), spares: SectorSet(), node_count: nodes.size }
-  owned = runs.map(run => run.sectors)
-  for gap in gaps(Range(0, @card.sector_count), owned) { index.free.add(gap) }
-  for run in runs {
-    if run.owner == :bookkeeping(:reverse_map) { index.spares.add(run.sectors) }
-  }
-
-  for sector in nodes.flat_map(node => node.sectors()) { index.spares.remove(Range.only(sector)) }
-  @index = index
+  @space.load(Range(0, @card.sector_count), runs, nodes.flat_map(node => node.sectors()))
+  @node_count = nodes.size
+  @is_indexed = true
 }
 
 pub fn Store.finish(edit self) {
-  for sectors in @released.take() { @indexed().free.add(sectors) }
-  for sector in @vacated.take() { @indexed().spares.add(Range.only(sector)) }
+  @space.finish()
   @is_index_changed = false
 }
 
 pub fn Store.undo(edit self, take saved: ReverseMap) {
-  if @is_index_changed { @index = none }
+  if @is_index_changed { @is_indexed = false }
   @is_index_changed = false
-  @released.clear()
-  @vacated.clear()
+  @space.undo()
   @reverse_map = saved
 }
 
-// How many sectors will be free or spare once the change is finished.
-pub fn Store.unused_count(self) -> Int {
-  @indexed().free.count + @released.sum(sectors => sectors.size()) + @spare_count()
-}
-
 // How many sectors the shared bookkeeping has in use.
-pub fn Store.bookkeeping_count(self) -> Int { @reverse_map.bookkeeping_sectors - @spare_count() }
+pub fn Store.bookkeeping_count(self) -> Int {
+  @reverse_map.bookkeeping_sectors - @space.spare_count()
+}
 
 pub fn Store.give_to_header(edit self, sector: Int) {
   @is_index_changed = true
-  @indexed().free.remove(Range.only(sector))
+  @space.take_free(sector)
   @assign(Range.only(sector), :bookkeeping(:header))
 }
 
 // Keeps whichever of these sectors are free from being allocated until the change is finished.
 pub fn Store.withhold(edit self, sectors: Range) {
   @is_index_changed = true
-  @released.append(@indexed().free.take_within(sectors))
+  @space.withhold(sectors)
 }
 
 pub fn Store.release(edit self, sectors: Range) {
-  @released.append(@reverse_map.release(edit @card, sectors))
+  @space.release(@reverse_map.release(edit @card, sectors))
 }
 
-// Retires sectors, whoever owns them. A change has to do this before it releases any, or one
-// that's retired could be freed when the change is finished.
-pub fn Store.retire(edit self, ranges: [Range]) {
-  require @released.is_empty()
-
+// Retires sectors, whoever owns them.
+pub fn Store.retire(edit self, sectors: Range) {
   @is_index_changed = true
-  for sectors in ranges {
-    edit index = @indexed()
-    _ = index.free.take_within(sectors)
-    _ = index.spares.take_within(sectors)
-    @reverse_map.retire(edit @card, sectors)
-  }
+  @space.retire(sectors)
+  @reverse_map.retire(edit @card, sectors)
 }
 
 // Writes whole sectors of a file, and returns where they went.
@@ -127,7 +106,7 @@ pub fn Store.write_contents(edit self, start: FilePosition, bytes: [u8]) -> List
         done += accepted.size() * sector_size
       }
 
-      if accepted.end < rest.end { @retire_refused(accepted.end) }
+      if accepted.end < rest.end { @retire(Range.only(accepted.end)) }
       rest.start = accepted.end + 1
     }
   }
@@ -170,7 +149,7 @@ fn Store.write_copy(edit self, page: [u8], owner: Owner, placement: Placement) -
   loop {
     sector = @allocate_node(owner, placement)
     if write_sector(edit @card, sector, page) { return sector }
-    @retire_refused(sector)
+    @retire(Range.only(sector))
   }
 }
 
@@ -182,15 +161,9 @@ fn Store.allocate_node(edit self, owner: Owner, placement: Placement) -> Int {
 
 fn Store.allocate(edit self, wanted: Int, placement: Placement) -> Range {
   @is_index_changed = true
-  @indexed().free.allocate(wanted, placement) else fail Problem.no_space
+  @space.allocate(wanted, placement) else fail Problem.no_space
 }
 
 fn Store.assign(edit self, sectors: Range, owner: Owner) {
   @reverse_map.assign(edit @card, Run { sectors, owner })
 }
-
-fn Store.retire_refused(edit self, sector: Int) {
-  @reverse_map.retire(edit @card, Range.only(sector))
-}
-
-fn Store.indexed(self) -> edit Index { @index else panic("a change has begun") }

@@ -26,6 +26,14 @@ test "a released sector isn't reused until the change is finished" {
   expect store.write_contents(start, sectors_of_ones(1)) == [Range(32, 33)]
 }
 
+test "a sector that's released and then retired doesn't become free" {
+  var store = new_store()
+  store.release(store.write_contents(start, sectors_of_ones(3))[0])
+  store.retire(Range.only(33))
+  store.finish()
+  expect store.write_contents(start, sectors_of_ones(3)) == [Range(32, 33), Range(34, 36)]
+}
+
 test "undoing a change gives back what it took" {
   var store = new_store()
   saved = ReverseMap.open(store.save_reverse_map(), 3, 0)
@@ -33,7 +41,7 @@ test "undoing a change gives back what it took" {
   expect store.write_contents(start, sectors_of_ones(1024)) fails :no_space
   store.undo(saved)
   store.begin()
-  expect store.unused_count() == 1021 and store.owner_of(32) is none
+  expect store.space.unused_count() == 1021 and store.owner_of(32) is none
 }
 
 test "a saved reverse map records its own nodes, even when their first places are bad" {
@@ -51,10 +59,10 @@ test "a saved reverse map records its own nodes, even when their first places ar
     reads_before = store.card.reads
     runs = saved.tree.records(edit store.card)
     nodes = store.card.reads - reads_before
-    spares = store.spare_count()
+    spares = store.space.spare_count()
     expect runs.count(run => run.owner == :bookkeeping(:reverse_map)) == 2 * nodes + spares
-    expect spares <= 2 * nodes and store.indexed().node_count == nodes
-    expect runs.sum(run => run.sectors.size()) + store.indexed().free.count == 1024
+    expect spares <= 2 * nodes and store.node_count == nodes
+    expect runs.sum(run => run.sectors.size()) + store.space.free.count == 1024
   }
 
   for sector in store.card.failing_sectors() { expect store.owner_of(sector) == :retired }

@@ -148,14 +148,14 @@ fn Volume.undo(edit self) {
   @losses = LossList.open(@saved.loss_list)
 }
 
-fn Volume.live_slots(edit self) -> List<Int> {
-  header.slots(@store.card).filter(slot => @store.owner_of(slot) != :retired)
+fn Volume.live_slots(self) -> List<Int> {
+  header.slots(@store.card).filter(slot => @store.space.is_in_service(slot))
 }
 
 // Even a removal needs free sectors, and removing a scattered file may rewrite nearly all of the
 // shared bookkeeping and split some of it. This is how many sectors are free beyond that.
 fn Volume.headroom(self) -> Int {
-  @store.unused_count() - @store.bookkeeping_count() * 5 / 4 - 8
+  @store.space.unused_count() - @store.bookkeeping_count() * 5 / 4 - 8
 }
 
 // The headroom that a change mustn't use. A full card still needs somewhere to move failing
