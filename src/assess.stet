@@ -44,6 +44,10 @@ pub fn Volume.assess(edit self, sectors: [Int]) -> Impact fails Problem {
 
 // Turns a caller's sectors, in any order and with any repeats, into sorted runs.
 fn Volume.sector_ranges(self, sectors: [Int]) -> List<Range> {
+  claim if succeeds {
+    every sector in sectors { covers(result, sector) }
+  }
+
   for sector in sectors {
     if not @store.card.has_sector(sector) { fail Problem.no_such_sector(sector) }
   }

@@ -49,16 +49,16 @@ fn Volume.erase_safely(edit self) {
 
 // Commits an empty volume, without writing to the `spared` sectors.
 fn Volume.erase(edit self, retired: [Range], spared: [Range]) {
-  live_slots = @working_slots(retired)
+  _ = @working_slots(retired)
 
   // Carrying on from an earlier generation outranks any old header in a slot that can't be written.
   @saved = Header.blank(@store.card, @saved.generation)
   @undo()
   @store.begin()
   for slot in header.slots(@store.card) { @store.give_to_header(slot) }
-  for sectors in retired { @store.retire(sectors) }
+  @store.retire(retired)
   for sectors in spared { @store.withhold(sectors) }
-  @commit(@save_trees(), live_slots)
+  @commit(@save_trees(), [])
 }
 
 fn Volume.working_slots(self, retired: [Range]) -> List<Int> {

@@ -72,6 +72,8 @@ pub fn require_two_sound(card: Card, live_slots: [Int]) {
 
 // Removes the headers from slots that are about to be retired.
 pub fn clear(edit card: Card, leaving_slots: [Int]) {
+  claim before Card.write(_, sector, _) { leaving_slots.has(sector) }
+
   var page = copy cleared_mark.bytes
   page.grow_to(sector_size, 0)
   for slot in leaving_slots { _ = write_sector(edit card, slot, page) }
@@ -80,6 +82,8 @@ pub fn clear(edit card: Card, leaving_slots: [Int]) {
 // Brings any slot that a power cut left behind up to date. That has to come before a change, which
 // may reuse the sectors that an older header leads to.
 pub fn Header.refresh(self, edit card: Card, live_slots: [Int]) {
+  claim before Card.write(_, sector, _) { live_slots.has(sector) }
+
   expected = @encode()
   var page = [u8(0); sector_size]
   behind =
@@ -90,6 +94,8 @@ pub fn Header.refresh(self, edit card: Card, live_slots: [Int]) {
 
 // The change is committed as soon as one slot has the header, whatever happens to the others.
 pub fn Header.commit(self, edit card: Card, live_slots: [Int]) {
+  claim before Card.write(_, sector, _) { live_slots.has(sector) }
+
   page = @encode()
   var is_committed = false
   for slot in live_slots {

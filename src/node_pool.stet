@@ -12,33 +12,53 @@ pub fn Store.save_reverse_map(edit self) -> Address? {
   @is_index_changed = true
   var places = [List<Int>(), List<Int>()]
   loop {
-    @place_nodes(edit places)
-    var refused = List<Int>(), written = 0
-    @reverse_map.tree.write(page => {
-      address = Address(places[0][written], places[1][written], page)
-      written += 1
-      for sector in address.sectors() {
-        if not write_sector(edit @card, sector, page) { refused.push(sector) }
-      }
+    invariant @can_use(places[0]) and @can_use(places[1])
 
-      address
+    @place_nodes(edit places)
+    var pages = List<List<u8>>()
+    @reverse_map.tree.write(page => {
+      at = pages.size
+      pages.push(page)
+      Address(places[0][at], places[1][at], page)
     })
 
+    refused = @write_pages(pages, places[0]) + @write_pages(pages, places[1])
     if refused.is_empty() {
-      @node_count += written
+      @node_count += pages.size
       return @reverse_map.tree.mark_saved()
     }
 
-    for sector in refused { @retire(Range.only(sector)) }
+    for sector in refused { @retire_refused(sector) }
     for edit sectors in places { sectors.retain(sector => not refused.has(sector)) }
   }
+}
+
+spec fn Store.can_use(self, sectors: [Int]) -> Bool {
+  every sector in sectors { not @space.is_retired(sector) }
+}
+
+// Returns the sectors that refused their pages.
+fn Store.write_pages(edit self, pages: [List<u8>], sectors: [Int]) -> List<Int> {
+  proved require @can_use(sectors)
+
+  var refused = List<Int>()
+  for at, page in pages {
+    if not write_sector(edit @card, sectors[at], page) { refused.push(sectors[at]) }
+  }
+
+  refused
 }
 
 // Adjusts each list of places until it has exactly one sector for each changed node. Growing or
 // shrinking the pool may itself change, split or merge nodes, so this goes round until nothing
 // moves. It ends because a saved node goes stale only once, and a new record seldom splits one.
 fn Store.place_nodes(edit self, edit places: [List<Int>; 2]) {
+  proved require @can_use(places[0]) and @can_use(places[1])
+  claim @can_use(places[0]) and @can_use(places[1])
+
   loop {
+    invariant @can_use(places[0]) and @can_use(places[1])
+
     for address in @reverse_map.tree.take_stale() {
       @node_count -= 1
       kept = address.sectors().filter(sector => @space.is_in_service(sector))
@@ -60,6 +80,8 @@ fn Store.place_nodes(edit self, edit places: [List<Int>; 2]) {
 // Takes a spare, unless it's in the other copy's half of the card and a free sector is better
 // placed.
 fn Store.take_place(edit self, placement: Placement) -> Int {
+  claim if succeeds { not @space.is_retired(result) }
+
   card_size = @card.sector_count
   edge = if placement is :highest { card_size } else { 0 }
   if @space.spares.propose(1, placement) is some(spare) {

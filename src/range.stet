@@ -89,10 +89,21 @@ test gaps {
   Range(0, 9), [Range(1, 2), Range(2, 4), Range(6, 8)] => [Range(0, 1), Range(4, 6), Range(8, 9)]
 }
 
+pub spec fn covers(ranges: [Range], number: Int) -> Bool {
+  any range in ranges { range.has(number) }
+}
+
 // Sorts ranges, and joins those that touch or overlap.
 pub fn merged(ranges: [Range]) -> List<Range> {
+  claim every number: Int { covers(result, number) == covers(ranges, number) }
+
   var joined = List<Range>()
-  for range in ranges.sorted_by(range => range.start) {
+  in_order = ranges.sorted_by(range => range.start)
+  for at, range in in_order {
+    invariant every number: Int { covers(joined, number) == covers(in_order[..at], number) }
+    invariant joined.is_empty()
+      or (at > 0 and joined[joined.size - 1].start <= in_order[at - 1].start)
+
     if edit joined.last() is some(last) and range.start <= last.end {
       last.end = max(last.end, range.end)
     } else {

@@ -14,11 +14,14 @@ pub data Repair {
 // can't are recorded as lost. Bookkeeping is restored from its other copy, and file maps are
 // rebuilt.
 pub fn Volume.retire(edit self, sectors: [Int]) -> Repair fails Problem {
+  claim if succeeds {
+    every sector in sectors { @is_retired(sector) }
+  }
+
   ranges = @sector_ranges(sectors)
   runs = @runs_in(ranges)
   @change(:repair, volume => {
-    // This comes first, so that nothing is moved onto one of them.
-    for range in ranges { volume.store.retire(range) }
+    volume.store.retire(ranges)  // This comes first, so that nothing is moved onto one of them.
     volume.move_bookkeeping(runs)
     volume.repair_files(runs)
   })

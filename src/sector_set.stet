@@ -1,7 +1,7 @@
 // A set of sectors, kept as runs.
 
 import sorted { SortedMap }
-import ./range { Range }
+import ./range { Range, covers }
 
 pub type SectorSet {
   // The start of each run, by its end. So the first key above a sector finds the run that has it.
@@ -17,6 +17,7 @@ pub type SectorSet {
   }
 
 pub spec fn SectorSet.holds(self, sector: Int) -> Bool {
+  opaque
   any run in @runs.entries() { run.value <= sector < run.key }
 }
 
@@ -36,9 +37,7 @@ pub fn SectorSet.has(self, sector: Int) -> Bool {
 }
 
 pub fn SectorSet.ranges(self) -> List<Range> {
-  claim every sector: Int {
-    @holds(sector) == any range in result { range.has(sector) }
-  }
+  claim every sector: Int { @holds(sector) == covers(result, sector) }
 
   @runs.iter().map((end, start) => Range(start, end))
 }
@@ -86,6 +85,7 @@ fn SectorSet.choose_run(self, placement: Placement) -> Range? {
 pub fn SectorSet.remove(edit self, sectors: Range) {
   require not sectors.is_empty()
 
+  claim every sector in sectors.start..sectors.end { (old self).holds(sector) }
   claim every sector: Int {
     @holds(sector) == ((old self).holds(sector) and not sectors.has(sector))
   }
@@ -129,6 +129,21 @@ pub fn SectorSet.include(edit self, sectors: Range) {
 
   _ = @take_within(sectors)
   @add(sectors)
+}
+
+pub fn SectorSet.include_all(edit self, other: SectorSet) {
+  claim every sector: Int {
+    @holds(sector) == ((old self).holds(sector) or other.holds(sector))
+  }
+
+  ranges = other.ranges()
+  for at, sectors in ranges {
+    invariant every sector: Int {
+      @holds(sector) == ((old self).holds(sector) or covers(ranges[..at], sector))
+    }
+
+    @include(sectors)
+  }
 }
 
 // Adds those of the sectors that aren't in `excluded`.

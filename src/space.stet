@@ -11,11 +11,13 @@ pub type Space {
   pub readonly free: SectorSet = SectorSet(),
   // The sectors that the reverse map owns but has no node in.
   pub readonly spares: SectorSet = SectorSet(),
-  retired: SectorSet = SectorSet(),
+  pub readonly retired: SectorSet = SectorSet(),
   // What will become free, spare and retired if the current change is finished.
   released: List<Range> = [],
   vacated: List<Int> = [],
-  retiring: SectorSet = SectorSet(),
+  pub readonly retiring: SectorSet = SectorSet(),
+  // The sectors that refused this change's writes, which will be retired too.
+  refused: List<Int> = [],
 }
   // No sector is on offer while it's retired, or about to be.
   claim every sector: Int {
@@ -23,6 +25,15 @@ pub type Space {
       not @free.holds(sector) and not @spares.holds(sector)
     }
   }
+  // Nothing takes a sector out of the retired set.
+  claim every method except [load, finish] { identical(@retired, old @retired) }
+  claim every method { @keeps_retired(old self) }
+
+pub spec fn Space.keeps_retired(self, earlier: Space) -> Bool {
+  every sector: Int {
+    if earlier.is_retired(sector) { @is_retired(sector) }
+  }
+}
 
 pub spec fn Space.is_retired(self, sector: Int) -> Bool { @retired.holds(sector) }
 
@@ -32,11 +43,19 @@ pub fn Space.new() -> Space { Space {} }
 
 // Whether the sector is neither retired nor about to be.
 pub fn Space.is_in_service(self, sector: Int) -> Bool {
+  claim result == not (@is_retired(sector) or @is_retiring(sector))
+
   not @retired.has(sector) and not @retiring.has(sector)
 }
 
 // Builds the index from all of the reverse map's runs, and the sectors that hold its nodes.
 pub fn Space.load(edit self, card: Range, runs: [Run], nodes: [Int]) {
+  claim every run in runs {
+    if run.owner is :retired {
+      every sector in run.sectors.start..run.sectors.end { @is_retired(sector) }
+    }
+  }
+
   @free = SectorSet()
   @spares = SectorSet()
   @retiring = SectorSet()
@@ -53,7 +72,19 @@ pub fn Space.load(edit self, card: Range, runs: [Run], nodes: [Int]) {
 }
 
 pub fn Space.finish(edit self) {
-  for sectors in @retiring.ranges() { @retired.include(sectors) }
+  claim every sector: Int {
+    if (old self).is_retiring(sector) { @is_retired(sector) }
+  }
+
+  for sector in @refused.take() {
+    invariant every held: Int {
+      if (old self).is_retiring(held) { @is_retiring(held) }
+    }
+
+    @retire(Range.only(sector))
+  }
+
+  @retired.include_all(@retiring)
   @retiring = SectorSet()
   for sectors in @released.take() { @free.add_except(sectors, @retired) }
   for sector in @vacated.take() { @spares.add_except(Range.only(sector), @retired) }
@@ -63,11 +94,16 @@ pub fn Space.finish(edit self) {
 pub fn Space.undo(edit self) {
   @released.clear()
   @vacated.clear()
+  @refused.clear()
   @retiring = SectorSet()
 }
 
 // Takes one run of up to `wanted` free sectors.
 pub fn Space.allocate(edit self, wanted: Int, placement: Placement) -> Range? {
+  claim if result is some(run) {
+    every sector in run.start..run.end { not @is_retired(sector) }
+  }
+
   @free.allocate(wanted, placement)
 }
 
@@ -75,7 +111,11 @@ pub fn Space.allocate(edit self, wanted: Int, placement: Placement) -> Range? {
 pub fn Space.take_free(edit self, sector: Int) { @free.remove(Range.only(sector)) }
 
 // Takes this very sector, which must be spare.
-pub fn Space.take_spare(edit self, sector: Int) { @spares.remove(Range.only(sector)) }
+pub fn Space.take_spare(edit self, sector: Int) {
+  claim not @is_retired(sector)
+
+  @spares.remove(Range.only(sector))
+}
 
 // Takes every spare, and every sector that was going to be one.
 pub fn Space.take_all_spares(edit self) -> List<Range> {
@@ -89,7 +129,13 @@ pub fn Space.release(edit self, ranges: [Range]) { @released.extend(ranges) }
 
 pub fn Space.vacate(edit self, sectors: [Int]) { @vacated.extend(sectors) }
 
+pub fn Space.note_refusal(edit self, sector: Int) { @refused.push(sector) }
+
 pub fn Space.retire(edit self, sectors: Range) {
+  claim every sector: Int {
+    @is_retiring(sector) == ((old self).is_retiring(sector) or sectors.has(sector))
+  }
+
   _ = @free.take_within(sectors)
   _ = @spares.take_within(sectors)
   @retiring.include(sectors)

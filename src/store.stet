@@ -9,7 +9,7 @@ part node_pool
 import ./card { Card, sector_size }
 import ./owner { FilePosition, Owner }
 import ./problem { Problem }
-import ./range { Range }
+import ./range { Range, covers }
 import ./reverse_map { ReverseMap, Run }
 import ./sector_io { write_sector }
 import ./sector_set { Placement }
@@ -26,6 +26,14 @@ pub type Store {
   // How many nodes the reverse map has.
   node_count: Int = 0,
 }
+  // The retired set only changes at either end of a change, and nothing in it is written.
+  claim every method except [begin, finish] { identical(@space.retired, old @space.retired) }
+  claim every method except [begin, finish, undo, retire] {
+    identical(@space.retiring, old @space.retiring)
+  }
+  claim every method {
+    before Card.write(_, sector, _) { not (old @space).is_retired(sector) }
+  }
 
 // Bad sectors come in clusters, so a node's copies go at opposite ends of the free space.
 const copy_placements = [Placement.lowest, :highest]
@@ -41,6 +49,8 @@ pub fn Store.owner_of(edit self, sector: Int) -> Owner? {
 pub fn Store.all_runs(edit self) -> List<Run> { @reverse_map.tree.records(edit @card) }
 
 pub fn Store.begin(edit self) {
+  claim @space.keeps_retired(old @space)
+
   if @is_indexed { return }
   runs = @all_runs()
   nodes = @reverse_map.tree.addresses(edit @card)
@@ -83,10 +93,22 @@ pub fn Store.release(edit self, sectors: Range) {
 }
 
 // Retires sectors, whoever owns them.
-pub fn Store.retire(edit self, sectors: Range) {
+pub fn Store.retire(edit self, ranges: [Range]) {
+  claim if succeeds {
+    every sector: Int {
+      if covers(ranges, sector) { @space.is_retiring(sector) }
+    }
+  }
+
   @is_index_changed = true
-  @space.retire(sectors)
-  @reverse_map.retire(edit @card, sectors)
+  for at, sectors in ranges {
+    invariant every sector: Int {
+      if covers(ranges[..at], sector) { @space.is_retiring(sector) }
+    }
+
+    @space.retire(sectors)
+    @reverse_map.retire(edit @card, sectors)
+  }
 }
 
 // Writes whole sectors of a file, and returns where they went.
@@ -106,7 +128,7 @@ pub fn Store.write_contents(edit self, start: FilePosition, bytes: [u8]) -> List
         done += accepted.size() * sector_size
       }
 
-      if accepted.end < rest.end { @retire(Range.only(accepted.end)) }
+      if accepted.end < rest.end { @retire_refused(accepted.end) }
       rest.start = accepted.end + 1
     }
   }
@@ -149,7 +171,7 @@ fn Store.write_copy(edit self, page: [u8], owner: Owner, placement: Placement) -
   loop {
     sector = @allocate_node(owner, placement)
     if write_sector(edit @card, sector, page) { return sector }
-    @retire(Range.only(sector))
+    @retire_refused(sector)
   }
 }
 
@@ -166,4 +188,9 @@ fn Store.allocate(edit self, wanted: Int, placement: Placement) -> Range {
 
 fn Store.assign(edit self, sectors: Range, owner: Owner) {
   @reverse_map.assign(edit @card, Run { sectors, owner })
+}
+
+fn Store.retire_refused(edit self, sector: Int) {
+  @space.note_refusal(sector)
+  @reverse_map.retire(edit @card, Range.only(sector))
 }

@@ -29,7 +29,7 @@ test "a released sector isn't reused until the change is finished" {
 test "a sector that's released and then retired doesn't become free" {
   var store = new_store()
   store.release(store.write_contents(start, sectors_of_ones(3))[0])
-  store.retire(Range.only(33))
+  store.retire([Range.only(33)])
   store.finish()
   expect store.write_contents(start, sectors_of_ones(3)) == [Range(32, 33), Range(34, 36)]
 }

@@ -10,7 +10,7 @@ import ./header { Header, Search }
 import ./loss_list { LossList }
 import ./owner { FileId, FilePosition, Owner, Structure }
 import ./problem { Problem }
-import ./range { Range, merged, split_at_sectors, whole_sectors }
+import ./range { Range, covers, merged, split_at_sectors, whole_sectors }
 import ./reverse_map { ReverseMap, Run }
 import ./sector_io { read_sector }
 import ./store { Store }
@@ -25,6 +25,14 @@ pub type Volume {
   // Whether `saved` may be out of date, in which case nothing can be changed.
   is_in_doubt: Bool = false,
 }
+  // A retired sector stays retired and is never written, whether a call succeeds or fails.
+  // `change` is covered as a part of each call that uses it.
+  claim every method except [card, change] { @store.space.keeps_retired(old @store.space) }
+  claim every method except [card, change, erase, erase_safely] {
+    before Card.write(_, sector, _) { not (old self).is_retired(sector) }
+  }
+
+spec fn Volume.is_retired(self, sector: Int) -> Bool { @store.space.is_retired(sector) }
 
 // What a change is for, which decides how much free space it has to leave.
 type Purpose = growth | repair | removal
@@ -99,11 +107,7 @@ fn saved_catalog(saved: Header) -> Catalog {
 
 // Runs `work` and commits what it did, or else undoes all of it.
 fn Volume.change<T>(edit self, purpose: Purpose, work: fn(edit Volume) -> T fails Problem) -> T {
-  if @is_in_doubt { fail Problem.header_lost }
-  @store.begin()
-  live_slots = @live_slots()
-  header.require_two_sound(@store.card, live_slots)
-  @saved.refresh(edit @store.card, live_slots)
+  live_slots = @begin_change()
   headroom_before = @headroom()
   {
     outcome = work(edit self)
@@ -120,6 +124,20 @@ fn Volume.change<T>(edit self, purpose: Purpose, work: fn(edit Volume) -> T fail
   }
 }
 
+// Returns the header slots that are in service.
+fn Volume.begin_change(edit self) -> List<Int> {
+  claim if succeeds {
+    every slot in result { not @is_retired(slot) }
+  }
+
+  if @is_in_doubt { fail Problem.header_lost }
+  @store.begin()
+  live_slots = @live_slots()
+  header.require_two_sound(@store.card, live_slots)
+  @saved.refresh(edit @store.card, live_slots)
+  live_slots
+}
+
 // Returns the header that would commit the trees.
 fn Volume.save_trees(edit self) -> Header {
   var next = Header { ..@saved, generation: @saved.generation + 1, last_id: @catalog.last_id }
@@ -134,6 +152,13 @@ fn Volume.save_trees(edit self) -> Header {
 
 // `earlier_slots` are the ones that were live when the change began.
 fn Volume.commit(edit self, next: Header, earlier_slots: [Int]) {
+  proved require every slot in earlier_slots { not @is_retired(slot) }
+  claim if succeeds {
+    every sector: Int {
+      if (old @store.space).is_retiring(sector) { @is_retired(sector) }
+    }
+  }
+
   live_slots = @live_slots()
   header.require_two_sound(@store.card, live_slots)
   header.clear(edit @store.card, earlier_slots.filter(slot => not live_slots.has(slot)))
@@ -149,6 +174,8 @@ fn Volume.undo(edit self) {
 }
 
 fn Volume.live_slots(self) -> List<Int> {
+  claim every slot in result { not @is_retired(slot) }
+
   header.slots(@store.card).filter(slot => @store.space.is_in_service(slot))
 }
 
