@@ -5,6 +5,18 @@ part of volume
 // Makes an empty volume, in place of whatever the card held. Retired sectors stay retired. If the
 // record of any may be lost, it fails with `:bookkeeping_lost` or `:header_lost`.
 pub fn Volume.format(take card: Card) -> Volume fails Problem {
+  claim before Card.write(_, sector, _) {
+    any Volume.readable_retired returned retired { not covers(retired, sector) }
+  }
+
+  claim if succeeds {
+    any Volume.readable_retired returned retired {
+      every sector: Int {
+        if covers(retired, sector) { result.is_retired(sector) }
+      }
+    }
+  }
+
   var volume = Volume.found_on(card)
   volume.erase_safely()
   volume
@@ -13,6 +25,18 @@ pub fn Volume.format(take card: Card) -> Volume fails Problem {
 // A last resort for a card that `format` refuses. It forgets any retired sectors whose record is
 // lost, and writes over the old volume, so a power cut may leave that damaged.
 pub fn Volume.format_lossy(take card: Card) -> Volume fails Problem {
+  claim before Card.write(_, sector, _) {
+    any Volume.readable_retired returned retired { not covers(retired, sector) }
+  }
+
+  claim if succeeds {
+    any Volume.readable_retired returned retired {
+      every sector: Int {
+        if covers(retired, sector) { result.is_retired(sector) }
+      }
+    }
+  }
+
   var volume = Volume.found_on(card)
   volume.erase(volume.readable_retired(), [])
   volume
@@ -49,6 +73,13 @@ fn Volume.erase_safely(edit self) {
 
 // Commits an empty volume, without writing to the `spared` sectors.
 fn Volume.erase(edit self, retired: [Range], spared: [Range]) {
+  claim before Card.write(_, sector, _) { not covers(retired, sector) }
+  claim if succeeds {
+    every sector: Int {
+      if covers(retired, sector) { @is_retired(sector) }
+    }
+  }
+
   _ = @working_slots(retired)
 
   // Carrying on from an earlier generation outranks any old header in a slot that can't be written.
@@ -57,11 +88,16 @@ fn Volume.erase(edit self, retired: [Range], spared: [Range]) {
   @store.begin()
   for slot in header.slots(@store.card) { @store.give_to_header(slot) }
   @store.retire(retired)
+  @store.finish()  // These were retired before the format, and not by it.
   for sectors in spared { @store.withhold(sectors) }
   @commit(@save_trees(), [])
 }
 
 fn Volume.working_slots(self, retired: [Range]) -> List<Int> {
+  claim if succeeds {
+    every slot in result { not covers(retired, slot) }
+  }
+
   live_slots =
     header.slots(@store.card).filter(slot => not retired.any(sectors => sectors.has(slot)))
   header.require_two_sound(@store.card, live_slots)
@@ -69,6 +105,12 @@ fn Volume.working_slots(self, retired: [Range]) -> List<Int> {
 }
 
 fn Volume.readable_retired(edit self) -> List<Range> {
+  claim if succeeds {
+    any Tree<Run>.salvage returned remains {
+      every sector: Int { covers(result, sector) == retires(remains.records, sector) }
+    }
+  }
+
   runs = @store.reverse_map.tree.salvage(edit @store.card).records
   runs.filter(run => run.owner is :retired).map(run => run.sectors)
 }

@@ -48,8 +48,22 @@ pub fn Store.owner_of(edit self, sector: Int) -> Owner? {
 
 pub fn Store.all_runs(edit self) -> List<Run> { @reverse_map.tree.records(edit @card) }
 
+// Whether the runs record this sector as retired.
+pub spec fn retires(runs: [Run], sector: Int) -> Bool {
+  any run in runs { run.owner is :retired and run.sectors.has(sector) }
+}
+
 pub fn Store.begin(edit self) {
   claim @space.keeps_retired(old @space)
+
+  // The first change after a mount learns every retired sector that it reads in the reverse map.
+  claim if succeeds and not old @is_indexed {
+    any Store.all_runs returned runs {
+      every sector: Int {
+        if retires(runs, sector) { @space.is_retired(sector) }
+      }
+    }
+  }
 
   if @is_indexed { return }
   runs = @all_runs()
@@ -60,6 +74,11 @@ pub fn Store.begin(edit self) {
 }
 
 pub fn Store.finish(edit self) {
+  claim @space.keeps_retired(old @space)
+  claim every sector: Int {
+    if (old @space).is_retiring(sector) { @space.is_retired(sector) }
+  }
+
   @space.finish()
   @is_index_changed = false
 }

@@ -13,7 +13,7 @@ import ./problem { Problem }
 import ./range { Range, covers, merged, split_at_sectors, whole_sectors }
 import ./reverse_map { ReverseMap, Run }
 import ./sector_io { read_sector }
-import ./store { Store }
+import ./store { Store, retires }
 import ./tree { Record, Tree }
 
 // Even the calls that only read take `edit self`, since they keep the nodes that they've read.
@@ -30,6 +30,12 @@ pub type Volume {
   claim every method except [card, change] { @store.space.keeps_retired(old @store.space) }
   claim every method except [card, change, erase, erase_safely] {
     before Card.write(_, sector, _) { not (old self).is_retired(sector) }
+  }
+  // That goes for the sectors that the call itself has just found in the reverse map too.
+  claim every pub method except [card] {
+    before Card.write(_, sector, _) {
+      any Store.begin(store) returned _ { not store.space.is_retired(sector) }
+    }
   }
 
 spec fn Volume.is_retired(self, sector: Int) -> Bool { @store.space.is_retired(sector) }
