@@ -5,11 +5,43 @@ part of volume
 
 // Returns a whole file.
 pub fn Volume.read(edit self, path: Str) -> List<u8> fails Problem {
+  claim if succeeds {
+    result.is_empty()
+      or any Volume.open_file(_, opened) returned file {
+        opened == path and found_no_loss(file.entry.id, 0, result.size)
+      }
+  }
+
   @read_at(path, 0, max_file_size)
 }
 
 // Returns `size` bytes of a file, or fewer if it ends first. It fails if any of them are lost.
 pub fn Volume.read_at(edit self, path: Str, offset: Size, size: Size) -> List<u8> fails Problem {
+  // It returns all the bytes that were asked for, and only if the list of losses has none of them.
+  claim if succeeds {
+    any Volume.open_file(_, opened) returned file {
+      opened == path
+        and result.size == max(min(size, file.entry.size - offset), 0)
+        and (result.is_empty() or found_no_loss(file.entry.id, offset, offset + result.size))
+    }
+  }
+
+  claim every LossList.overlapping returned losses {
+    if losses is [first, ..] { fails problem and problem == :lost(first) }
+  }
+
+  // A loss elsewhere in the file doesn't stop it.
+  claim before LossList.overlapping(_, _, _, bytes) {
+    offset <= bytes.start and bytes.end <= offset + size
+  }
+
+  claim if fails {
+    Volume.open_file failed _
+      or LossList.overlapping failed _
+      or LossList.overlapping returned [_, ..]
+      or Volume.read_sectors failed _
+  }
+
   var file = @open_file(path)
   wanted = Range(offset, offset + size).overlap(file.bytes()) else return []
   if @losses.overlapping(edit @store.card, file.entry.id, wanted) is [lost, ..] { fail :lost(lost) }
@@ -19,6 +51,12 @@ pub fn Volume.read_at(edit self, path: Str, offset: Size, size: Size) -> List<u8
   bytes.truncate(wanted.end - covered.start)
   bytes.remove_range(0, wanted.start - covered.start)
   bytes
+}
+
+spec fn found_no_loss(id: FileId, start: Int, end: Int) -> Bool {
+  any LossList.overlapping(_, _, file, bytes) returned losses {
+    file == id and bytes.start == start and bytes.end == end and losses.is_empty()
+  }
 }
 
 // Returns the ranges of a file that are lost, in order.

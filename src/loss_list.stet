@@ -10,6 +10,11 @@ import ./tree { Address, Record, Tree, TreeKey }
 
 pub data Loss { file: FileId, bytes: Range }
 
+// Whether any of these bytes of a file are in this loss.
+spec fn Loss.hits(self, file: FileId, bytes: Range) -> Bool {
+  @file == file and max(@bytes.start, bytes.start) < min(@bytes.end, bytes.end)
+}
+
 pub Loss is Record {
   if_lost = :bookkeeping_lost(:loss_list)
 
@@ -44,6 +49,19 @@ pub fn LossList.open(root: Address?) -> LossList { LossList { tree: Tree<Loss>.o
 
 // Returns the whole of each lost range that has any of these bytes, in order.
 pub fn LossList.overlapping(edit self, edit card: Card, file: FileId, bytes: Range) -> List<Range> {
+  claim if succeeds {
+    any Tree<Loss>.scan(_, _, low, high) returned losses {
+      low == TreeKey { group: file, position: bytes.start }
+        and high == TreeKey { group: file, position: bytes.end }
+        and (every loss in losses {
+          if loss.hits(file, bytes) { result.has(loss.bytes) }
+        })
+        and every lost in result {
+          any loss in losses { loss.bytes == lost and loss.hits(file, bytes) }
+        }
+    }
+  }
+
   spans.overlapping(edit @tree, edit card, file, bytes).map(loss => loss.bytes)
 }
 
