@@ -66,8 +66,17 @@ pub fn gaps(whole: Range, parts: [Range]) -> List<Range> {
     }
   }
 
+  claim every number in whole.start..whole.end { covers(parts, number) or covers(result, number) }
+  claim if every part in parts { whole.start <= part.start <= part.end <= whole.end } {
+    every gap in result { whole.start <= gap.start < gap.end <= whole.end }
+  }
+
   var found = List<Range>(), start = whole.start
-  for part in parts {
+  for at, part in parts {
+    invariant every number in whole.start..start {
+      covers(parts[..at], number) or covers(found, number)
+    }
+
     if start < part.start { found.push(Range(start, part.start)) }
     start = part.end
   }
@@ -96,6 +105,7 @@ pub spec fn covers(ranges: [Range], number: Int) -> Bool {
 // Sorts ranges, and joins those that touch or overlap.
 pub fn merged(ranges: [Range]) -> List<Range> {
   claim every number: Int { covers(result, number) == covers(ranges, number) }
+  claim every at in 1..result.size { result[at - 1].end < result[at].start }
 
   var joined = List<Range>()
   in_order = ranges.sorted_by(range => range.start)

@@ -92,17 +92,27 @@ fn Volume.needs_new_map(edit self, file: FileId, runs: [Run]) -> Bool {
 
 // Moves what can be read of a file's contents in these runs, and records the rest as lost.
 fn Volume.rescue(edit self, id: FileId, runs: [Run], edit repair: Repair) {
-  var file = OpenFile(@catalog.entry(edit @store.card, id)), page = [u8(0); sector_size]
-  var moved = List<Range>(), lost = List<Range>()
+  // A byte is recorded as lost exactly if it's in the file and its sector couldn't be read.
+  claim if succeeds {
+    any Volume.record_losses(_, entry, lost) returned _ {
+      Catalog.entry(id: id) returned entry
+        and every offset: Int { covers(lost, offset) == was_unreadable(offset) }
+    }
+  }
+
+  entry = @catalog.entry(edit @store.card, id)
+  var file = OpenFile(entry), moved = List<Range>(), lost = List<Range>()
   for run in runs {
+    invariant every offset: Int { covers(lost, offset) == was_unreadable(offset) }
+
     for sector in run.sectors.start..run.sectors.end {
+      invariant every offset: Int { covers(lost, offset) == was_unreadable(offset) }
+
       :contents(position) = run.owner_at(sector) else continue
       covered = Range(position.offset, position.offset + sector_size)
-      if read_sector(edit @store.card, sector, edit page) {
-        file.map.write(edit @store, covered.start, page)
+      if @move_sector(edit file, sector, covered) {
         moved.push(covered)
       } else {
-        file.map.release(edit @store, covered)
         lost.push(covered)
       }
     }
@@ -111,9 +121,50 @@ fn Volume.rescue(edit self, id: FileId, runs: [Run], edit repair: Repair) {
   // The report leaves out bytes that are in the loss list, so it's made before they're added.
   repair.moved.append(@file_ranges(id, moved))
   repair.lost.append(@file_ranges(id, lost))
-  for covered in merged(lost) {
-    @losses.add(edit @store.card, id, bytes_in_use(file.entry, covered))
+  @record_losses(entry, lost)
+  @save_file(file)
+}
+
+spec fn was_unreadable(offset: Int) -> Bool {
+  any Volume.move_sector(_, _, _, covered) returned false { covered.has(offset) }
+}
+
+// Returns false if the sector is dead, and then the file has a gap in its place.
+fn Volume.move_sector(edit self, edit file: OpenFile, sector: Int, covered: Range) -> Bool {
+  claim if succeeds { read_sector(sector: sector) returned result }
+  claim if succeeds and result { FileMap.write returned _ }
+  claim before FileMap.write(_, _, offset, bytes) {
+    offset == covered.start
+      and any read_sector(_, source, page) returned true { source == sector and page == bytes }
   }
 
-  @save_file(file)
+  var page = [u8(0); sector_size]
+  if not read_sector(edit @store.card, sector, edit page) {
+    file.map.release(edit @store, covered)
+    return false
+  }
+
+  file.map.write(edit @store, covered.start, page)
+  true
+}
+
+fn Volume.record_losses(edit self, entry: Entry, lost: [Range]) {
+  claim if succeeds {
+    every offset: Int {
+      is_recorded(entry.id, offset) == (covers(lost, offset) and 0 <= offset < entry.size)
+    }
+  }
+
+  ranges = merged(lost)
+  for at, covered in ranges {
+    invariant every offset: Int {
+      is_recorded(entry.id, offset) == (covers(ranges[..at], offset) and 0 <= offset < entry.size)
+    }
+
+    @losses.add(edit @store.card, entry.id, bytes_in_use(entry, covered))
+  }
+}
+
+spec fn is_recorded(id: FileId, offset: Int) -> Bool {
+  any LossList.add(_, _, file, bytes) returned _ { file == id and bytes.has(offset) }
 }
