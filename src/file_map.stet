@@ -7,7 +7,7 @@ import ./owner { FileId, FilePosition }
 import ./range { Range }
 import ./reverse_map { Run }
 import ./spans { Span }
-import ./store { Store }
+import ./store { Store, was_assigned }
 import ./tree { Address, Record, Tree, TreeKey }
 
 // Both maps store an offset as a number of sectors, in 32 bits. That makes 2 TiB.
@@ -77,14 +77,15 @@ pub fn FileMap.open(file: FileId, root: Address?) -> FileMap {
 
 // Builds a map from all the runs that the file owns, and releases the sectors of its old map.
 pub fn FileMap.rebuild(edit store: Store, file: FileId, runs: [Run]) -> FileMap {
+  claim if succeeds {
+    every run: Run {
+      was_mapped(run) == (runs.has(run) and run.owner is :contents(_))
+    }
+  }
+
   var map = FileMap.open(file, none)
   for run in runs {
-    if run.owner is :contents(first) {
-      extent = Extent { offset: first.offset, sectors: run.sectors }
-      spans.add(edit map.tree, edit store.card, extent)
-    } else {
-      store.release(run.sectors)
-    }
+    if run.owner is :contents(_) { map.add(edit store, run) } else { store.release(run.sectors) }
   }
 
   map
@@ -101,19 +102,62 @@ pub fn FileMap.is_destroyed(edit self, edit store: Store) -> Bool {
 
 // Puts the bytes in new sectors, and releases the ones that they replace.
 pub fn FileMap.write(edit self, edit store: Store, offset: Int, bytes: [u8]) {
+  // Both maps are given the same runs.
+  claim if succeeds {
+    every run: Run { was_mapped(run) == was_assigned(run) }
+  }
+
   @release(edit store, Range(offset, offset + bytes.size))
-  var next = offset
-  for sectors in store.write_contents(FilePosition { file: @file, offset }, bytes) {
-    extent = Extent { offset: next, sectors }
-    spans.add(edit @tree, edit store.card, extent)
-    next = extent.bytes().end
+  runs = store.write_contents(FilePosition { file: @file, offset }, bytes)
+  for at, run in runs {
+    invariant every other: Run { was_mapped(other) == runs[..at].has(other) }
+
+    @add(edit store, run)
   }
 }
 
+spec fn was_mapped(run: Run) -> Bool {
+  any FileMap.add(_, _, added) returned _ { added == run }
+}
+
+// Records a run of contents that the reverse map has.
+fn FileMap.add(edit self, edit store: Store, run: Run) {
+  claim if succeeds {
+    any spans.add<Extent>(_, _, extent) returned _ {
+      extent.sectors == run.sectors
+        and run.owner == :contents(FilePosition { file: @file, offset: extent.offset })
+    }
+  }
+
+  :contents(first) = run.owner else panic("the run holds contents")
+  if first.file != @file { panic("the run is this file's") }
+  spans.add(edit @tree, edit store.card, Extent { offset: first.offset, sectors: run.sectors })
+}
+
 pub fn FileMap.release(edit self, edit store: Store, bytes: Range) {
-  for extent in spans.cut(edit @tree, edit store.card, only_group, bytes) {
+  // Both maps give up the same sectors.
+  claim if succeeds {
+    any spans.cut<Extent>(_, _, _, range) returned extents {
+      range == bytes and were_released(extents)
+    }
+  }
+
+  extents = spans.cut(edit @tree, edit store.card, only_group, bytes)
+  for at, extent in extents {
+    invariant were_released(extents[..at])
+
     store.release(extent.sectors)
   }
+}
+
+// Whether the store has released these extents, and nothing else.
+spec fn were_released(extents: [Extent]) -> Bool {
+  (every extent in extents {
+    any Store.release(_, sectors) returned _ { sectors == extent.sectors }
+  })
+    and every Store.release(_, sectors) returned _ {
+      any extent in extents { sectors == extent.sectors }
+    }
 }
 
 // Returns the new root.

@@ -130,20 +130,33 @@ pub fn Store.retire(edit self, ranges: [Range]) {
   }
 }
 
-// Writes whole sectors of a file, and returns where they went.
-pub fn Store.write_contents(edit self, start: FilePosition, bytes: [u8]) -> List<Range> {
+// Writes whole sectors of a file, and returns the runs that it recorded for them.
+pub fn Store.write_contents(edit self, start: FilePosition, bytes: [u8]) -> List<Run> {
   require bytes.size % sector_size == 0
+
+  claim if succeeds {
+    every run: Run { result.has(run) == was_assigned(run) }
+  }
+
+  claim if succeeds {
+    every run in result { run.owner is :contents(first) and first.file == start.file }
+  }
 
   // Leaving the card's first sectors to the nodes, which come and go, keeps files in one piece.
   placement = Placement.starting_at(@card.sector_count / 32)
-  var written = List<Range>(), done = 0
+  var written = List<Run>(), done = 0
   while done < bytes.size {
+    invariant every run: Run { written.has(run) == was_assigned(run) }
+
     var rest = @allocate((bytes.size - done) / sector_size, placement)
     while not rest.is_empty() {
+      invariant every run: Run { written.has(run) == was_assigned(run) }
+
       accepted = Range(rest.start, write_until_refused(edit @card, rest, bytes[done..]))
       if not accepted.is_empty() {
-        @assign(accepted, :contents(FilePosition { ..start, offset: start.offset + done }))
-        written.push(accepted)
+        owner = Owner.contents(FilePosition { ..start, offset: start.offset + done })
+        @assign(accepted, owner)
+        written.push(Run { sectors: accepted, owner })
         done += accepted.size() * sector_size
       }
 
@@ -153,6 +166,10 @@ pub fn Store.write_contents(edit self, start: FilePosition, bytes: [u8]) -> List
   }
 
   written
+}
+
+pub spec fn was_assigned(run: Run) -> Bool {
+  any Store.assign(_, sectors, owner) returned _ { sectors == run.sectors and owner == run.owner }
 }
 
 // Returns the first sector that refused its write, or else the end of the range.

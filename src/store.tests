@@ -10,35 +10,39 @@ fn new_store() -> Store {
 
 fn sectors_of_ones(count: Int) -> List<u8> { List.filled(count * sector_size, u8(1)) }
 
+fn Store.write_ones(edit self, count: Int) -> List<Range> {
+  @write_contents(start, sectors_of_ones(count)).map(run => run.sectors)
+}
+
 test "contents go around the sectors that refuse them, which are retired" {
   var store = new_store()
   for sector in [32, 35, 36] { store.card.damage(sector, :weak) }
-  expect store.write_contents(start, sectors_of_ones(5)) == [Range(33, 35), Range(37, 40)]
+  expect store.write_ones(5) == [Range(33, 35), Range(37, 40)]
   expect store.owner_of(36) == :retired
   expect store.owner_of(38) == :contents(FilePosition { file: 7, offset: 3 * 512 })
 }
 
 test "a released sector isn't reused until the change is finished" {
   var store = new_store()
-  store.release(store.write_contents(start, sectors_of_ones(2))[0])
-  expect store.write_contents(start, sectors_of_ones(1)) == [Range(34, 35)]
+  store.release(store.write_ones(2)[0])
+  expect store.write_ones(1) == [Range(34, 35)]
   store.finish()
-  expect store.write_contents(start, sectors_of_ones(1)) == [Range(32, 33)]
+  expect store.write_ones(1) == [Range(32, 33)]
 }
 
 test "a sector that's released and then retired doesn't become free" {
   var store = new_store()
-  store.release(store.write_contents(start, sectors_of_ones(3))[0])
+  store.release(store.write_ones(3)[0])
   store.retire([Range.only(33)])
   store.finish()
-  expect store.write_contents(start, sectors_of_ones(3)) == [Range(32, 33), Range(34, 36)]
+  expect store.write_ones(3) == [Range(32, 33), Range(34, 36)]
 }
 
 test "undoing a change gives back what it took" {
   var store = new_store()
   saved = ReverseMap.open(store.save_reverse_map(), 3, 0)
   store.finish()
-  expect store.write_contents(start, sectors_of_ones(1024)) fails :no_space
+  expect store.write_ones(1024) fails :no_space
   store.undo(saved)
   store.begin()
   expect store.space.unused_count() == 1021 and store.owner_of(32) is none
