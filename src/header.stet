@@ -95,6 +95,7 @@ pub fn Header.refresh(self, edit card: Card, live_slots: [Int]) {
 // The change is committed as soon as one slot has the header, whatever happens to the others.
 pub fn Header.commit(self, edit card: Card, live_slots: [Int]) {
   claim before Card.write(_, sector, _) { live_slots.has(sector) }
+  claim succeeds == (write_sector returned true)
 
   page = @encode()
   var is_committed = false

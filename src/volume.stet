@@ -37,6 +37,11 @@ pub type Volume {
       any Store.begin(store) returned _ { not store.space.is_retired(sector) }
     }
   }
+  // A call that fails has committed nothing, and no call commits twice.
+  claim every pub method except [card] {
+    if fails { Header.commit never returned _ and @saved == old @saved }
+  }
+  claim every pub method except [card] { Header.commit.calls.size <= 1 }
 
 spec fn Volume.is_retired(self, sector: Int) -> Bool { @store.space.is_retired(sector) }
 
