@@ -1,6 +1,7 @@
 // A slot that's weak or retired stops getting new headers. An old one that's left there leads to
 // sectors that have since been reused, and the contents of files have no checksums to show it.
 
+import random
 import sectorfs { Card, Fault, Findings, Volume }
 import ./helpers { photo, remounted, van }
 
@@ -91,4 +92,42 @@ test "retiring headers has to leave two that work" {
   _ = volume.retire(slots[2..])
   volume.remove(door)
   expect volume.check() == Findings {}
+}
+
+test "whatever happens to the headers, a mount gives the latest file or fails" (seed: u32) {
+  var rng = random.new(seed), volume = van(), size = 5000, retired = List<Int>()
+  for _ in 0..30 {
+    slot = slots[rng.below(slots.size)]
+    action = rng.below(8)
+    if action < 2 {
+      volume.card().damage(slot, if action == 0 { :dead } else { :weak })
+    }
+
+    if rng.chance(0.3) { volume.card().cut_power_after(rng.below(25)) }
+    {
+      if action == 2 {
+        _ = volume.retire([slot])
+        retired.push(slot)
+      } else {
+        next_size = rng.between(1, 2000)
+        volume.write(door, photo(next_size))
+        size = next_size
+      }
+    } catch :no_power | :worn_out {}
+
+    // A change that was cut short may be in only one slot, until the next one begins.
+    volume.card().restore_power()
+    volume.rebuild_map(door) catch :worn_out {}
+
+    var card = copy volume.card()
+    for doomed in rng.sample(slots, rng.below(9)) { card.damage(doomed, :dead) }
+    has_sound_slot = slots.any(left => card.is_sound(left) and not retired.has(left))
+    var later = Volume.mount(card) catch :header_lost | :not_formatted {
+      expect not has_sound_slot
+      continue
+    }
+
+    expect later.read(door) == photo(size)
+    for sector in retired { expect later.owner_of(sector) == :retired }
+  }
 }
