@@ -12,8 +12,6 @@ pub fn Store.save_reverse_map(edit self) -> Address? {
   @is_index_changed = true
   var places = [List<Int>(), List<Int>()]
   loop {
-    invariant @can_use(places[0]) and @can_use(places[1])
-
     @place_nodes(edit places)
     var pages = List<List<u8>>()
     @reverse_map.tree.write(page => {

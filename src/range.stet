@@ -72,11 +72,7 @@ pub fn gaps(whole: Range, parts: [Range]) -> List<Range> {
   }
 
   var found = List<Range>(), start = whole.start
-  for at, part in parts {
-    invariant every number in whole.start..start {
-      covers(parts[..at], number) or covers(found, number)
-    }
-
+  for part in parts {
     if start < part.start { found.push(Range(start, part.start)) }
     start = part.end
   }

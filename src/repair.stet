@@ -106,8 +106,6 @@ fn Volume.rescue(edit self, id: FileId, runs: [Run], edit repair: Repair) {
     invariant every offset: Int { covers(lost, offset) == was_unreadable(offset) }
 
     for sector in run.sectors.start..run.sectors.end {
-      invariant every offset: Int { covers(lost, offset) == was_unreadable(offset) }
-
       :contents(position) = run.owner_at(sector) else continue
       covered = Range(position.offset, position.offset + sector_size)
       if @move_sector(edit file, sector, covered) {

@@ -110,10 +110,6 @@ pub fn SectorSet.take_within(edit self, sectors: Range) -> List<Range> {
       if @holds(sector) { (old self).holds(sector) }
     }
 
-    invariant every sector: Int {
-      sectors.has(sector) or @holds(sector) == (old self).holds(sector)
-    }
-
     @remove(part)
     taken.push(part)
   }

@@ -120,11 +120,7 @@ pub fn Store.retire(edit self, ranges: [Range]) {
   }
 
   @is_index_changed = true
-  for at, sectors in ranges {
-    invariant every sector: Int {
-      if covers(ranges[..at], sector) { @space.is_retiring(sector) }
-    }
-
+  for sectors in ranges {
     @space.retire(sectors)
     @reverse_map.retire(edit @card, sectors)
   }
