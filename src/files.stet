@@ -6,10 +6,11 @@ part of volume
 // Returns a whole file.
 pub fn Volume.read(edit self, path: Str) -> List<u8> fails Problem {
   claim if succeeds {
-    result.is_empty()
-      or any Volume.open_file(_, opened) returned file {
-        opened == path and found_no_loss(file.entry.id, 0, result.size)
-      }
+    any Volume.open_file(_, opened) returned file {
+      opened == path
+        and result.size == file.entry.size.clamp(0, max_file_size)
+        and (result.is_empty() or found_no_loss(file.entry.id, 0, result.size))
+    }
   }
 
   @read_at(path, 0, max_file_size)

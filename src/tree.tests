@@ -90,3 +90,21 @@ test "saving a change leaves the earlier tree as it was" {
   _ = shelf.save(edit later)
   expect earlier.records(edit shelf.card).size == 2000
 }
+
+test "salvaging skips a node that's lost, but doesn't take a loss of power for one" {
+  var shelf = Shelf {}
+  root = even_numbers(edit shelf)
+  var tree = Tree<Sample>.open(root)
+  all = tree.salvage(edit shelf.card)
+  expect all.records.size == 2000 and all.nodes.size == shelf.held.size
+
+  shelf.card.damage(1, :dead)  // The first leaf was written first.
+  tree = Tree<Sample>.open(root)
+  left = tree.salvage(edit shelf.card)
+  expect left.nodes.size == all.nodes.size - 1 and 1975 < left.records.size < 2000
+  expect left.records == all.records.last_items(left.records.size)
+
+  shelf.card.cut_power_after(0)
+  expect shelf.card.write(0, [u8(0); sector_size]) fails :no_power
+  expect tree.salvage(edit shelf.card) fails :no_power
+}
