@@ -92,6 +92,16 @@ fn Volume.needs_new_map(edit self, file: FileId, runs: [Run]) -> Bool {
 
 // Moves what can be read of a file's contents in these runs, and records the rest as lost.
 fn Volume.rescue(edit self, id: FileId, runs: [Run], edit repair: Repair) {
+  // Each sector is taken for the bytes that its run says it holds.
+  claim before Volume.move_sector(_, _, sector, covered) {
+    any run in runs {
+      run.sectors.has(sector)
+        and run.owner is :contents(first)
+        and covered.start == first.offset + (sector - run.sectors.start) * sector_size
+        and covered.end == covered.start + sector_size
+    }
+  }
+
   // A byte is recorded as lost exactly if it's in the file and its sector couldn't be read.
   claim if succeeds {
     any Volume.record_losses(_, entry, lost) returned _ {

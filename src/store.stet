@@ -34,11 +34,15 @@ pub type Store {
   claim every method {
     before Card.write(_, sector, _) { not (old @space).is_retired(sector) }
   }
+  // Only `begin` can say that the index has been loaded.
+  claim every method except [begin] { old @is_indexed or not @is_indexed }
 
 // Bad sectors come in clusters, so a node's copies go at opposite ends of the free space.
 const copy_placements = [Placement.lowest, :highest]
 
 pub fn Store.new(take card: Card, take reverse_map: ReverseMap) -> Store {
+  claim not result.is_indexed
+
   Store { card, reverse_map }
 }
 
