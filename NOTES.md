@@ -8,10 +8,15 @@
   copies of the reverse map and of the other shared bookkeeping, and mend one from the other.
   If both copies of a node are lost, the calls that need it fail with `:bookkeeping_lost`. Files
   can still be read without the reverse map.
+- **What should `format` do if the record of a retired sector is lost?** It can't keep rule 2 then,
+  so it refuses. So that the card isn't useless for good, `format_lossy` goes ahead.
+- **Is a change done if the power is cut while its headers are written?** We say that it is once one
+  slot has the header. If every slot that got it dies before the next change, a mount gives the
+  volume as it was before that call, even if the call retired a sector.
 
 ## Rules that must always hold
 1. The forward and reverse maps agree exactly after every completed call.
-2. A retired sector is never allocated again.
+2. A retired sector is never allocated again, even after a `format`.
 3. Lost bytes are reported as an exact range and give an error when read, while the rest of the
    file stays readable.
 4. A repair loses nothing that could still be read, and a rebuilt file map gives back the same file.
@@ -36,8 +41,8 @@
 - With fewer than two sound headers, a volume can only be read, and `retire` won't leave it so.
 - If only weak slots have a header, and another slot may have had a newer one, `mount` fails with
   `:header_lost`. `mount_lossy` opens such a card for reading, and may then return wrong bytes.
-- `format` fails if the record of a retired sector may be lost. `format_lossy` goes ahead, and forgets
-  just those sectors. A card with no trace of a header, or with another card's, counts as new.
+- `format` fails if the record of a retired sector may be lost. `format_lossy` forgets just
+  those sectors. A card with no trace of a header, or with one for another size, counts as new.
 - `format` leaves the old volume whole until the new one is saved, so it needs a few free sectors.
-  `format_lossy` doesn't.
+  `format_lossy` writes over it, so a power cut may leave it damaged.
 - A volume can't be mounted on a card of another size. Copy its files instead.
