@@ -72,3 +72,18 @@ test "a small change writes few sectors, however many holes the removals have le
     expect volume.card().writes - writes < 120
   }
 }
+
+test "any two sectors in a row can die on a card that's just over half full" {
+  set_time_limit(120s)
+  var volume = Volume.format(Card(1024)), rng = random.new(1)
+  for _ in 0..70 { volume.write("/{rng.below(100)}", photo(rng.below(8000))) }
+
+  for sector in 0..1023 {
+    var card = copy volume.card()
+    dead = [sector, sector + 1]
+    for doomed in dead { card.damage(doomed, :dead) }
+    var damaged = Volume.mount(card)
+    _ = damaged.retire(dead)
+    expect damaged.check() == Findings {}
+  }
+}
