@@ -1,3 +1,6 @@
+import random
+import ./sample_record { Sample }
+
 const start = FilePosition { file: 7, offset: 0 }
 
 // Sector 0 is set aside, as it is on a volume.
@@ -70,4 +73,27 @@ test "a saved reverse map records its own nodes, even when their first places ar
   }
 
   for sector in store.card.failing_sectors() { expect store.owner_of(sector) == :retired }
+}
+
+test "a node's copies are at least half as far apart as the ends of the free space" (seed: u32) {
+  var rng = random.new(seed), store = new_store(), held = List<Range>(), earlier = List<Address>()
+  var other = Tree<Sample>.open(none)
+  for number in 0..150 {
+    size = rng.between(1, 16)
+    if store.space.free.count > 100 { held.append(store.write_ones(size)) }
+    if rng.chance(0.3) { store.release(held.swap_remove(rng.below(held.size))) }
+    other.put(edit store.card, Sample { number: u16(number), padding: 20 })
+    _ = store.save_tree(edit other, :bookkeeping(:catalog))
+    _ = store.save_reverse_map()
+
+    free = store.space.free.ranges()
+    width = free[free.size - 1].end - 1 - free[0].start
+    nodes = store.reverse_map.tree.addresses(edit store.card) + other.addresses(edit store.card)
+    for node in nodes {
+      if not earlier.has(node) { expect 2 * (Int(node.second) - node.first).abs() >= width }
+    }
+
+    earlier = nodes
+    store.finish()
+  }
 }
