@@ -10,52 +10,60 @@ part of store
 // one, so it comes last.
 pub fn Store.save_reverse_map(edit self) -> Address? {
   @is_index_changed = true
-  var places = [List<Int>(), List<Int>()]
+  var places = List<Places>()
   loop {
     @place_nodes(edit places)
     var pages = List<List<u8>>()
     @reverse_map.tree.write(page => {
       at = pages.size
       pages.push(page)
-      Address(places[0][at], places[1][at], page)
+      Address(places[at].low, places[at].high, page)
     })
 
-    refused = @write_pages(pages, places[0]) + @write_pages(pages, places[1])
+    refused = @write_pages(pages, places)
     if refused.is_empty() {
       @node_count += pages.size
       return @reverse_map.tree.mark_saved()
     }
 
     for sector in refused { @retire_refused(sector) }
-    for edit sectors in places { sectors.retain(sector => not refused.has(sector)) }
+    for pair in places {
+      if pair.sectors().filter(sector => not refused.has(sector)) is [survivor] {
+        @space.return_spare(survivor)
+      }
+    }
+
+    places.retain(pair => not refused.has(pair.low) and not refused.has(pair.high))
   }
 }
 
-spec fn Store.can_use(self, sectors: [Int]) -> Bool {
-  every sector in sectors { not @space.is_retired(sector) }
+spec fn Store.can_use(self, pair: Places) -> Bool {
+  not @space.is_retired(pair.low) and not @space.is_retired(pair.high)
 }
 
 // Returns the sectors that refused their pages.
-fn Store.write_pages(edit self, pages: [List<u8>], sectors: [Int]) -> List<Int> {
-  proved require @can_use(sectors)
+fn Store.write_pages(edit self, pages: [List<u8>], places: [Places]) -> Set<Int> {
+  proved require every pair in places { @can_use(pair) }
 
-  var refused = List<Int>()
+  var refused = Set<Int>()
   for at, page in pages {
-    if not write_sector(edit @card, sectors[at], page) { refused.push(sectors[at]) }
+    for sector in places[at].sectors() {
+      if not write_sector(edit @card, sector, page) { refused.add(sector) }
+    }
   }
 
   refused
 }
 
-// Adjusts each list of places until it has exactly one sector for each changed node. Growing or
+// Adjusts the list until it has exactly one pair of places for each changed node. Growing or
 // shrinking the pool may itself change, split or merge nodes, so this goes round until nothing
 // moves. It ends because a saved node goes stale only once, and a new record seldom splits one.
-fn Store.place_nodes(edit self, edit places: [List<Int>; 2]) {
-  proved require @can_use(places[0]) and @can_use(places[1])
-  claim @can_use(places[0]) and @can_use(places[1])
+fn Store.place_nodes(edit self, edit places: List<Places>) {
+  proved require every pair in places { @can_use(pair) }
+  claim every pair in places { @can_use(pair) }
 
   loop {
-    invariant @can_use(places[0]) and @can_use(places[1])
+    invariant every pair in places { @can_use(pair) }
 
     for address in @reverse_map.tree.take_stale() {
       @node_count -= 1
@@ -64,9 +72,9 @@ fn Store.place_nodes(edit self, edit places: [List<Int>; 2]) {
     }
 
     needed = @reverse_map.tree.changed_count()
-    if places.find_where(sectors => sectors.size != needed) is some(side) {
-      while places[side].size < needed { places[side].push(@take_place(copy_placements[side])) }
-      @space.vacate(places[side].split_off(needed))
+    if places.size != needed {
+      while places.size < needed { places.push(@take_places()) }
+      for pair in places.split_off(needed) { @space.vacate(pair.sectors()) }
     } else if @space.spare_count() > 2 * (@node_count + needed) {
       for sectors in @space.take_all_spares() { @release(sectors) }
     } else {
@@ -75,23 +83,19 @@ fn Store.place_nodes(edit self, edit places: [List<Int>; 2]) {
   }
 }
 
-// Takes a spare, unless it's in the other copy's half of the card and a free sector is better
-// placed.
-fn Store.take_place(edit self, placement: Placement) -> Int {
-  claim if succeeds { not @space.is_retired(result) }
+fn Store.take_places(edit self) -> Places {
+  claim if succeeds { @can_use(result) and (old @space).propose_places() == result }
 
-  card_size = @card.sector_count
-  edge = if placement is :highest { card_size } else { 0 }
-  if @space.spares.propose(1, placement) is some(spare) {
-    distance = (spare.start - edge).abs()
-    is_misplaced = distance > card_size / 2
-      and @space.free.propose(1, placement) is some(free)
-      and (free.start - edge).abs() < distance
-    if not is_misplaced {
-      @space.take_spare(spare.start)
-      return spare.start
-    }
-  }
+  pair = @space.propose_places() else fail Problem.no_space
+  @take_place(pair.low)
+  @take_place(pair.high)
+  pair
+}
 
-  @allocate_node(:bookkeeping(:reverse_map), placement)
+fn Store.take_place(edit self, sector: Int) {
+  claim if succeeds { not @space.is_retired(sector) }
+
+  if @space.spares.has(sector) { return @space.take_spare(sector) }
+  @space.take_free(sector)
+  @assign(Range.only(sector), :bookkeeping(:reverse_map))
 }

@@ -42,6 +42,15 @@ pub fn SectorSet.ranges(self) -> List<Range> {
   @runs.iter().map((end, start) => Range(start, end))
 }
 
+// The range from its lowest sector to its highest. Returns none if the set is empty.
+pub fn SectorSet.bounds(self) -> Range? {
+  claim every sector: Int {
+    if @holds(sector) { result is some(all) and all.has(sector) }
+  }
+
+  Range((try @runs.first()).value, (try @runs.last()).key)
+}
+
 // Takes one run of up to `wanted` sectors. Returns none if the set is empty.
 pub fn SectorSet.allocate(edit self, wanted: Int, placement: Placement) -> Range? {
   require wanted > 0

@@ -107,14 +107,53 @@ pub fn Space.allocate(edit self, wanted: Int, placement: Placement) -> Range? {
   @free.allocate(wanted, placement)
 }
 
+// The sectors for the two copies of one of the reverse map's nodes.
+pub data Places { low: Int, high: Int }
+
+pub fn Places.sectors(self) -> [Int; 2] { [@low, @high] }
+
+// Chooses two sectors that are free or spare. Bad sectors come in clusters, so they're near
+// opposite ends of all those. A spare is preferred, since taking one changes no record.
+pub fn Space.propose_places(self) -> Places? {
+  // No other choice would be more than twice as far apart.
+  claim every first: Int, second: Int {
+    if first < second and @is_unused(first) and @is_unused(second) {
+      result is some(pair) and 2 * (pair.high - pair.low) >= second - first
+    }
+  }
+
+  free = try (@free.bounds() else @spares.bounds())
+  spares = @spares.bounds() else free
+  (lowest, highest) = (min(free.start, spares.start), max(free.end, spares.end) - 1)
+  if lowest == highest { return none }
+
+  slack = (highest - lowest) / 4
+  Places {
+    low: if spares.start <= lowest + slack { spares.start } else { lowest },
+    high: if spares.end > highest - slack { spares.end - 1 } else { highest },
+  }
+}
+
+spec fn Space.is_unused(self, sector: Int) -> Bool { @free.holds(sector) or @spares.holds(sector) }
+
 // Takes this very sector, which must be free.
-pub fn Space.take_free(edit self, sector: Int) { @free.remove(Range.only(sector)) }
+pub fn Space.take_free(edit self, sector: Int) {
+  claim not @is_retired(sector)
+
+  @free.remove(Range.only(sector))
+}
 
 // Takes this very sector, which must be spare.
 pub fn Space.take_spare(edit self, sector: Int) {
   claim not @is_retired(sector)
 
   @spares.remove(Range.only(sector))
+}
+
+// Offers a sector again that this change took for a node, and then had no use for.
+pub fn Space.return_spare(edit self, sector: Int) {
+  if not @is_in_service(sector) { panic("a sector that was taken for a node is in service") }
+  @spares.add(Range.only(sector))
 }
 
 // Takes every spare, and every sector that was going to be one.

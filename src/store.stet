@@ -13,7 +13,7 @@ import ./range { Range, covers }
 import ./reverse_map { ReverseMap, Run }
 import ./sector_io { write_sector }
 import ./sector_set { Placement }
-import ./space { Space }
+import ./space { Places, Space }
 import ./tree { Address, Record, Tree }
 
 pub type Store {
@@ -36,9 +36,6 @@ pub type Store {
   }
   // Only `begin` can say that the index has been loaded.
   claim every method except [begin] { old @is_indexed or not @is_indexed }
-
-// Bad sectors come in clusters, so a node's copies go at opposite ends of the free space.
-const copy_placements = [Placement.lowest, :highest]
 
 pub fn Store.new(take card: Card, take reverse_map: ReverseMap) -> Store {
   claim not result.is_indexed
@@ -190,13 +187,9 @@ pub fn Store.save_tree<R: Record>(edit self, edit tree: Tree<R>, owner: Owner) -
   }
 
   tree.write(page => {
-    first = @write_copy(page, owner, copy_placements[0])
-    second = if owner is :file_map(_) {
-      first
-    } else {
-      @write_copy(page, owner, copy_placements[1])
-    }
-
+    // Bad sectors come in clusters, so the copies go at opposite ends of the free space.
+    first = @write_copy(page, owner, :lowest)
+    second = if owner is :file_map(_) { first } else { @write_copy(page, owner, :highest) }
     Address(first, second, page)
   })
 
