@@ -131,3 +131,21 @@ test "whatever happens to the headers, a mount gives the latest file or fails" (
     for sector in retired { expect later.owner_of(sector) == :retired }
   }
 }
+
+// Sector 300 is retired, but the power went when only the first slot had the header that says so.
+fn with_one_new_header() -> Volume {
+  var volume = van(), finished = van()
+  _ = finished.retire([300])
+  volume.card().cut_power_after(finished.card().writes - volume.card().writes - 7)
+  _ = volume.retire([300])
+  volume.card().restore_power()
+  volume
+}
+
+test "once a card is mounted after a power cut, one dead slot can't undo a retirement" {
+  var volume = remounted(with_one_new_header())
+  expect volume.owner_of(300) == :retired
+  volume.card().damage(slots[0], :dead)
+  volume = remounted(volume)
+  expect volume.owner_of(300) == :retired
+}
