@@ -3,12 +3,9 @@
 
 import random
 import sectorfs { Card, Fault, Findings, Volume }
-import ./helpers { photo, remounted, van }
+import ./helpers { photo, remounted, slots, van }
 
 const door = "/van/door.jpg"
-
-// Where a card of 1024 sectors has its headers.
-const slots = [0, 128, 256, 384, 512, 640, 768, 896]
 
 type Neglect = weak | retired | weak_and_retired
 

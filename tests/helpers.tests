@@ -1,6 +1,9 @@
 import random
 import sectorfs { Card, FileRange, Owner, Range, Volume }
 
+// Where a card of 1024 sectors has its headers.
+pub const slots = [0, 128, 256, 384, 512, 640, 768, 896]
+
 // Bytes that differ from sector to sector, and from one size to another.
 pub fn photo(size: Size) -> List<u8> {
   var rng = random.new(size)

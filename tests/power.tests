@@ -1,5 +1,5 @@
 import sectorfs { Info, Problem, Range, Volume, sector_size }
-import ./helpers { door_bytes, photo, remounted, sectors_of, sectors_where, van }
+import ./helpers { door_bytes, photo, remounted, sectors_of, sectors_where, slots, van }
 
 const door = "/van/door.jpg"
 
@@ -63,6 +63,19 @@ fn saved_view(volume: Volume) -> View {
   view(edit saved)
 }
 
+// Mounts the card from each header slot in turn, with the other seven dead.
+fn expect_every_slot_gives(volume: Volume, expected: View) {
+  for kept in slots {
+    if expected.retired.has(kept) { continue }
+    var worn = copy volume
+    for slot in slots {
+      if slot != kept { worn.card().damage(slot, :dead) }
+    }
+
+    expect saved_view(worn) == expected
+  }
+}
+
 // Cuts the power at each of the call's writes. A call that failed has to work when it's repeated.
 fn expect_all_or_nothing(start: Volume, call: Call, sectors: [Int]) {
   var finished = copy start
@@ -81,6 +94,7 @@ fn expect_all_or_nothing(start: Volume, call: Call, sectors: [Int]) {
     }
 
     expect saved_view(volume) == after and view(edit volume) == after
+    expect_every_slot_gives(remounted(volume), after)
   }
 
   expect failures > 0
@@ -96,6 +110,7 @@ fn with_loss() -> Volume {
 }
 
 test "a power cut at any write leaves a call either done or not begun" {
+  set_time_limit(120s)
   var start = if each(false, true) { with_loss() } else { van() }
   sectors = sectors_of(edit start, 2)
   expect_all_or_nothing(start, each(Call.all), sectors)
