@@ -11,8 +11,8 @@
 - **What should `format` do if the record of a retired sector is lost?** It can't keep rule 2 then,
   so it refuses. So that the card isn't useless for good, `format_lossy` goes ahead.
 - **Is a change done if the power is cut while its headers are written?** We say that it is once one
-  slot has the header. If every slot that got it dies before the next change, a mount gives the
-  volume as it was before that call, even if the call retired a sector.
+  slot has the header. If every slot that got it dies before the next mount or change, a mount gives
+  the volume as it was before that call, even if the call retired a sector.
 
 ## Rules that must always hold
 1. The forward and reverse maps agree exactly after every completed call.

@@ -1,8 +1,9 @@
 // The header leads to everything else on the card, so writing one is what commits a change. It has
 // to be found without a map, so it has a copy in each of several fixed slots.
 //
-// An old header leads to sectors that may have been reused. A slot that's sound never has one: it
-// gets every new header until it's retired, and then it's cleared.
+// An old header leads to sectors that may have been reused. A slot that's sound never has one like
+// that: if a power cut leaves it behind, it catches up before anything is reused, and it's cleared
+// when it's retired.
 
 import crc
 import cursor
@@ -46,19 +47,19 @@ pub data Search {
   // Whether a sound slot has a header. If so, nothing that `newest` leads to has been reused.
   is_confirmed: Bool = false,
   has_cleared_slot: Bool = false,
-  without_header: List<Int> = [],
+  by_slot: Map<Int, Header> = Map(),
 }
 
 pub fn search(edit card: Card) -> Search {
   var found = Search {}, page = [u8(0); sector_size]
   for slot in slots(card) {
-    is_read = read_sector(edit card, slot, edit page)
-    if is_read and decode(page) is some(header) {
+    if not read_sector(edit card, slot, edit page) { continue }
+    if decode(page) is some(header) {
+      found.by_slot[slot] = header
       if card.is_sound(slot) { found.is_confirmed = true }
       if header.generation > (found.newest?.generation else 0) { found.newest = header }
-    } else {
-      if is_read and page.starts_with(cleared_mark) { found.has_cleared_slot = true }
-      found.without_header.push(slot)
+    } else if page.starts_with(cleared_mark) {
+      found.has_cleared_slot = true
     }
   }
 

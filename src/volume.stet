@@ -33,9 +33,7 @@ pub type Volume {
   }
   // That goes for the sectors that the call itself has just found in the reverse map too.
   claim every pub method except [card] {
-    before Card.write(_, sector, _) {
-      any Store.begin(store) returned _ { not store.space.is_retired(sector) }
-    }
+    before Card.write(_, sector, _) { is_known_unretired(sector) }
   }
   // A call that fails has committed nothing, and no call commits twice.
   claim every pub method except [card] {
@@ -45,11 +43,19 @@ pub type Volume {
 
 spec fn Volume.is_retired(self, sector: Int) -> Bool { @store.space.is_retired(sector) }
 
+// Whether this call has had the index loaded, and the sector isn't retired there.
+spec fn is_known_unretired(sector: Int) -> Bool {
+  any Store.begin(store) returned _ { not store.space.is_retired(sector) }
+}
+
 // What a change is for, which decides how much free space it has to leave.
 type Purpose = growth | repair | removal
 
-// Fails with `:header_lost` if the newest header that can be read may be out of date.
+// Opens a card's volume, and writes any copies of its header that a power cut left out. Fails with
+// `:header_lost` if the newest header that can be read may be out of date.
 pub fn Volume.mount(take card: Card) -> Volume fails Problem {
+  claim before Card.write(_, sector, _) { is_known_unretired(sector) }
+
   volume = Volume.mount_lossy(card)
   if volume.is_in_doubt { fail :header_lost }
   volume
@@ -58,6 +64,8 @@ pub fn Volume.mount(take card: Card) -> Volume fails Problem {
 // Like `mount`, but it accepts a header that may be out of date, as a last resort. The volume can
 // then only be read, and a read may return bytes that the file never held.
 pub fn Volume.mount_lossy(take card: Card) -> Volume fails Problem {
+  claim before Card.write(_, sector, _) { is_known_unretired(sector) }
+
   found = header.search(edit card)
   saved = found.newest else fail if found.has_cleared_slot { :header_lost } else { :not_formatted }
 
@@ -65,14 +73,24 @@ pub fn Volume.mount_lossy(take card: Card) -> Volume fails Problem {
   if saved.sector_count != card.sector_count { fail :wrong_card }
   var volume = Volume.open(saved, card)
   volume.is_in_doubt = volume.may_have_newer_header(found)
+
+  // A volume that can't be changed can still be read.
+  volume.finish_headers(found) catch :header_lost | :worn_out | :bookkeeping_lost(_) {}
   volume
+}
+
+// Until every slot has the header, losing the few that do would undo the last change.
+fn Volume.finish_headers(edit self, found: Search) {
+  card = @store.card
+  behind =
+    header.slots(card).filter(slot => card.is_sound(slot) and found.by_slot.get(slot) != @saved)
+  if behind.any(slot => @store.owner_of(slot) != :retired) { _ = @begin_change() }
 }
 
 fn Volume.may_have_newer_header(edit self, found: Search) -> Bool {
   if found.is_confirmed { return false }
-  found.without_header.any(slot => @store.owner_of(slot) != :retired) catch :bookkeeping_lost(_) {
-    true
-  }
+  without_header = header.slots(@store.card).filter(slot => not found.by_slot.has(slot))
+  without_header.any(slot => @store.owner_of(slot) != :retired) catch :bookkeeping_lost(_) { true }
 }
 
 pub fn Volume.unmount(take self) -> Card { take @store.card }

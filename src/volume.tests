@@ -25,14 +25,15 @@ test "any one header is enough to mount, but a change needs two" {
   expect volume.change(:growth, _ => ()) fails :worn_out
 }
 
-test "a garbled header is ignored, and mended by the next change" {
+test "a garbled header is ignored, and mended by a mount or the next change" {
   var card = Volume.format(Card(128)).unmount(), page = [u8(0); sector_size]
   card.read(0, edit page)
   page[12] = 0xff
   card.write(0, page)
 
   var volume = Volume.mount(card)
-  expect volume.saved.generation == 1
+  expect volume.saved.generation == 1 and header.search(edit volume.card()).by_slot.size == 8
+  volume.card().write(0, page)
   volume.change(:growth, _ => ())
   for slot in 16..128 by 16 { volume.card().damage(slot, :dead) }
   expect remounted(volume).saved.generation == 2

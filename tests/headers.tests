@@ -3,7 +3,7 @@
 
 import random
 import sectorfs { Card, Fault, Findings, Volume }
-import ./helpers { photo, remounted, slots, van }
+import ./helpers { photo, remounted, sectors_where, slots, van }
 
 const door = "/van/door.jpg"
 
@@ -145,4 +145,23 @@ test "once a card is mounted after a power cut, one dead slot can't undo a retir
   volume.card().damage(slots[0], :dead)
   volume = remounted(volume)
   expect volume.owner_of(300) == :retired
+}
+
+test "a mount writes only the headers that are missing" {
+  var volume = with_one_new_header()
+  writes = volume.card().writes
+  expect remounted(remounted(volume)).card().writes == writes + 7
+
+  _ = volume.retire([slots[1]])
+  volume.card().damage(slots[2], each(Fault.all))
+  volume.remove(door)
+  expect remounted(volume).card().writes == volume.card().writes
+}
+
+test "a card whose headers can't be finished can still be read" {
+  var volume = with_one_new_header()
+  nodes = sectors_where(edit volume, owner => owner == :bookkeeping(:reverse_map))
+  damage(edit volume, each(nodes[..], slots[..7]), each(Fault.all))
+  volume = remounted(volume)
+  expect volume.read(door) == photo(5000)
 }

@@ -155,11 +155,13 @@ test "headers that a power cut left behind never lead to reused sectors" {
   start.remove("/van/door.jpg")
   start.card().restore_power()
 
-  var volume = remounted(start)
+  is_remounted = each(false, true)
+  var volume = if is_remounted { remounted(start) } else { start }
   later_writes = each(0..20)
   volume.card().cut_power_after(later_writes)
   expect volume.write("/van/new.jpg", photo(20 * 512)) fails :no_power
   volume.card().restore_power()
   volume.card().damage(0, :dead)
-  expect saved_view(volume) == if later_writes == 0 { before } else { saved_view(finished) }
+  is_copied = is_remounted or later_writes > 0
+  expect saved_view(volume) == if is_copied { saved_view(finished) } else { before }
 }
