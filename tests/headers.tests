@@ -165,3 +165,22 @@ test "a card whose headers can't be finished can still be read" {
   volume = remounted(volume)
   expect volume.read(door) == photo(5000)
 }
+
+test "a mounted volume carries on when the only slot with its header dies" {
+  var volume = with_one_new_header()
+  volume.card().damage(slots[0], :dead)
+  _ = volume.retire(volume.check().failing_sectors)
+  volume = remounted(volume)
+  expect volume.owner_of(300) == :retired and volume.check() == Findings {}
+}
+
+test "a card that was changed elsewhere is refused, even if a weak slot has the old header" {
+  var volume = van()
+  volume.card().damage(slots[0], :weak)
+  var elsewhere = remounted(volume)
+  rewrite_files(edit elsewhere, 2)
+  volume.card() = elsewhere.unmount()
+  expect volume.make_folder("/other") fails :wrong_card
+  volume = remounted(volume)
+  expect volume.read(door) == photo(601)
+}
