@@ -1,7 +1,7 @@
 // A slot that's weak or retired stops getting new headers. An old one that's left there leads to
 // sectors that have since been reused, and the contents of files have no checksums to show it.
 
-import random
+import random { Rng }
 import sectorfs { Card, Fault, Findings, Volume }
 import ./helpers { photo, remounted, sectors_where, slots, van }
 
@@ -183,4 +183,35 @@ test "a card that was changed elsewhere is refused, even if a weak slot has the 
   expect volume.make_folder("/other") fails :wrong_card
   volume = remounted(volume)
   expect volume.read(door) == photo(601)
+}
+
+// Rewrites a file, perhaps with a power cut among the headers. Returns whether it succeeded.
+fn rewrite_at_risk(edit volume: Volume, edit rng: Rng) -> Bool {
+  var finished = copy volume
+  finished.write(door, photo(600))
+  volume.card().cut_power_after(finished.card().writes - volume.card().writes - rng.below(8))
+  var is_done = true
+  volume.write(door, photo(600)) catch :no_power { is_done = false }
+  volume.card().restore_power()
+  is_done
+}
+
+fn expect_refused(take volume: Volume, card: Card) {
+  volume.card() = card
+  expect volume.remove(door) fails :wrong_card
+  expect volume.card().writes == card.writes
+}
+
+test "a volume changes its own card, and never an earlier or a later one" (seed: u32) {
+  var rng = random.new(seed), volume = van()
+  for slot in slots[..6] {
+    earlier = copy volume
+    is_changed = rewrite_at_risk(edit volume, edit rng)
+    if is_changed { expect_refused(earlier, volume.card()) }
+    if rng.chance(0.8) { volume.card().damage(slot, Fault.all[rng.below(2)]) }
+    if is_changed { expect_refused(volume, earlier.card()) }
+  }
+
+  volume.remove(door)
+  expect remounted(volume).info(door) is none
 }
