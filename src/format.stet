@@ -83,14 +83,15 @@ fn Volume.erase(edit self, retired: [Range], spared: [Range]) {
   _ = @working_slots(retired)
 
   // Carrying on from an earlier generation outranks any old header in a slot that can't be written.
-  @saved = Header.blank(@store.card, @saved.generation)
+  replaced = @saved
+  @saved = Header.blank(@store.card, replaced.generation)
   @undo()
   @store.begin()
   for slot in header.slots(@store.card) { @store.give_to_header(slot) }
   @store.retire(retired)
   @store.finish()  // These were retired before the format, and not by it.
   for sectors in spared { @store.withhold(sectors) }
-  @commit(@save_trees(), [])
+  @commit(replaced, @save_trees(), [])
 }
 
 fn Volume.working_slots(self, retired: [Range]) -> List<Int> {

@@ -89,27 +89,26 @@ pub fn Header.refresh(self, edit card: Card, live_slots: [Int]) {
   var page = [u8(0); sector_size]
   behind =
     live_slots.filter(slot => not read_sector(edit card, slot, edit page) or page != expected)
-  if behind.size == live_slots.size { fail Problem.wrong_card }
   for slot in behind { _ = write_sector(edit card, slot, expected) }
 }
 
 // The change is committed as soon as one slot has the header, whatever happens to the others.
-pub fn Header.commit(self, edit card: Card, live_slots: [Int]) {
+// Returns that slot.
+pub fn Header.commit(self, edit card: Card, live_slots: [Int]) -> Int {
   claim before Card.write(_, sector, _) { live_slots.has(sector) }
   claim succeeds == (write_sector returned true)
 
   page = @encode()
-  var is_committed = false
+  var first_slot: Int? = none
   for slot in live_slots {
     is_written = write_sector(edit card, slot, page) catch problem {
-      if is_committed { return }
-      fail problem
+      return first_slot else fail problem
     }
 
-    if is_written { is_committed = true }
+    if is_written and first_slot is none { first_slot = slot }
   }
 
-  if not is_committed { fail Problem.worn_out }
+  first_slot else fail Problem.worn_out
 }
 
 fn Header.encode(self) -> List<u8> {

@@ -24,6 +24,7 @@ pub type Volume {
   saved: Header,
   // Whether `saved` may be out of date, in which case nothing can be changed.
   is_in_doubt: Bool = false,
+  last_commit: Commit? = none,
 }
   // A retired sector stays retired and is never written, whether a call succeeds or fails.
   // `change` is covered as a part of each call that uses it.
@@ -47,6 +48,10 @@ spec fn Volume.is_retired(self, sector: Int) -> Bool { @store.space.is_retired(s
 spec fn is_known_unretired(sector: Int) -> Bool {
   any Store.begin(store) returned _ { not store.space.is_retired(sector) }
 }
+
+// The header that a commit replaced, and the first slot to get the new one. After a power cut, that
+// may be the only slot that has it.
+type Commit { replaced: Header, first_slot: Int }
 
 // What a change is for, which decides how much free space it has to leave.
 type Purpose = growth | repair | removal
@@ -145,7 +150,7 @@ fn Volume.change<T>(edit self, purpose: Purpose, work: fn(edit Volume) -> T fail
       fail Problem.no_space
     }
 
-    @commit(next, live_slots)
+    @commit(@saved, next, live_slots)
     outcome
   } catch problem {
     @undo()
@@ -163,8 +168,19 @@ fn Volume.begin_change(edit self) -> List<Int> {
   @store.begin()
   live_slots = @live_slots()
   header.require_two_sound(@store.card, live_slots)
+  if not @has_own_card() { fail Problem.wrong_card }
   @saved.refresh(edit @store.card, live_slots)
   live_slots
+}
+
+// Whether the card's newest header is this volume's, or is the one before because that one died.
+fn Volume.has_own_card(edit self) -> Bool {
+  found = header.search(edit @store.card)
+  if found.newest == @saved { return true }
+
+  last = @last_commit else return false
+  has_died = not @store.card.is_sound(last.first_slot) and not found.by_slot.has(last.first_slot)
+  has_died and found.newest == last.replaced
 }
 
 // Returns the header that would commit the trees.
@@ -180,7 +196,7 @@ fn Volume.save_trees(edit self) -> Header {
 }
 
 // `earlier_slots` are the ones that were live when the change began.
-fn Volume.commit(edit self, next: Header, earlier_slots: [Int]) {
+fn Volume.commit(edit self, replaced: Header, next: Header, earlier_slots: [Int]) {
   proved require every slot in earlier_slots { not @is_retired(slot) }
   claim if succeeds {
     every sector: Int {
@@ -191,7 +207,8 @@ fn Volume.commit(edit self, next: Header, earlier_slots: [Int]) {
   live_slots = @live_slots()
   header.require_two_sound(@store.card, live_slots)
   header.clear(edit @store.card, earlier_slots.filter(slot => not live_slots.has(slot)))
-  next.commit(edit @store.card, live_slots)
+  first_slot = next.commit(edit @store.card, live_slots)
+  @last_commit = Commit { replaced, first_slot }
   @saved = next
   @store.finish()
 }

@@ -168,6 +168,13 @@ test "a card whose headers can't be finished can still be read" {
 
 test "a mounted volume carries on when the only slot with its header dies" {
   var volume = with_one_new_header()
+  if each(false, true) {
+    writes = Volume.format(volume.card()).card().writes - volume.card().writes
+    volume.card().cut_power_after(writes - 7)
+    volume = Volume.format(volume.unmount())
+    volume.card().restore_power()
+  }
+
   volume.card().damage(slots[0], :dead)
   _ = volume.retire(volume.check().failing_sectors)
   volume = remounted(volume)
