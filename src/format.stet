@@ -38,7 +38,7 @@ pub fn Volume.format_lossy(take card: Card) -> Volume fails Problem {
   }
 
   var volume = Volume.found_on(card)
-  volume.erase(volume.readable_retired(), [])
+  volume.erase_lossy()
   volume
 }
 
@@ -70,6 +70,8 @@ fn Volume.erase_safely(edit self) {
   if @saved.reverse_map is not none { @saved.refresh(edit @store.card, @working_slots(retired)) }
   @erase(retired, @readable_in_use())
 }
+
+fn Volume.erase_lossy(edit self) { @erase(@readable_retired(), []) }
 
 // Commits an empty volume, without writing to the `spared` sectors.
 fn Volume.erase(edit self, retired: [Range], spared: [Range]) {

@@ -68,3 +68,15 @@ test "headers that a power cut left behind don't lead to sectors that a format h
   volume = Volume.mount(volume.unmount())
   expect volume.check() == Findings { failing_sectors: [0] }
 }
+
+test "a power cut during a lossy format doesn't leave a file with wrong bytes" {
+  var volume = Volume.format(Card(1024))
+  volume.write("/0", contents(0))
+  _ = volume.retire(List.filled_by(31, at => at + 1))  // The file now has the lowest sectors.
+  volume = Volume.found_on(volume.unmount())
+  volume.card().cut_power_after(0)
+  expect volume.erase_lossy() fails :no_power
+  volume.card().restore_power()
+  volume = Volume.mount(volume.unmount())
+  expect volume.read("/0") == contents(0)
+}
