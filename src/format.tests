@@ -2,6 +2,8 @@
 
 const retired = [2, 128, 300, 1020]
 
+type Method = safe | lossy
+
 fn contents(number: Int) -> List<u8> { List.filled(1500, u8(number)) }
 
 // Files fill the card, so a new node that went anywhere but a free sector would damage one.
@@ -15,13 +17,17 @@ fn full_volume() -> Volume {
   volume
 }
 
-fn expect_old_or_empty(card: Card, files: Int) {
+fn Volume.erase_by(edit self, method: Method) {
+  if method is :lossy { @erase_lossy() } else { @erase_safely() }
+}
+
+fn expect_old_or_empty(card: Card, files: Int, method: Method) {
   var start = Volume.found_on(card), finished = copy start
-  finished.erase_safely()
+  finished.erase_by(method)
   for writes in 0..finished.card().writes - card.writes {
     var volume = copy start, left = 0
     volume.card().cut_power_after(writes)
-    volume.erase_safely() catch :no_power { left = files }
+    volume.erase_by(method) catch :no_power { left = files }
     volume.card().restore_power()
 
     volume = Volume.mount(volume.unmount())
@@ -35,18 +41,19 @@ fn expect_old_or_empty(card: Card, files: Int) {
 test "a power cut during a format leaves the old files or none, and every retired sector" {
   var volume = full_volume()
   files = volume.list("/").size
-  expect_old_or_empty(volume.card(), files)
+  expect_old_or_empty(volume.card(), files, each(Method.all))
 }
 
 test "the same goes for files whose part of the reverse map is lost" {
   set_time_limit(120s)
   var volume = full_volume(), tried = 0
+  method = each(Method.all)
   files = volume.list("/").size
   for node in volume.store.reverse_map.tree.addresses(edit volume.store.card) {
     var card = copy volume.card()
     for sector in node.sectors() { card.damage(sector, :dead) }
     _ = Volume.format(card) catch :bookkeeping_lost(_) { continue }
-    expect_old_or_empty(card, files)
+    expect_old_or_empty(card, files, method)
     tried += 1
   }
 
@@ -62,7 +69,7 @@ test "headers that a power cut left behind don't lead to sectors that a format h
 
   volume = Volume.found_on(volume.unmount())
   volume.card().cut_power_after(each(0..8))
-  expect volume.erase_safely() fails :no_power
+  expect volume.erase_by(each(Method.all)) fails :no_power
   volume.card().restore_power()
   volume.card().damage(0, :dead)
   volume = Volume.mount(volume.unmount())
