@@ -22,7 +22,7 @@
 4. A repair loses nothing that could still be read, and a rebuilt file map gives back the same file.
 5. Finding a sector's owner takes one tree search.
 6. A change happens wholly or not at all, even if the power is cut. If it fails, it didn't happen.
-7. A read returns the bytes that the file holds, or fails. Only `mount_lossy` gives that up.
+7. A read returns the bytes that the file holds, or fails. Only the two lossy calls give that up.
 
 ## Other rules
 - A path starts at the top folder, with or without a `/`. Names are compared byte for byte, have at
@@ -44,5 +44,6 @@
 - `format` fails if the record of a retired sector may be lost. `format_lossy` forgets just
   those sectors. A card with no trace of a header, or with one for another size, counts as new.
 - `format` leaves the old volume whole until the new one is saved, so it needs a few free sectors.
-  `format_lossy` writes over it, so a power cut may leave it damaged.
+  So does `format_lossy` if it can. If too few of them work, it writes over the old volume, and a
+  power cut may then leave files with wrong bytes, or lose the record of retired sectors.
 - A volume can't be mounted on a card of another size. Copy its files instead.

@@ -23,7 +23,8 @@ pub fn Volume.format(take card: Card) -> Volume fails Problem {
 }
 
 // A last resort for a card that `format` refuses. It forgets any retired sectors whose record is
-// lost, and writes over the old volume, so a power cut may leave that damaged.
+// lost. If too few free sectors work, it writes over the old volume, so a power cut may leave that
+// with wrong bytes.
 pub fn Volume.format_lossy(take card: Card) -> Volume fails Problem {
   claim before Card.write(_, sector, _) {
     any Volume.readable_retired returned retired { not covers(retired, sector) }
@@ -67,11 +68,23 @@ fn Volume.erase_safely(edit self) {
     fail Problem.bookkeeping_lost(:reverse_map)
   }
 
-  if @saved.reverse_map is not none { @saved.refresh(edit @store.card, @working_slots(retired)) }
-  @erase(retired, @readable_in_use())
+  @erase_sparing(retired)
 }
 
-fn Volume.erase_lossy(edit self) { @erase(@readable_retired(), []) }
+fn Volume.erase_lossy(edit self) {
+  retired = @readable_retired()
+  @erase_sparing(retired) catch :no_space { @erase(retired, []) }
+}
+
+// Commits an empty volume, without writing over anything that can be read of the old one.
+fn Volume.erase_sparing(edit self, retired: [Range]) {
+  // Copying a header that's in doubt to a sound slot would make a mount trust it.
+  if @saved.reverse_map is not none and not @is_in_doubt {
+    @saved.refresh(edit @store.card, @working_slots(retired))
+  }
+
+  @erase(retired, @readable_in_use())
+}
 
 // Commits an empty volume, without writing to the `spared` sectors.
 fn Volume.erase(edit self, retired: [Range], spared: [Range]) {
@@ -89,7 +102,7 @@ fn Volume.erase(edit self, retired: [Range], spared: [Range]) {
   @saved = Header.blank(@store.card, replaced.generation)
   @undo()
   @store.begin()
-  for slot in header.slots(@store.card) { @store.give_to_header(slot) }
+  for slot in @live_slots() { @store.give_to_header(slot) }
   @store.retire(retired)
   @store.finish()  // These were retired before the format, and not by it.
   for sectors in spared { @store.withhold(sectors) }

@@ -87,3 +87,16 @@ test "a power cut during a lossy format doesn't leave a file with wrong bytes" {
   volume = Volume.mount(volume.unmount())
   expect volume.read("/0") == contents(0)
 }
+
+test "a lossy format that's cut short doesn't make an old header trusted" {
+  var volume = full_volume()
+  volume.card().damage(0, :weak)
+  volume.remove("/0")
+  for slot in 128..1024 by 128 { volume.card().write(slot, [u8(0); sector_size]) }
+
+  volume = Volume.found_on(volume.unmount())
+  volume.card().cut_power_after(each(0..4))
+  expect volume.erase_lossy() fails :no_power
+  volume.card().restore_power()
+  expect Volume.mount(volume.unmount()) fails :header_lost
+}

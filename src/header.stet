@@ -101,6 +101,8 @@ pub fn Header.commit(self, edit card: Card, live_slots: [Int]) -> Int {
   page = @encode()
   var first_slot: Int? = none
   for slot in live_slots {
+    invariant (first_slot is not none) == (write_sector returned true)
+
     is_written = write_sector(edit card, slot, page) catch problem {
       return first_slot else fail problem
     }

@@ -29,7 +29,7 @@ pub type Volume {
   // A retired sector stays retired and is never written, whether a call succeeds or fails.
   // `change` is covered as a part of each call that uses it.
   claim every method except [card, change] { @store.space.keeps_retired(old @store.space) }
-  claim every method except [card, change, erase, erase_safely, erase_lossy] {
+  claim every method except [card, change, erase, erase_safely, erase_lossy, erase_sparing] {
     before Card.write(_, sector, _) { not (old self).is_retired(sector) }
   }
   // That goes for the sectors that the call itself has just found in the reverse map too.

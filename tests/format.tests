@@ -106,3 +106,18 @@ test "a format doesn't go by a header that may be out of date" {
   expect Volume.format(volume.card()) fails :header_lost
   expect remounted(Volume.format_lossy(volume.card())).list("/").is_empty()
 }
+
+test "a card with no free sector that works takes a lossy format" {
+  var volume = van()
+  retired = [128, 300]
+  _ = volume.retire(retired)
+  kept = sectors_where(edit volume, owner => owner is :contents(_) | :bookkeeping(:header))
+  for sector in 0..1024 {
+    if not kept.has(sector) and not retired.has(sector) { volume.card().damage(sector, :weak) }
+  }
+
+  expect Volume.format(volume.card()) fails :no_space
+  volume = remounted(Volume.format_lossy(volume.unmount()))
+  expect volume.list("/").is_empty() and volume.check().disagreements.is_empty()
+  for sector in retired { expect volume.owner_of(sector) == :retired }
+}
