@@ -121,10 +121,22 @@ fn Volume.save_file(edit self, take file: OpenFile) {
 
 // Reads a range of bytes that's whole sectors.
 fn Volume.read_sectors(edit self, edit file: OpenFile, covered: Range) -> List<u8> {
+  // A dead sector never reads as zeros, even before it's retired.
+  claim if succeeds {
+    any FileMap.extents(_, _, searched) returned extents {
+      searched == covered and every extent in extents { were_read(extent.sectors) }
+    }
+  }
+
   var bytes = List.filled(covered.size(), u8(0))
-  for extent in file.map.extents(edit @store, covered) {
+  found = file.map.extents(edit @store, covered)
+  for index, extent in found {
+    invariant every done in found[..index] { were_read(done.sectors) }
+
     var at = extent.offset - covered.start
     for sector in extent.sectors.start..extent.sectors.end {
+      invariant were_read(Range(extent.sectors.start, sector))
+
       if not read_sector(edit @store.card, sector, edit bytes[at..at + sector_size]) {
         fail Problem.dead_sector(sector)
       }
@@ -134,6 +146,10 @@ fn Volume.read_sectors(edit self, edit file: OpenFile, covered: Range) -> List<u
   }
 
   bytes
+}
+
+spec fn were_read(sectors: Range) -> Bool {
+  every sector in sectors.start..sectors.end { read_sector(sector: sector) returned true }
 }
 
 fn Volume.overwrite(edit self, edit file: OpenFile, offset: Int, bytes: [u8]) {

@@ -98,6 +98,9 @@ pub fn Header.commit(self, edit card: Card, live_slots: [Int]) -> Int {
   claim before Card.write(_, sector, _) { live_slots.has(sector) }
   claim succeeds == (write_sector returned true)
 
+  // Only a power cut keeps it from trying every slot.
+  claim write_sector failed _ or every slot in live_slots { write_sector(sector: slot) returned _ }
+
   page = @encode()
   var first_slot: Int? = none
   for slot in live_slots {

@@ -72,6 +72,14 @@ pub fn LossList.intact(edit self, edit card: Card, file: FileId, bytes: Range) -
 
 // Some of the bytes may be lost already.
 pub fn LossList.add(edit self, edit card: Card, file: FileId, bytes: Range) {
+  claim before spans.cut<Loss>(_, _, group, range) { group == file and range == bytes }
+  claim before spans.add<Loss>(_, _, loss) { loss == Loss { file, bytes } }
+  claim if succeeds {
+    after spans.cut<Loss> returned _ { spans.add<Loss> returned _ }
+  }
+
+  claim if succeeds { spans.add<Loss> returned _ }
+
   @forget(edit card, file, bytes)
   spans.add(edit @tree, edit card, Loss { file, bytes })
 }

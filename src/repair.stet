@@ -141,6 +141,7 @@ spec fn was_unreadable(offset: Int) -> Bool {
 fn Volume.move_sector(edit self, edit file: OpenFile, sector: Int, covered: Range) -> Bool {
   claim if succeeds { read_sector(sector: sector) returned result }
   claim if succeeds and result { FileMap.write returned _ }
+  claim if succeeds and not result { FileMap.release(bytes: covered) returned _ }
   claim before FileMap.write(_, _, offset, bytes) {
     offset == covered.start
       and any read_sector(_, source, page) returned true { source == sector and page == bytes }

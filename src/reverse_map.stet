@@ -128,8 +128,24 @@ pub fn ReverseMap.assign(edit self, edit card: Card, run: Run) {
 
 // Takes sectors from their owners, and returns those that are now free. Retired ones stay retired.
 pub fn ReverseMap.release(edit self, edit card: Card, sectors: Range) -> List<Range> {
+  claim before spans.cut<Run>(_, _, _, erased) {
+    any spans.inside<Run>(_, _, _, searched) returned runs {
+      searched == sectors
+        and any run in runs { run.sectors == erased and run.owner is not :retired }
+    }
+  }
+
+  claim if succeeds {
+    any spans.inside<Run>(_, _, _, searched) returned runs {
+      searched == sectors and every run in runs { run.owner is :retired or was_cut(run.sectors) }
+    }
+  }
+
   var released = List<Range>()
-  for run in @runs_in(edit card, sectors) {
+  held = @runs_in(edit card, sectors)
+  for at, run in held {
+    invariant every done in held[..at] { done.owner is :retired or was_cut(done.sectors) }
+
     if run.owner is :retired { continue }
     @erase(edit card, run.sectors)
     released.push(run.sectors)
@@ -138,12 +154,18 @@ pub fn ReverseMap.release(edit self, edit card: Card, sectors: Range) -> List<Ra
   released
 }
 
+spec fn was_cut(sectors: Range) -> Bool {
+  any spans.cut<Run>(_, _, group, range) returned _ { group == only_group and range == sectors }
+}
+
 pub fn ReverseMap.retire(edit self, edit card: Card, sectors: Range) {
   @erase(edit card, sectors)
   @assign(edit card, Run { sectors, owner: :retired })
 }
 
 fn ReverseMap.erase(edit self, edit card: Card, sectors: Range) {
+  claim if succeeds { was_cut(sectors) }
+
   for run in spans.cut(edit @tree, edit card, only_group, sectors) {
     @tally(run.owner, -run.sectors.size())
   }

@@ -14,6 +14,7 @@ import ./reverse_map { ReverseMap, Run }
 import ./sector_io { write_sector }
 import ./sector_set { Placement }
 import ./space { Places, Space }
+import ./spans
 import ./tree { Address, Record, Tree }
 
 pub type Store {
@@ -109,6 +110,9 @@ pub fn Store.withhold(edit self, sectors: Range) {
 }
 
 pub fn Store.release(edit self, sectors: Range) {
+  claim before ReverseMap.release(_, _, released) { released == sectors }
+  claim if succeeds { ReverseMap.release returned _ }
+
   @space.release(@reverse_map.release(edit @card, sectors))
 }
 
@@ -120,11 +124,20 @@ pub fn Store.retire(edit self, ranges: [Range]) {
     }
   }
 
+  // The reverse map is told too, or a mount would forget them.
+  claim if succeeds {
+    every sectors in ranges { was_recorded(Run { sectors, owner: :retired }) }
+  }
+
   @is_index_changed = true
   for sectors in ranges {
     @space.retire(sectors)
     @reverse_map.retire(edit @card, sectors)
   }
+}
+
+spec fn was_recorded(run: Run) -> Bool {
+  any spans.add<Run>(_, _, added) returned _ { added == run }
 }
 
 // Writes whole sectors of a file, and returns the runs that it recorded for them.
@@ -216,6 +229,9 @@ fn Store.allocate(edit self, wanted: Int, placement: Placement) -> Range {
 }
 
 fn Store.assign(edit self, sectors: Range, owner: Owner) {
+  claim before spans.add<Run>(_, _, run) { run == Run { sectors, owner } }
+  claim if succeeds { spans.add<Run> returned _ }
+
   @reverse_map.assign(edit @card, Run { sectors, owner })
 }
 

@@ -106,7 +106,18 @@ pub fn Volume.card(self) -> edit Card { @store.card }
 // Finds a sector's owner, by one search of the reverse map. Returns none if the sector is free.
 pub fn Volume.owner_of(edit self, sector: Int) -> Owner? fails Problem {
   claim Tree.floor.calls.size <= 1
-  claim Tree.scan never called
+  claim Tree.scan never called and Tree.salvage never called and Tree.addresses never called
+  claim if succeeds {
+    any Tree<Run>.floor(_, _, key) returned found {
+      key.position == sector
+        and result
+          == if found is some(run) and run.sectors.has(sector) {
+            run.owner_at(sector)
+          } else {
+            none
+          }
+    }
+  }
 
   if not @store.card.has_sector(sector) { fail :no_such_sector(sector) }
   @store.owner_of(sector)
