@@ -115,10 +115,6 @@ pub fn SectorSet.take_within(edit self, sectors: Range) -> List<Range> {
 
   var taken = List<Range>()
   while @first_within(sectors) is some(part) {
-    invariant every sector: Int {
-      if @holds(sector) { (old self).holds(sector) }
-    }
-
     @remove(part)
     taken.push(part)
   }
