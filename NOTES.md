@@ -12,7 +12,13 @@
   so it refuses. So that the card isn't useless for good, `format_lossy` goes ahead.
 - **Is a change done if the power is cut while its headers are written?** We say that it is once one
   slot has the header. If every slot that got it dies before the next mount or change, a mount gives
-  the volume as it was before that call, even if the call retired a sector.
+  the volume as it was before that call, even if the call retired a sector. That breaks rule 2.
+  The call could fail instead, but then a call that failed might have happened, against rule 6.
+- **Should room be kept at both ends of the card?** A node's copies go near the ends of the space
+  that's unused. After a large write to a nearly full card those can be side by side, and one small
+  cluster could take both. Keeping room at each end would prevent that, and cost some capacity.
+- **Should `retire` do what it can when there's no room for all of it?** It does nothing, and fails
+  with `:no_space`. The caller can pass fewer sectors, or remove a file.
 
 ## Rules that must always hold
 1. The forward and reverse maps agree exactly after every completed call.
@@ -28,7 +34,8 @@
 - A path starts at the top folder, with or without a `/`. Names are compared byte for byte, have at
   most 255 bytes, and can't be `.` or `..`. `rename` never replaces anything.
 - A card has 128 to 2^32 - 1 sectors, and a file has at most 2 TiB. Gaps in a file take no room and
-  read as zeros. `read` puts the whole file in memory, gaps included.
+  read as zeros. `read` puts the whole file in memory, gaps included, so one that's larger than
+  the memory stops the program. `read_at` reads it in parts.
 - Writing over lost bytes, or cutting them off, clears just those bytes from the list of losses.
 - A read never retires anything. A call that needs a dead sector's contents fails with
   `:dead_sector` until the caller retires it.
@@ -46,4 +53,8 @@
 - `format` leaves the old volume whole until the new one is saved, so it needs a few free sectors.
   So does `format_lossy` if it can. If too few of them work, it writes over the old volume, and a
   power cut may then leave files with wrong bytes, or lose the record of retired sectors.
+- A mount writes to the card only to put back copies of the header that are missing or old.
+  `check` doesn't report those.
+- Unmount a volume before its card is swapped or used elsewhere. Otherwise a change fails with
+  `:wrong_card`, but a read isn't checked, and may return the other card's bytes.
 - A volume can't be mounted on a card of another size. Copy its files instead.
