@@ -1,0 +1,149 @@
+// However a sound card is filled and emptied, no run of an eighth of it holds both copies of a
+// node.
+
+import random { Rng }
+import sectorfs { Card, Findings, SectorCount, Volume }
+import /src/catalog { Child, Entry }
+import /src/header
+import /src/loss_list { Loss }
+import /src/reverse_map { Run }
+import /src/tree { Tree }
+import ./helpers { photo }
+
+// Goes by what's on the card, and not by what the volume remembers.
+fn expect_far_apart(edit volume: Volume) {
+  edit card = volume.card()
+  saved = header.search(edit card).newest else panic("the card has a header")
+  var runs = Tree<Run>.open(saved.reverse_map), entries = Tree<Entry>.open(saved.catalog)
+  var children = Tree<Child>.open(saved.name_index), losses = Tree<Loss>.open(saved.loss_list)
+  var nodes = runs.addresses(edit card) + entries.addresses(edit card)
+  nodes.append(children.addresses(edit card) + losses.addresses(edit card))
+  for node in nodes {
+    expect (Int(node.second) - node.first).abs() >= card.sector_count / 8
+  }
+}
+
+// Returns false if there's no room.
+fn try_write(edit volume: Volume, path: Str, bytes: [u8]) -> Bool {
+  volume.write(path, bytes) catch :no_space { return false }
+  expect_far_apart(edit volume)
+  true
+}
+
+fn remove(edit volume: Volume, path: Str) {
+  volume.remove(path)
+  expect_far_apart(edit volume)
+}
+
+// Returns how many files fit.
+fn fill(edit volume: Volume, prefix: Str, bytes: [u8]) -> Int {
+  var count = 0
+  while try_write(edit volume, "{prefix}{count}", bytes) { count += 1 }
+  count
+}
+
+test "copies stay apart while photos and signatures push out the oldest files" {
+  set_time_limit(120s)
+  var volume = Volume.format(Card(65_536)), rng = random.new(1), oldest = 0
+  pixels = photo(300_000)
+  for number in 0..3000 {
+    size = if number % 2 == 0 { rng.between(100_000, 300_000) } else { rng.between(1000, 5000) }
+    while not try_write(edit volume, "/{number}", pixels[..size]) {
+      remove(edit volume, "/{oldest}")
+      oldest += 1
+    }
+  }
+}
+
+test "copies stay apart on a card that's full of signatures" {
+  set_time_limit(120s)
+  var volume = Volume.format(Card(8192))
+  signature = photo(3000)
+  count = fill(edit volume, "/", signature)
+  expect count >= 860
+  for oldest in 0..200 {
+    remove(edit volume, "/{oldest}")
+    _ = try_write(edit volume, "/{count + oldest}", signature)
+  }
+
+  expect volume.list("/").size >= 860
+}
+
+test "copies stay apart around the largest file that fits" {
+  var volume = Volume.format(Card(8192)), size = 8192 * 512
+  bytes = photo(size)
+  while not try_write(edit volume, "/a", bytes[..size]) { size -= 512 }
+  expect size >= 4_132_864 * 95 / 100
+}
+
+type Addition = create | replace | scatter | rename | rebuild
+
+type Filing { rng: Rng, volume: Volume, paths: List<Text> = [], named: Int = 0 }
+
+test "copies stay apart however a card is filled and emptied" (seed: u32) {
+  set_time_limit(120s)
+  var rng = random.new(seed)
+  sizes: List<SectorCount> = [128, 135, 256, 500]
+  volume = Volume.format(Card(sizes[rng.below(sizes.size)]))
+  var filing = Filing { rng, volume }
+  for _ in 0..4 {
+    filing.add_many()
+    filing.remove_many()
+    if filing.rng.chance(0.3) { filing.volume = Volume.mount(filing.volume.unmount()) }
+  }
+
+  expect filing.volume.check() == Findings {}
+  filing.add_many()
+  var formatted = Volume.format(filing.volume.card())
+  expect_far_apart(edit formatted)
+}
+
+// Makes calls that are mostly of one kind and size, until several have been refused.
+fn Filing.add_many(edit self) {
+  largest = [0, 1000, 5000, 30_000, 200_000][@rng.below(5)]
+  usual: Addition = if @rng.chance(0.8) { :create } else { :scatter }
+  padding = "x".repeat(if @rng.chance(0.3) { 240 } else { 30 })
+  var refusals = 0
+  for _ in 0..400 {
+    addition = if @rng.chance(0.8) { usual } else { Addition.all[@rng.below(Addition.all.size)] }
+    size = @rng.between(largest / 2, largest)
+    @add(addition, List.filled(size, u8(1)), padding) catch :no_space { refusals += 1 }
+    expect_far_apart(edit @volume)
+    if refusals == 5 { return }
+  }
+}
+
+fn Filing.add(edit self, addition: Addition, bytes: [u8], padding: Str) {
+  @named += 1
+  new_path = "/{@named}{padding}"
+  if addition is :create or @paths.is_empty() {
+    @volume.write(new_path, bytes)
+    return @paths.push(new_path)
+  }
+
+  at = @rng.below(@paths.size)
+  if addition is :replace {
+    @volume.write(@paths[at], bytes)
+  } else if addition is :scatter {
+    @volume.write_at(@paths[at], @rng.below(1000) * 512, "x")
+  } else if addition is :rename {
+    @volume.rename(@paths[at], new_path)
+    @paths[at] = new_path
+  } else {
+    @volume.rebuild_map(@paths[at])
+  }
+}
+
+// Removes or shortens the oldest files, the newest or any. None of that may be refused.
+fn Filing.remove_many(edit self) {
+  order = @rng.below(3)
+  for _ in 0..@rng.below(@paths.size + 1) {
+    at = [0, @paths.size - 1, @rng.below(@paths.size)][order]
+    if @rng.chance(0.2) {
+      @volume.resize(@paths[at], (@volume.info(@paths[at])?.size else 0) / 2)
+      expect_far_apart(edit @volume)
+    } else {
+      remove(edit @volume, @paths.remove(at))
+    }
+  }
+}
