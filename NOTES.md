@@ -14,9 +14,6 @@
   slot has the header. If every slot that got it dies before the next mount or change, a mount gives
   the volume as it was before that call, even if the call retired a sector. That breaks rule 2.
   The call could fail instead, but then a call that failed might have happened, against rule 6.
-- **Should room be kept at both ends of the card?** A node's copies go near the ends of the space
-  that's unused. After a large write to a nearly full card those can be side by side, and one small
-  cluster could take both. Keeping room at each end would prevent that, and cost some capacity.
 - **Should `retire` do what it can when there's no room for all of it?** It does nothing, and fails
   with `:no_space`. The caller can pass fewer sectors, or remove a file.
 
@@ -29,6 +26,9 @@
 5. Finding a sector's owner takes one tree search.
 6. A change happens wholly or not at all, even if the power is cut. If it fails, it didn't happen.
 7. A read returns the bytes that the file holds, or fails. Only the two lossy calls give that up.
+8. On a card that was sound, one bad patch of up to an eighth of it costs only the bytes that lay in
+   the patch, however full the card is. No such run holds both copies of any shared bookkeeping.
+   Keeping them apart never refuses a removal or a repair. README.md gives the limit.
 
 ## Other rules
 - A path starts at the top folder, with or without a `/`. Names are compared byte for byte, have at
@@ -44,6 +44,10 @@
 - A file that's replaced needs room for both its old and its new contents.
 - New data leaves room for removals, and 16 sectors plus 1/128 of the card for repairs. Once bad
   sectors have used that up, a repair fails with `:no_space` until something is removed.
+- A call that adds data may also move up to 128 sectors of any files' contents, to make room for
+  bookkeeping. It skips those that it can't read.
+- Bookkeeping stays out of the middle eighth of the card, so a card of nothing but empty files and
+  folders holds about an eighth fewer than `free_bytes` suggests.
 - The reverse map keeps spare sectors for its nodes, and counts as their owner.
 - With fewer than two sound headers, a volume can only be read, and `retire` won't leave it so.
 - If only weak slots have a header, and another slot may have had a newer one, `mount` fails with

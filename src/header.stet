@@ -30,6 +30,8 @@ pub data Header {
   loss_list: Address? = none,
   // This tells a format whether a lost part of the reverse map recorded any retired sectors.
   retired_sectors: u32 = 0,
+  // Whether the volume has ever had room on both sides. An earlier version may have left it none.
+  has_had_room: Bool = false,
 }
 
 // A header with no trees.
@@ -127,6 +129,7 @@ fn Header.encode(self) -> List<u8> {
   encode_address(@name_index, edit page)
   encode_address(@loss_list, edit page)
   page.put_le32(@retired_sectors)
+  page.push(u8(Int(@has_had_room)))
   page.grow_to(checksum_at, 0)
   page.put_le32(crc.crc32c(0, page))
   page
@@ -149,5 +152,6 @@ fn decode_fields(fields: [u8]) -> Header {
     name_index: decode_address(edit input),
     loss_list: decode_address(edit input),
     retired_sectors: input.le32(),
+    has_had_room: input.u8() != 0,
   }
 }

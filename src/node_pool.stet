@@ -75,12 +75,17 @@ fn Store.place_nodes(edit self, edit places: List<Places>) {
     if places.size != needed {
       while places.size < needed { places.push(@take_places()) }
       for pair in places.split_off(needed) { @space.vacate(pair.sectors()) }
-    } else if @space.spare_count() > 2 * (@node_count + needed) {
+    } else if @has_too_many_spares(@node_count + needed) {
       for sectors in @space.take_all_spares() { @release(sectors) }
     } else {
       return
     }
   }
+}
+
+// The other trees can't use spares, so those mustn't take up the room on either side.
+fn Store.has_too_many_spares(self, nodes: Int) -> Bool {
+  @space.spare_count() > 2 * nodes or Side.all.any(side => @space.spares_on(side) > nodes)
 }
 
 fn Store.take_places(edit self) -> Places {

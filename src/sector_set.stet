@@ -2,11 +2,14 @@
 
 import sorted { SortedMap }
 import ./range { Range, covers }
+import ./sides { Side, Sides }
 
 pub type SectorSet {
   // The start of each run, by its end. So the first key above a sector finds the run that has it.
   runs: SortedMap<Int, Int>,
   pub readonly count: Int,
+  sides: Sides,
+  count_by_side: [Int; 2] = [0, 0],
 }
   claim @runs.is_valid()
   claim every run in @runs.entries() { run.value < run.key }
@@ -24,11 +27,14 @@ pub spec fn SectorSet.holds(self, sector: Int) -> Bool {
 // Which sectors to take. With none left at or after a sector, `starting_at` takes the lowest.
 pub type Placement = lowest | highest | starting_at(Int)
 
-pub fn SectorSet.new() -> SectorSet {
+// If it's given a card's sides, `count_on` says how many of its sectors are on each.
+pub fn SectorSet.new(sides: Sides = Sides {}) -> SectorSet {
   claim every sector: Int { not result.holds(sector) }
 
-  SectorSet { runs: SortedMap.new(), count: 0 }
+  SectorSet { runs: SortedMap.new(), count: 0, sides }
 }
+
+pub fn SectorSet.count_on(self, side: Side) -> Int { @count_by_side[Int(side)] }
 
 pub fn SectorSet.has(self, sector: Int) -> Bool {
   claim result == @holds(sector)
@@ -104,7 +110,7 @@ pub fn SectorSet.remove(edit self, sectors: Range) {
 
   _ = if sectors.end < run.end { @runs.put(run.end, sectors.end) } else { @runs.remove(run.end) }
   if run.start < sectors.start { _ = @runs.put(sectors.start, run.start) }
-  @count -= sectors.size()
+  @tally(sectors, -1)
 }
 
 // Takes whichever of these sectors are in the set, and returns them.
@@ -186,11 +192,18 @@ pub fn SectorSet.add(edit self, sectors: Range) {
 
   start = @runs.remove(sectors.start) else sectors.start
   _ = @runs.put(end, start)
-  @count += sectors.size()
+  @tally(sectors, 1)
+}
+
+fn SectorSet.tally(edit self, sectors: Range, sign: Int) {
+  @count += sign * sectors.size()
+  for side in Side.all {
+    @count_by_side[Int(side)] += sign * @sides.count_on(side, sectors)
+  }
 }
 
 // Returns the first run of these sectors that's in the set.
-fn SectorSet.first_within(self, sectors: Range) -> Range? {
+pub fn SectorSet.first_within(self, sectors: Range) -> Range? {
   claim if result is some(part) {
     sectors.start <= part.start < part.end <= sectors.end
       and every sector in part.start..part.end { @holds(sector) }

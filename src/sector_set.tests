@@ -2,7 +2,7 @@ type Small = Int where 1 <= it <= 40
 type Step = lowest(Small) | highest(Small) | starting_at(Small, Small) | give_back(Small)
 
 test "allocating agrees with a flag for each sector" (steps: List<Step>) {
-  var free = SectorSet(), is_free = List.filled(100, true), held = List<Range>()
+  var free = SectorSet(Sides(100)), is_free = List.filled(100, true), held = List<Range>()
   free.add(Range(0, 100))
   for step in steps {
     (wanted, placement) = match step {
@@ -21,6 +21,8 @@ test "allocating agrees with a flag for each sector" (steps: List<Step>) {
     expected = take_from_flags(edit is_free, wanted, placement)
     expect free.allocate(wanted, placement) == expected
     expect free.count == is_free.count(flag => flag)
+    expect free.count_on(:low) == is_free[..44].count(flag => flag)
+    expect free.count_on(:high) == is_free[56..].count(flag => flag)
     if expected is some(run) { held.push(run) }
   }
 }

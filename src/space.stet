@@ -6,8 +6,10 @@
 import ./range { Range, gaps }
 import ./reverse_map { Run }
 import ./sector_set { Placement, SectorSet }
+import ./sides { Side, Sides }
 
 pub type Space {
+  pub readonly sides: Sides = Sides {},
   pub readonly free: SectorSet = SectorSet(),
   // The sectors that the reverse map owns but has no node in.
   pub readonly spares: SectorSet = SectorSet(),
@@ -56,8 +58,9 @@ pub fn Space.load(edit self, card: Range, runs: [Run], nodes: [Int]) {
     }
   }
 
-  @free = SectorSet()
-  @spares = SectorSet()
+  @sides = Sides(card.end)
+  @free = SectorSet(@sides)
+  @spares = SectorSet(@sides)
   @retiring = SectorSet()
   for run in runs {
     if run.owner is :retired { @retired.include(run.sectors) }
@@ -107,6 +110,23 @@ pub fn Space.allocate(edit self, wanted: Int, placement: Placement) -> Range? {
   @free.allocate(wanted, placement)
 }
 
+// Finds the first free run that can be taken while each side keeps `kept` sectors available. It
+// prefers those from sector `from` on.
+pub fn Space.propose_run(self, from: Int, kept: Int) -> Range? {
+  @propose_on(:low, from, kept)
+    else @free.first_within(@sides.middle())
+    else @propose_on(:high, from, kept)
+}
+
+fn Space.propose_on(self, side: Side, from: Int, kept: Int) -> Range? {
+  surplus = @available_on(side) - kept
+  if surplus <= 0 { return none }
+
+  all = @sides.get(side)
+  run = try (@free.first_within(Range(max(all.start, from), all.end)) else @free.first_within(all))
+  Range(run.start, min(run.end, run.start + surplus))
+}
+
 // The sectors for the two copies of one of the reverse map's nodes.
 pub data Places { low: Int, high: Int }
 
@@ -122,15 +142,24 @@ pub fn Space.propose_places(self) -> Places? {
     }
   }
 
+  // Each copy goes on its own side, unless that has no sector left.
+  claim every sector: Int {
+    if @is_unused(sector) and result is some(pair) {
+      (not @sides.low.has(sector) or pair.low < @sides.low.end)
+        and (not @sides.high.has(sector) or pair.high >= @sides.high.start)
+    }
+  }
+
   free = try (@free.bounds() else @spares.bounds())
   spares = @spares.bounds() else free
   (lowest, highest) = (min(free.start, spares.start), max(free.end, spares.end) - 1)
   if lowest == highest { return none }
 
   slack = (highest - lowest) / 4
+  (low, high) = (spares.start, spares.end - 1)
   Places {
-    low: if spares.start <= lowest + slack { spares.start } else { lowest },
-    high: if spares.end > highest - slack { spares.end - 1 } else { highest },
+    low: if low <= lowest + slack and @sides.low.has(low) { low } else { lowest },
+    high: if high >= highest - slack and @sides.high.has(high) { high } else { highest },
   }
 }
 
@@ -158,7 +187,8 @@ pub fn Space.return_spare(edit self, sector: Int) {
 
 // Takes every spare, and every sector that was going to be one.
 pub fn Space.take_all_spares(edit self) -> List<Range> {
-  @vacated.take().map(sector => Range.only(sector)) + replace(edit @spares, SectorSet()).ranges()
+  @vacated.take().map(sector => Range.only(sector))
+    + replace(edit @spares, SectorSet(@sides)).ranges()
 }
 
 // Keeps whichever of these sectors are free from being allocated until the change is finished.
@@ -180,10 +210,24 @@ pub fn Space.retire(edit self, sectors: Range) {
   @retiring.include(sectors)
 }
 
+// How many sectors are free or spare already, so that this change can still use them.
+pub fn Space.available_count(self) -> Int { @free.count + @spares.count }
+
+fn Space.available_on(self, side: Side) -> Int { @free.count_on(side) + @spares.count_on(side) }
+
 // How many sectors will be free or spare once the change is finished.
 pub fn Space.unused_count(self) -> Int {
   @free.count + @released.sum(sectors => sectors.size()) + @spare_count()
 }
 
+pub fn Space.unused_on(self, side: Side) -> Int {
+  released = @released.sum(sectors => @sides.count_on(side, sectors))
+  @free.count_on(side) + released + @spares_on(side)
+}
+
 // How many spares there will be once the change is finished.
 pub fn Space.spare_count(self) -> Int { @spares.count + @vacated.size }
+
+pub fn Space.spares_on(self, side: Side) -> Int {
+  @spares.count_on(side) + @vacated.count(sector => @sides.get(side).has(sector))
+}

@@ -13,6 +13,7 @@ import ./range { Range, covers }
 import ./reverse_map { ReverseMap, Run }
 import ./sector_io { write_sector }
 import ./sector_set { Placement }
+import ./sides { Side }
 import ./space { Places, Space }
 import ./spans
 import ./tree { Address, Record, Tree }
@@ -93,9 +94,14 @@ pub fn Store.undo(edit self, take saved: ReverseMap) {
 }
 
 // How many sectors the shared bookkeeping has in use.
-pub fn Store.bookkeeping_count(self) -> Int {
-  @reverse_map.bookkeeping_sectors - @space.spare_count()
-}
+fn Store.bookkeeping_count(self) -> Int { @reverse_map.bookkeeping_sectors - @space.spare_count() }
+
+// Even a removal needs unused sectors, and removing a scattered file may rewrite nearly all of the
+// shared bookkeeping and split some of it. It needs half of them on each side.
+pub fn Store.removal_room(self) -> Int { @bookkeeping_count() * 5 / 4 + 8 }
+
+// How many of a side's sectors are unused, beyond those that a removal may need.
+pub fn Store.headroom_on(self, side: Side) -> Int { @space.unused_on(side) - @removal_room() / 2 }
 
 pub fn Store.give_to_header(edit self, sector: Int) {
   @is_index_changed = true
@@ -153,12 +159,12 @@ pub fn Store.write_contents(edit self, start: FilePosition, bytes: [u8]) -> List
   }
 
   // Leaving the card's first sectors to the nodes, which come and go, keeps files in one piece.
-  placement = Placement.starting_at(@card.sector_count / 32)
+  from = @card.sector_count / 32
   var written = List<Run>(), done = 0
   while done < bytes.size {
     invariant every run: Run { written.has(run) == was_assigned(run) }
 
-    var rest = @allocate((bytes.size - done) / sector_size, placement)
+    var rest = @allocate_for_file((bytes.size - done) / sector_size, from)
     while not rest.is_empty() {
       invariant every run: Run { written.has(run) == was_assigned(run) }
 
@@ -218,9 +224,24 @@ fn Store.write_copy(edit self, page: [u8], owner: Owner, placement: Placement) -
 }
 
 fn Store.allocate_node(edit self, owner: Owner, placement: Placement) -> Int {
-  sectors = @allocate(1, placement)
+  sectors = if owner is :file_map(_) { @allocate_for_file(1, 0) } else { @allocate(1, placement) }
   @assign(sectors, owner)
   sectors.start
+}
+
+// Takes one run of up to `wanted` sectors for a file's contents or map. It leaves plenty on both
+// sides while it can, and then less and less, so that neither fills up before the other.
+fn Store.allocate_for_file(edit self, wanted: Int, from: Int) -> Range {
+  needed = @removal_room() / 2
+  var kept = needed + @card.sector_count / 8
+  loop {
+    if @space.propose_run(from, kept) is some(run) {
+      return @allocate(min(wanted, run.size()), :starting_at(run.start))
+    }
+
+    if kept == 0 { fail Problem.no_space }
+    kept = if kept > needed { (kept + needed) / 2 } else { kept / 2 }
+  }
 }
 
 fn Store.allocate(edit self, wanted: Int, placement: Placement) -> Range {

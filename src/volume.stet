@@ -1,7 +1,7 @@
 // A file system on a card. Each call that changes it is saved before it returns, and one that fails
 // changes nothing.
 
-part format, folders, files, assess, repair, check
+part format, folders, files, assess, repair, check, balance
 
 import ./card { Card, sector_size }
 import ./catalog { Catalog, Child, Entry, Kind }
@@ -13,6 +13,7 @@ import ./problem { Problem }
 import ./range { Range, covers, merged, split_at_sectors, whole_sectors }
 import ./reverse_map { ReverseMap, Run }
 import ./sector_io { read_sector }
+import ./sides { Side }
 import ./store { Store, retires }
 import ./tree { Record, Tree }
 
@@ -154,13 +155,16 @@ fn saved_catalog(saved: Header) -> Catalog {
 fn Volume.change<T>(edit self, purpose: Purpose, work: fn(edit Volume) -> T fails Problem) -> T {
   live_slots = @begin_change()
   headroom_before = @headroom()
+  sides_before = @side_headrooms()
   {
     outcome = work(edit self)
+    if purpose is :growth { @balance_sides() }
     next = @save_trees()
     if purpose is not :removal and @headroom() < min(@reserve(purpose), headroom_before) {
       fail Problem.no_space
     }
 
+    if purpose is :growth and @has_crowded_a_side(sides_before) { fail Problem.no_space }
     @commit(@saved, next, live_slots)
     outcome
   } catch problem {
@@ -203,6 +207,7 @@ fn Volume.save_trees(edit self) -> Header {
   next.reverse_map = @store.save_reverse_map()
   next.bookkeeping_sectors = u32(@store.reverse_map.bookkeeping_sectors)
   next.retired_sectors = u32(@store.reverse_map.retired_sectors)
+  if @side_headrooms().all(headroom => headroom >= 0) { next.has_had_room = true }
   next
 }
 
@@ -236,11 +241,8 @@ fn Volume.live_slots(self) -> List<Int> {
   header.slots(@store.card).filter(slot => @store.space.is_in_service(slot))
 }
 
-// Even a removal needs free sectors, and removing a scattered file may rewrite nearly all of the
-// shared bookkeeping and split some of it. This is how many sectors are free beyond that.
-fn Volume.headroom(self) -> Int {
-  @store.space.unused_count() - @store.bookkeeping_count() * 5 / 4 - 8
-}
+// How many sectors are unused, beyond those that a removal may need.
+fn Volume.headroom(self) -> Int { @store.space.unused_count() - @store.removal_room() }
 
 // The headroom that a change mustn't use. A full card still needs somewhere to move failing
 // sectors.

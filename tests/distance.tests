@@ -76,6 +76,57 @@ test "copies stay apart around the largest file that fits" {
   expect size >= 4_132_864 * 95 / 100
 }
 
+// Each number is how many signatures fitted when copies could be side by side.
+test "the room that photos leave can be filled with signatures, wherever it is" {
+  set_time_limit(120s)
+  var volume = Volume.format(Card(8192))
+  (door, signature) = (photo(24_576), photo(3000))
+  (first, end, fitted) =
+    each((0, 77, 441), (77, 154, 442), (0, 15, 89), (63, 77, 82), (139, 154, 88))
+  photos = fill(edit volume, "/photo", door)
+  for number in first..end { remove(edit volume, "/photo{number}") }
+  expect fill(edit volume, "/", signature) >= fitted * 95 / 100
+
+  expect volume.list("/").count(info => info.size == door.size) == photos - (end - first)
+  for info in volume.list("/") {
+    expect volume.read(info.name) == if info.size == door.size { door } else { signature }
+  }
+
+  expect volume.check() == Findings {}
+}
+
+test "a card that's full of nothing but bookkeeping refuses more, and can be emptied" {
+  var volume = Volume.format(Card(512))
+  count = fill(edit volume, "/", [])
+  expect count > 400
+  for number in 0..count { remove(edit volume, "/{number}") }
+}
+
+test "copies stay apart on a full card that has a few retired sectors" {
+  var volume = Volume.format(Card(1024))
+  _ = volume.retire([1, 300, 700, 1023])
+  count = fill(edit volume, "/", photo(3000))
+  for oldest in 0..count {
+    remove(edit volume, "/{oldest}")
+    _ = try_write(edit volume, "/{count + oldest}", photo(3000))
+  }
+}
+
+test "calls go ahead when bad sectors have taken a whole side" {
+  var volume = Volume.format(Card(1024)), count = 0
+  first = each(0, 512)
+  for sector in first..first + 512 { volume.card().damage(sector, :weak) }
+  _ = volume.retire(volume.check().failing_sectors)
+  while volume.free_bytes() > 20 * 512 {
+    volume.write("/{count}", photo(3000))
+    count += 1
+  }
+
+  expect count > 40
+  for number in 0..count { volume.remove("/{number}") }
+  expect volume.check() == Findings {}
+}
+
 type Addition = create | replace | scatter | rename | rebuild
 
 type Filing { rng: Rng, volume: Volume, paths: List<Text> = [], named: Int = 0 }

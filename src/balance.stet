@@ -1,0 +1,63 @@
+// Keeps room on each side of the card, for that side's copies of the shared bookkeeping.
+//
+// New contents stay out of that room. But the bookkeeping grows on both sides, and removals may
+// have made space on only one, so contents sometimes have to be moved off the other.
+
+part of volume
+
+// The most sectors that one change moves off a side, so that no call is held up for long.
+const batch_sectors = 128
+
+// Moves some contents off a side that has less than a quarter of the card's headroom, once that
+// side is getting short. It's done early, since this change has yet to save its own bookkeeping.
+fn Volume.balance_sides(edit self) {
+  share = (@store.space.available_count() - @store.removal_room()) / 4
+  plenty = 16 + @reserve(:growth) / 4
+  for side in Side.all {
+    if share > 0 and @store.headroom_on(side) < min(share, plenty) {
+      @move_off(@store.space.sides.get(side), min(share, batch_sectors))
+    }
+  }
+}
+
+// Moves up to `wanted` sectors of contents. Each change starts its search in another place, so that
+// it seldom goes through the records that earlier ones have.
+fn Volume.move_off(edit self, side: Range, wanted: Int) {
+  stretches = side.size().ceil_div(batch_sectors)
+  var left = wanted
+  for step in 0..stretches {
+    start = side.start + (Int(@saved.generation) + step) % stretches * batch_sectors
+    for run in @runs_in([Range(start, min(start + batch_sectors, side.end))]) {
+      :contents(first) = run.owner else continue
+      count = min(run.sectors.size(), left)
+      if @move_contents(first, count) { left -= count }
+      if left == 0 { return }
+    }
+  }
+}
+
+// Writes sectors of a file again. Returns false if they can't be read, and leaves them to `retire`.
+fn Volume.move_contents(edit self, first: FilePosition, count: Int) -> Bool {
+  entry = @catalog.entry(edit @store.card, first.file) catch :bookkeeping_lost(_) { return false }
+  var file = OpenFile(entry)
+  if file.map.is_destroyed(edit @store) { return false }
+
+  covered = Range(first.offset, first.offset + count * sector_size)
+  bytes = @read_sectors(edit file, covered) catch :dead_sector(_) { return false }
+  file.map.write(edit @store, covered.start, bytes)
+  @save_file(file)
+  true
+}
+
+fn Volume.side_headrooms(self) -> List<Int> { Side.all.map(side => @store.headroom_on(side)) }
+
+// Whether this change has taken room that a removal may need on one side, or has used up the free
+// sectors there, so that a copy may have gone elsewhere. That's only held against it if neither bad
+// sectors nor an earlier version's files can be the cause.
+fn Volume.has_crowded_a_side(self, headrooms_before: [Int]) -> Bool {
+  if @store.reverse_map.retired_sectors > 0 or not @saved.has_had_room { return false }
+  Side.all.any(side => {
+    is_short = @store.headroom_on(side) < min(0, headrooms_before[Int(side)])
+    is_short or @store.space.free.count_on(side) == 0
+  })
+}
