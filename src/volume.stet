@@ -12,7 +12,7 @@ import ./owner { FileId, FilePosition, Owner, Structure }
 import ./problem { Problem }
 import ./range { Range, covers, merged, split_at_sectors, whole_sectors }
 import ./reverse_map { ReverseMap, Run }
-import ./sector_io { read_sector }
+import ./sector_io { read_sector, write_sector }
 import ./sides { Side }
 import ./store { Store, retires }
 import ./tree { Record, Tree }
@@ -36,6 +36,10 @@ pub type Volume {
   // That goes for the sectors that the call itself has just found in the reverse map too.
   claim every pub method except [card] {
     before Card.write(_, sector, _) { is_known_unretired(sector) }
+  }
+  // A call only succeeds if its commit did, which has then tried every slot.
+  claim every pub method except [card] {
+    if succeeds { Volume.commit never failed }
   }
   // A call that fails has committed nothing, and no call commits twice.
   claim every pub method except [card] {
@@ -217,6 +221,13 @@ fn Volume.commit(edit self, replaced: Header, next: Header, earlier_slots: [Int]
   claim if succeeds {
     every sector: Int {
       if (old @store.space).is_retiring(sector) { @is_retired(sector) }
+    }
+  }
+
+  // Success leaves no slot behind that could have been written, so no dead slot can undo it.
+  claim if succeeds {
+    any Volume.live_slots returned live {
+      every slot in live { write_sector(sector: slot) returned _ }
     }
   }
 

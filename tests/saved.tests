@@ -1,5 +1,6 @@
 // Once a call has succeeded, the death of header slots never undoes it.
 
+import random
 import sectorfs { Card, Fault, Problem, Volume }
 import ./helpers { photo, remounted, slots }
 
@@ -22,14 +23,19 @@ fn attempts(call: fn(edit Volume) fails Problem) -> List<Attempt> {
   found
 }
 
-// Kills the slots whose bits are set, and mounts. That may only fail if the call did.
-fn Attempt.mount_without(self, doomed: Int) -> Volume? {
-  var card = copy @volume.card()
+// Copies the card, and kills the slots whose bits are set.
+fn without_slots(volume: Volume, doomed: Int) -> Card {
+  var card = copy volume.card()
   for at, slot in slots {
     if (doomed >> at) & 1 == 1 { card.damage(slot, :dead) }
   }
 
-  Volume.mount(card) catch _ {
+  card
+}
+
+// The mount may only fail if the call did.
+fn Attempt.mount_without(self, doomed: Int) -> Volume? {
+  Volume.mount(without_slots(@volume, doomed)) catch _ {
     expect not @has_succeeded
     return none
   }
@@ -78,6 +84,64 @@ test "what a volume shows after a power cut is made final by its next change" {
       var later = remounted(worn)
       expect later.list("/") == volume.list("/") and (later.info("/sig") is not none) == is_shown
       if is_shown { expect later.read("/sig") == photo(3000) }
+    }
+  }
+}
+
+// What a user can see: the size of the only file, if there is one, and which sectors are retired.
+data State { size: Int? = none, retired: Set<Int> = Set() }
+
+fn state_of(edit volume: Volume, candidates: [Int]) -> State {
+  size = volume.info("/sig")?.size
+  if size is some(bytes) { expect volume.read("/sig") == photo(bytes) }
+  State { size, retired: Set.of(candidates.filter(sector => volume.owner_of(sector) == :retired)) }
+}
+
+fn make_call(edit volume: Volume, kind: Int, sector: Int, size: Size) {
+  match kind {
+    0 => _ = volume.retire([sector])
+    1 => volume.remove("/sig")
+    else => volume.write("/sig", photo(size))
+  }
+}
+
+test "a mount gives the last call that succeeded, or a later one, or fails" (seed: u32) {
+  set_time_limit(120s)
+  var rng = random.new(seed), volume = Volume.format(Card(1024))
+  candidates = slots[..] + [1, 32, 33, 40]
+  var allowed: List<State> = [State {}]
+  for _ in 0..25 {
+    if rng.chance(0.15) {
+      volume.card().damage(slots[rng.below(8)], Fault.all[rng.below(2)])
+    }
+
+    (kind, sector) = (rng.below(5), candidates[rng.below(candidates.size)])
+    size = rng.between(1, 2000)
+    var finished = copy volume
+    make_call(edit finished, kind, sector, size) catch :worn_out | :not_found(_) { continue }
+    (before, after) = (state_of(edit volume, candidates), state_of(edit finished, candidates))
+
+    // Most cuts fall among the headers, which are written last.
+    writes = finished.card().writes - volume.card().writes
+    volume.card().cut_power_after(max(writes - rng.below(if rng.chance(0.8) { 10 } else { 30 }), 0))
+    var has_succeeded = true
+    make_call(edit volume, kind, sector, size) catch :no_power { has_succeeded = false }
+    volume.card().restore_power()
+    if has_succeeded { allowed.clear() }
+    allowed.push(after)
+    shown = state_of(edit volume, candidates)
+    expect shown == after or (shown == before and not has_succeeded)
+
+    for doomed in [0, 1, 3, rng.below(0x100), rng.below(0x100)] {
+      var later = Volume.mount(without_slots(volume, doomed)) catch :header_lost | :not_formatted {
+        continue
+      }
+
+      expect allowed.has(state_of(edit later, candidates))
+    }
+
+    if rng.chance(0.2) {
+      volume = Volume.mount(volume.unmount()) catch :header_lost { return }
     }
   }
 }
