@@ -10,10 +10,6 @@
   can still be read without the reverse map.
 - **What should `format` do if the record of a retired sector is lost?** It can't keep rule 2 then,
   so it refuses. So that the card isn't useless for good, `format_lossy` goes ahead.
-- **Is a change done if the power is cut while its headers are written?** We say that it is once one
-  slot has the header. If every slot that got it dies before the next mount or change, a mount gives
-  the volume as it was before that call, even if the call retired a sector. That breaks rule 2.
-  The call could fail instead, but then a call that failed might have happened, against rule 6.
 - **Should `retire` do what it can when there's no room for all of it?** It does nothing, and fails
   with `:no_space`. The caller can pass fewer sectors, or remove a file.
 
@@ -24,11 +20,14 @@
    file stays readable.
 4. A repair loses nothing that could still be read, and a rebuilt file map gives back the same file.
 5. Finding a sector's owner takes one tree search.
-6. A change happens wholly or not at all, even if the power is cut. If it fails, it didn't happen.
+6. A change happens wholly or not at all, even if the power is cut. If it fails with `:no_power`, it
+   may have happened. After any other failure, it didn't.
 7. A read returns the bytes that the file holds, or fails. Only the two lossy calls give that up.
 8. On a card that was sound, one bad patch of up to an eighth of it costs only the bytes that lay in
    the patch, however full the card is. No such run holds both copies of any shared bookkeeping.
    Keeping them apart never refuses a removal or a repair. README.md gives the limit.
+9. What a successful call saved or retired is never silently undone. Whichever header slots die,
+   `mount` gives its result, or that of later calls, or fails.
 
 ## Other rules
 - A path starts at the top folder, with or without a `/`. Names are compared byte for byte, have at
@@ -57,6 +56,8 @@
 - `format` leaves the old volume whole until the new one is saved, so it needs a few free sectors.
   So does `format_lossy` if it can. If too few of them work, it writes over the old volume, and a
   power cut may then leave files with wrong bytes, or lose the record of retired sectors.
+- After `:no_power`, a volume shows the call as done if any slot got its header. Its next successful
+  change makes what it shows final. Until then, a mount may give either.
 - A mount writes to the card only to put back copies of the header that are missing or old.
   `check` doesn't report those.
 - Unmount a volume before its card is swapped or used elsewhere. Otherwise a change fails with

@@ -25,12 +25,13 @@ fn expect_old_or_empty(card: Card, files: Int, method: Method) {
   var start = Volume.found_on(card), finished = copy start
   finished.erase_by(method)
   for writes in 0..finished.card().writes - card.writes {
-    var volume = copy start, left = 0
+    var volume = copy start
     volume.card().cut_power_after(writes)
-    volume.erase_by(method) catch :no_power { left = files }
+    expect volume.erase_by(method) fails :no_power
     volume.card().restore_power()
 
     volume = Volume.mount(volume.unmount())
+    left = if volume.saved == finished.saved { 0 } else { files }
     expect volume.list("/").size == left
     for number in 0..left { expect volume.read("/{number}") == contents(number) }
     volume = Volume.format(volume.unmount())
@@ -64,7 +65,7 @@ test "headers that a power cut left behind don't lead to sectors that a format h
   var volume = full_volume(), finished = copy volume
   finished.remove("/0")
   volume.card().cut_power_after(finished.card().writes - volume.card().writes - 6)
-  volume.remove("/0")  // Only the first header is written.
+  expect volume.remove("/0") fails :no_power  // Only the first header is written.
   volume.card().restore_power()
 
   volume = Volume.found_on(volume.unmount())

@@ -94,14 +94,17 @@ pub fn Header.refresh(self, edit card: Card, live_slots: [Int]) {
   for slot in behind { _ = write_sector(edit card, slot, expected) }
 }
 
-// The change is committed as soon as one slot has the header, whatever happens to the others.
-// Returns that slot.
-pub fn Header.commit(self, edit card: Card, live_slots: [Int]) -> Int {
+// The first slot that got a header, and whether the power went before the rest had.
+pub data Written { first_slot: Int, is_cut_short: Bool }
+
+// The change is committed as soon as one slot has the header, since a mount may then find it.
+pub fn Header.commit(self, edit card: Card, live_slots: [Int]) -> Written {
   claim before Card.write(_, sector, _) { live_slots.has(sector) }
   claim succeeds == (write_sector returned true)
 
   // Only a power cut keeps it from trying every slot.
   claim write_sector failed _ or every slot in live_slots { write_sector(sector: slot) returned _ }
+  claim if succeeds { result.is_cut_short == (write_sector failed _) }
 
   page = @encode()
   var first_slot: Int? = none
@@ -109,13 +112,13 @@ pub fn Header.commit(self, edit card: Card, live_slots: [Int]) -> Int {
     invariant (first_slot is not none) == (write_sector returned true)
 
     is_written = write_sector(edit card, slot, page) catch problem {
-      return first_slot else fail problem
+      return Written { first_slot: first_slot else fail problem, is_cut_short: true }
     }
 
     if is_written and first_slot is none { first_slot = slot }
   }
 
-  first_slot else fail Problem.worn_out
+  Written { first_slot: first_slot else fail Problem.worn_out, is_cut_short: false }
 }
 
 fn Header.encode(self) -> List<u8> {

@@ -20,6 +20,7 @@ pub type Problem =
   | out_of_ids
   | no_space
   | worn_out
+  // The call may be wholly done, or not begun.
   | no_power
   // The whole of the first lost range that the read touched.
   | lost(Range)

@@ -1,5 +1,5 @@
 // A file system on a card. Each call that changes it is saved before it returns, and one that fails
-// changes nothing.
+// changes nothing, except that one which loses its power may be wholly done.
 
 part format, folders, files, assess, repair, check, balance
 
@@ -41,9 +41,13 @@ pub type Volume {
   claim every pub method except [card] {
     if succeeds { Volume.commit never failed }
   }
-  // A call that fails has committed nothing, and no call commits twice.
+  // A call that fails has committed nothing, unless the power went among its headers. No call
+  // commits twice.
   claim every pub method except [card] {
-    if fails { Header.commit never returned _ and @saved == old @saved }
+    if fails problem {
+      (Header.commit never returned _ and @saved == old @saved)
+        or (problem is :no_power and any Header.commit returned written { written.is_cut_short })
+    }
   }
   claim every pub method except [card] { Header.commit.calls.size <= 1 }
 
@@ -89,7 +93,7 @@ pub fn Volume.mount_lossy(take card: Card) -> Volume fails Problem {
   volume
 }
 
-// Until every slot has the header, losing the few that do would undo the last change.
+// Until every slot has the header, losing the few that do would undo a change that was cut short.
 fn Volume.finish_headers(edit self, found: Search) {
   card = @store.card
   behind =
@@ -158,6 +162,7 @@ fn saved_catalog(saved: Header) -> Catalog {
 // Runs `work` and commits what it did, or else undoes all of it.
 fn Volume.change<T>(edit self, purpose: Purpose, work: fn(edit Volume) -> T fails Problem) -> T {
   live_slots = @begin_change()
+  replaced = @saved
   headroom_before = @headroom()
   sides_before = @side_headrooms()
   {
@@ -169,10 +174,10 @@ fn Volume.change<T>(edit self, purpose: Purpose, work: fn(edit Volume) -> T fail
     }
 
     if purpose is :growth and @has_crowded_a_side(sides_before) { fail Problem.no_space }
-    @commit(@saved, next, live_slots)
+    @commit(replaced, next, live_slots)
     outcome
   } catch problem {
-    @undo()
+    if @saved == replaced { @undo() }
     fail problem
   }
 }
@@ -234,10 +239,14 @@ fn Volume.commit(edit self, replaced: Header, next: Header, earlier_slots: [Int]
   live_slots = @live_slots()
   header.require_two_sound(@store.card, live_slots)
   header.clear(edit @store.card, earlier_slots.filter(slot => not live_slots.has(slot)))
-  first_slot = next.commit(edit @store.card, live_slots)
-  @last_commit = Commit { replaced, first_slot }
+  written = next.commit(edit @store.card, live_slots)
+  @last_commit = Commit { replaced, first_slot: written.first_slot }
   @saved = next
   @store.finish()
+
+  // The death of the few slots that have the header would undo the change, so the call fails. But
+  // the volume keeps the change, since a slot that goes weak could never be rid of that header.
+  if written.is_cut_short { fail Problem.no_power }
 }
 
 fn Volume.undo(edit self) {
@@ -248,6 +257,9 @@ fn Volume.undo(edit self) {
 
 fn Volume.live_slots(self) -> List<Int> {
   claim every slot in result { not @is_retired(slot) }
+  claim every slot in header.slots(@store.card) {
+    result.has(slot) or @is_retired(slot) or @store.space.is_retiring(slot)
+  }
 
   header.slots(@store.card).filter(slot => @store.space.is_in_service(slot))
 }

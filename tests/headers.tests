@@ -3,7 +3,7 @@
 
 import random { Rng }
 import sectorfs { Card, Fault, Findings, Volume }
-import ./helpers { photo, remounted, sectors_where, slots, van }
+import ./helpers { changes_saved, photo, remounted, sectors_where, slots, van }
 
 const door = "/van/door.jpg"
 
@@ -100,17 +100,19 @@ test "whatever happens to the headers, a mount gives the latest file or fails" (
       volume.card().damage(slot, if action == 0 { :dead } else { :weak })
     }
 
+    (changes, next_size) = (changes_saved(edit volume), rng.between(1, 2000))
     if rng.chance(0.3) { volume.card().cut_power_after(rng.below(25)) }
-    {
-      if action == 2 {
-        _ = volume.retire([slot])
-        retired.push(slot)
-      } else {
-        next_size = rng.between(1, 2000)
-        volume.write(door, photo(next_size))
-        size = next_size
-      }
-    } catch :no_power | :worn_out {}
+    is_done = {
+      if action == 2 { _ = volume.retire([slot]) } else { volume.write(door, photo(next_size)) }
+      true
+    } catch :no_power | :worn_out {
+      volume.card().restore_power()
+      changes_saved(edit volume) > changes
+    }
+
+    if is_done {
+      if action == 2 { retired.push(slot) } else { size = next_size }
+    }
 
     // A change that was cut short may be in only one slot, until the next one begins.
     volume.card().restore_power()
@@ -134,7 +136,7 @@ fn with_one_new_header() -> Volume {
   var volume = van(), finished = van()
   _ = finished.retire([300])
   volume.card().cut_power_after(finished.card().writes - volume.card().writes - 7)
-  _ = volume.retire([300])
+  expect volume.retire([300]) fails :no_power
   volume.card().restore_power()
   volume
 }
@@ -168,17 +170,18 @@ test "a card whose headers can't be finished can still be read" {
 
 test "a mounted volume carries on when the only slot with its header dies" {
   var volume = with_one_new_header()
-  if each(false, true) {
-    writes = Volume.format(volume.card()).card().writes - volume.card().writes
-    volume.card().cut_power_after(writes - 7)
-    volume = Volume.format(volume.unmount())
-    volume.card().restore_power()
-  }
-
   volume.card().damage(slots[0], :dead)
   _ = volume.retire(volume.check().failing_sectors)
   volume = remounted(volume)
   expect volume.owner_of(300) == :retired and volume.check() == Findings {}
+}
+
+test "a format fails too if the power goes among its headers" {
+  var volume = van()
+  writes = Volume.format(volume.card()).card().writes - volume.card().writes
+  volume.card().cut_power_after(writes - each(1..=8))
+  expect Volume.format(volume.card()) fails :no_power
+  expect Volume.format_lossy(volume.card()) fails :no_power
 }
 
 test "a card that was changed elsewhere is refused, even if a weak slot has the old header" {
@@ -192,15 +195,14 @@ test "a card that was changed elsewhere is refused, even if a weak slot has the 
   expect volume.read(door) == photo(601)
 }
 
-// Rewrites a file, perhaps with a power cut among the headers. Returns whether it succeeded.
+// Rewrites a file, perhaps with a power cut among the headers. Returns whether it was done.
 fn rewrite_at_risk(edit volume: Volume, edit rng: Rng) -> Bool {
   var finished = copy volume
   finished.write(door, photo(600))
   volume.card().cut_power_after(finished.card().writes - volume.card().writes - rng.below(8))
-  var is_done = true
-  volume.write(door, photo(600)) catch :no_power { is_done = false }
+  volume.write(door, photo(600)) catch :no_power {}
   volume.card().restore_power()
-  is_done
+  changes_saved(edit volume) == changes_saved(edit finished)
 }
 
 fn expect_refused(take volume: Volume, card: Card) {

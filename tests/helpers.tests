@@ -1,5 +1,6 @@
 import random
 import sectorfs { Card, FileRange, Owner, Range, Volume }
+import /src/header
 
 // Where a card of 1024 sectors has its headers.
 pub const slots = [0, 128, 256, 384, 512, 640, 768, 896]
@@ -21,6 +22,11 @@ pub fn van() -> Volume {
 
 // Mounts a copy of the card, so that only what was saved is seen.
 pub fn remounted(volume: Volume) -> Volume { Volume.mount(volume.card()) }
+
+// How many changes the card has had. This tells whether a call that lost its power was done.
+pub fn changes_saved(edit volume: Volume) -> u64 {
+  header.search(edit volume.card()).newest?.generation else 0
+}
 
 pub fn sectors_where(edit volume: Volume, matches: fn(Owner) -> Bool) -> List<Int> {
   var found = List<Int>()

@@ -3,7 +3,7 @@
 
 import random { Rng }
 import sectorfs { Card, Fault, FileRange, Problem, Range, Repair, SectorCount, Structure, Volume }
-import ./helpers { sectors_of, sectors_where }
+import ./helpers { changes_saved, sectors_of, sectors_where }
 
 type World {
   rng: Rng,
@@ -157,33 +157,38 @@ fn World.some_sector(edit self) -> Int {
   }
 }
 
-// Makes a call, perhaps with a power cut, and returns whether it succeeded. If it needs room for
+// Makes a call, perhaps with a power cut, and returns whether it was done. If it needs room for
 // some bytes, it may also be refused, but only when the card is about that full.
 fn World.attempt(edit self, room: Int?, call: fn(edit Volume) fails Problem) -> Bool {
   is_tight = room is some(size) and @volume.free_bytes() < size + 16 * 512
   is_cut = @rng.chance(0.2)
+  changes = changes_saved(edit @volume)
   if is_cut { @cut_power_soon() }
   is_done = {
     call(edit @volume)
     true
   } catch problem {
     expect (is_cut and problem is :no_power) or (is_tight and problem is :no_space)
-    false
+    @volume.card().restore_power()
+    problem is :no_power and changes_saved(edit @volume) > changes
   }
 
   @volume.card().restore_power()
   is_done
 }
 
-// Makes a repair, perhaps with a power cut. One that's cut has to leave no trace, and is made
-// again.
+// Makes a repair, perhaps with a power cut. One that's cut is either wholly done, or leaves no
+// trace and is made again.
 fn World.repair<T: Copy>(edit self, call: fn(edit Volume) -> T fails Problem) -> T {
   if @rng.chance(0.5) {
     retired = sectors_where(edit @volume, owner => owner is :retired)
+    var uncut = copy @volume
     @cut_power_soon()
     outcome = some(call(edit @volume)) catch problem {
       expect problem is :no_power | :no_space
-      none
+      @volume.card().restore_power()
+      is_done = problem is :no_power and changes_saved(edit @volume) > changes_saved(edit uncut)
+      if is_done { some(call(edit uncut)) } else { none }
     }
 
     @volume.card().restore_power()

@@ -1,5 +1,7 @@
 import sectorfs { Info, Problem, Range, Volume, sector_size }
-import ./helpers { door_bytes, photo, remounted, sectors_of, sectors_where, slots, van }
+import ./helpers {
+  changes_saved, door_bytes, photo, remounted, sectors_of, sectors_where, slots, van,
+}
 
 const door = "/van/door.jpg"
 
@@ -76,19 +78,21 @@ fn expect_every_slot_gives(volume: Volume, expected: View) {
   }
 }
 
-// Cuts the power at each of the call's writes. A call that failed has to work when it's repeated.
+// Cuts the power at each of the call's writes. A call that wasn't begun has to work when it's
+// repeated.
 fn expect_all_or_nothing(start: Volume, call: Call, sectors: [Int]) {
   var finished = copy start
   make(edit finished, call, sectors)
   (before, after) = (saved_view(start), saved_view(finished))
-  var failures = 0
+  var not_begun = 0
   for writes in 0..finished.card().writes - start.card().writes {
-    var volume = copy start, is_done = true
+    var volume = copy start
+    changes = changes_saved(edit volume)
     volume.card().cut_power_after(writes)
-    make(edit volume, call, sectors) catch :no_power { is_done = false }
+    expect make(edit volume, call, sectors) fails :no_power
     volume.card().restore_power()
-    if not is_done {
-      failures += 1
+    if changes_saved(edit volume) == changes {
+      not_begun += 1
       expect saved_view(volume) == before and view(edit volume) == before
       make(edit volume, call, sectors)
     }
@@ -97,7 +101,7 @@ fn expect_all_or_nothing(start: Volume, call: Call, sectors: [Int]) {
     expect_every_slot_gives(remounted(volume), after)
   }
 
-  expect failures > 0
+  expect not_begun > 0
 }
 
 // Bytes 1024..2048 of the photo are lost.
@@ -152,7 +156,7 @@ test "headers that a power cut left behind never lead to reused sectors" {
   // Of the eight headers, only the first gets written.
   writes = finished.card().writes - start.card().writes - 7
   start.card().cut_power_after(writes)
-  start.remove("/van/door.jpg")
+  expect start.remove("/van/door.jpg") fails :no_power
   start.card().restore_power()
 
   is_remounted = each(false, true)
