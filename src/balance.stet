@@ -38,6 +38,8 @@ fn Volume.move_off(edit self, side: Range, wanted: Int) {
 
 // Writes sectors of a file again. Returns false if they can't be read, and leaves them to `retire`.
 fn Volume.move_contents(edit self, first: FilePosition, count: Int) -> Bool {
+  require count <= batch_sectors
+
   entry = @catalog.entry(edit @store.card, first.file) catch :bookkeeping_lost(_) { return false }
   var file = OpenFile(entry)
   if file.map.is_destroyed(edit @store) { return false }

@@ -3,6 +3,9 @@
 
 part of volume
 
+// The most bytes that one read returns. A file's gaps take no room on the card, but do in memory.
+pub const max_read_size = 1 << 30
+
 // Returns a whole file.
 pub fn Volume.read(edit self, path: Str) -> List<u8> fails Problem {
   claim if succeeds {
@@ -121,6 +124,10 @@ fn Volume.save_file(edit self, take file: OpenFile) {
 
 // Reads a range of bytes that's whole sectors.
 fn Volume.read_sectors(edit self, edit file: OpenFile, covered: Range) -> List<u8> {
+  // Every call that holds a file's bytes in memory gets them here. A read may start inside a
+  // sector.
+  proved require covered.size() <= max_read_size + sector_size
+
   // A dead sector never reads as zeros, even before it's retired.
   claim if succeeds {
     any FileMap.extents(_, _, searched) returned extents {
@@ -171,6 +178,8 @@ fn Volume.overwrite(edit self, edit file: OpenFile, offset: Int, bytes: [u8]) {
 
 // Writes bytes that lie within one sector, and keeps whatever else of the file is in it.
 fn Volume.patch_sector(edit self, edit file: OpenFile, offset: Int, bytes: [u8]) {
+  require bytes.size <= sector_size
+
   if bytes.is_empty() { return }
   covered = whole_sectors(Range(offset, offset + bytes.size))
   at = offset - covered.start
