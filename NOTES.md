@@ -33,8 +33,9 @@
 - A path starts at the top folder, with or without a `/`. Names are compared byte for byte, have at
   most 255 bytes, and can't be `.` or `..`. `rename` never replaces anything.
 - A card has 128 to 2^32 - 1 sectors, and a file has at most 2 TiB. Gaps in a file take no room and
-  read as zeros. `read` puts the whole file in memory, gaps included, so one that's larger than
-  the memory stops the program. `read_at` reads it in parts.
+  read as zeros.
+- A `read` or `read_at` that would return more than 1 GiB, gaps included, fails with
+  `:read_too_large`. If any of those bytes are lost, it fails with `:lost` instead.
 - Writing over lost bytes, or cutting them off, clears just those bytes from the list of losses.
 - A read never retires anything. A call that needs a dead sector's contents fails with
   `:dead_sector` until the caller retires it.

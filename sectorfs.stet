@@ -13,6 +13,7 @@ import ./src/volume
 
 pub const sector_size = card.sector_size
 pub const max_file_size = file_map.max_file_size
+pub const max_read_size = volume.max_read_size
 
 pub type Volume = volume.Volume
 pub type Problem = problem.Problem

@@ -6,7 +6,7 @@ part of volume
 // The most bytes that one read returns. A file's gaps take no room on the card, but do in memory.
 pub const max_read_size = 1 << 30
 
-// Returns a whole file.
+// Returns a whole file, of up to 1 GiB.
 pub fn Volume.read(edit self, path: Str) -> List<u8> fails Problem {
   claim if succeeds {
     any Volume.open_file(_, opened) returned file {
@@ -19,7 +19,8 @@ pub fn Volume.read(edit self, path: Str) -> List<u8> fails Problem {
   @read_at(path, 0, max_file_size)
 }
 
-// Returns `size` bytes of a file, or fewer if it ends first. It fails if any of them are lost.
+// Returns `size` bytes of a file, or fewer if it ends first. It fails if any of them are lost,
+// or else if there would be more than 1 GiB of them.
 pub fn Volume.read_at(edit self, path: Str, offset: Size, size: Size) -> List<u8> fails Problem {
   // It returns all the bytes that were asked for, and only if the list of losses has none of them.
   claim if succeeds {
@@ -44,11 +45,15 @@ pub fn Volume.read_at(edit self, path: Str, offset: Size, size: Size) -> List<u8
       or LossList.overlapping failed _
       or LossList.overlapping returned [_, ..]
       or Volume.read_sectors failed _
+      or any Volume.open_file returned file { min(size, file.entry.size - offset) > max_read_size }
   }
+
+  claim if succeeds { result.size <= max_read_size }
 
   var file = @open_file(path)
   wanted = Range(offset, offset + size).overlap(file.bytes()) else return []
   if @losses.overlapping(edit @store.card, file.entry.id, wanted) is [lost, ..] { fail :lost(lost) }
+  if wanted.size() > max_read_size { fail :read_too_large }
 
   covered = whole_sectors(wanted)
   var bytes = @read_sectors(edit file, covered)

@@ -17,6 +17,7 @@ pub type Problem =
   | not_empty(Text)
   | inside_itself(Text)
   | too_large
+  | read_too_large
   | out_of_ids
   | no_space
   | worn_out
@@ -44,6 +45,7 @@ Problem is Shown {
       :not_empty(path) => "{path} isn't empty"
       :inside_itself(path) => "{path} is inside the folder that's being moved"
       :too_large => "a file can't be larger than 2 TiB"
+      :read_too_large => "a read can't return more than 1 GiB, so read the file in parts"
       :out_of_ids => "the volume has used all of its file ids"
       :no_space => "the card is full"
       :worn_out => "too few of the card's headers still work, so it can only be read"

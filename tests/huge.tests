@@ -1,9 +1,11 @@
 // Gaps take no room, so a file can be far larger than the memory.
 
-import sectorfs { Range, Volume, max_file_size }
+import sectorfs { Range, Volume, max_file_size, max_read_size }
 import ./helpers { photo, sectors_of, van }
 
 const gibibyte = 1 << 30
+
+expect max_read_size == gibibyte
 
 // The file's id is 4.
 fn with_huge_file(first_bytes: [u8]) -> Volume {
@@ -21,7 +23,7 @@ test "a read of more than 1 GiB fails, and says what to do" {
   var volume = with_huge_file("abc")
   expect outcome_of(edit volume, 0, gibibyte + 1).contains("in parts")
   expect outcome_of(edit volume, max_file_size - gibibyte - 1, max_file_size).contains("in parts")
-  expect ("{volume.read("/a").size} bytes" catch problem { "{problem}" }).contains("in parts")
+  expect volume.read("/a") fails :read_too_large
 }
 
 test "a read of just 1 GiB succeeds, wherever it starts" {
