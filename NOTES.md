@@ -1,21 +1,12 @@
 # Notes
 
 ## Open questions
-- **Can a card return wrong bytes without saying so?** SPEC.md speaks only of failing sectors, so we
-  assume that a read gives what was written or fails, as on a card with error correction.
-  Bookkeeping has checksums anyway. The contents of files don't.
-- **What if the reverse map itself is hit?** SPEC.md only asks to rebuild file maps. We keep two
-  copies of the reverse map and of the other shared bookkeeping, and mend one from the other.
-  If both copies of a node are lost, the calls that need it fail with `:bookkeeping_lost`. Files
-  can still be read without the reverse map.
-- **What should `format` do if the record of a retired sector is lost?** It can't keep rule 2 then,
-  so it refuses. So that the card isn't useless for good, `format_lossy` goes ahead.
-- **Should `retire` do what it can when there's no room for all of it?** It does nothing, and fails
-  with `:no_space`. The caller can pass fewer sectors, or remove a file.
+None.
 
 ## Rules that must always hold
 1. The forward and reverse maps agree exactly after every completed call.
-2. A retired sector is never allocated again, even after a `format`.
+2. A retired sector is never allocated again, even after a `format`. The exception is
+   `format_lossy`, which forgets those whose record is lost.
 3. Lost bytes are reported as an exact range and give an error when read, while the rest of the
    file stays readable.
 4. A repair loses nothing that could still be read, and a rebuilt file map gives back the same file.
@@ -27,9 +18,13 @@
    the patch, however full the card is. No such run holds both copies of any shared bookkeeping.
    Keeping them apart never refuses a removal or a repair. README.md gives the limit.
 9. What a successful call saved or retired is never silently undone. Whichever header slots die,
-   `mount` gives its result, or that of later calls, or fails.
+   `mount` gives its result, or that of later calls, or fails. Only the two lossy calls give that
+   up.
 
 ## Other rules
+- We assume that a card returns what was written or fails. Contents get no checksums.
+- When both copies of shared bookkeeping are lost, the calls that need it fail with
+  `:bookkeeping_lost`. Files can still be read without the reverse map.
 - A path starts at the top folder, with or without a `/`. Names are compared byte for byte, have at
   most 255 bytes, and can't be `.` or `..`. `rename` never replaces anything.
 - A card has 128 to 2^32 - 1 sectors, and a file has at most 2 TiB. Gaps in a file take no room and
@@ -40,6 +35,8 @@
 - A read never retires anything. A call that needs a dead sector's contents fails with
   `:dead_sector` until the caller retires it.
 - A sector that refuses a write is retired as part of that change, unless it's a header's.
+- `retire` does all or nothing. Without room for all of it, it fails with `:no_space`, and the
+  caller can pass fewer sectors, or remove a file.
 - `retire` rebuilds any destroyed map that it needs, and `remove` works without the map.
 - A file that's replaced needs room for both its old and its new contents.
 - New data leaves room for removals, and 16 sectors plus 1/128 of the card for repairs. Once bad
@@ -51,9 +48,13 @@
 - The reverse map keeps spare sectors for its nodes, and counts as their owner.
 - With fewer than two sound headers, a volume can only be read, and `retire` won't leave it so.
 - If only weak slots have a header, and another slot may have had a newer one, `mount` fails with
-  `:header_lost`. `mount_lossy` opens such a card for reading, and may then return wrong bytes.
-- `format` fails if the record of a retired sector may be lost. `format_lossy` forgets just
-  those sectors. A card with no trace of a header, or with one for another size, counts as new.
+  `:header_lost`. As a last resort, `mount_lossy` opens such a card for reading, and may then return
+  wrong bytes.
+- `format` fails if the record of a retired sector may be lost. As a last resort, `format_lossy`
+  forgets just those sectors. A card with no trace of a header, or with one for another size, counts
+  as new.
+- No card from before the header's count of retired sectors is in use, so the count is trusted, and
+  needs no new header version.
 - `format` leaves the old volume whole until the new one is saved, so it needs a few free sectors.
   So does `format_lossy` if it can. If too few of them work, it writes over the old volume, and a
   power cut may then leave files with wrong bytes, or lose the record of retired sectors.
