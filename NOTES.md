@@ -41,10 +41,10 @@ None.
 - A file that's replaced needs room for both its old and its new contents.
 - New data leaves room for removals, and 16 sectors plus 1/128 of the card for repairs. Once bad
   sectors have used that up, a repair fails with `:no_space` until something is removed.
-- A call that adds data may also move up to 128 sectors of any files' contents, to make room for
-  bookkeeping. It skips those that it can't read.
-- Bookkeeping stays out of the middle eighth of the card, so a card of nothing but empty files and
-  folders holds about an eighth fewer than `free_bytes` suggests.
+- A call that adds data may also move up to 128 sectors of any files' contents off each side of the
+  card, to make room for bookkeeping. It skips those that it can't read.
+- Shared bookkeeping stays out of the middle eighth of the card. So a card of nothing but empty
+  files and folders refuses more while `free_bytes` still counts that eighth.
 - The reverse map keeps spare sectors for its nodes, and counts as their owner.
 - With fewer than two sound headers, a volume can only be read, and `retire` won't leave it so.
 - If only weak slots have a header, and another slot may have had a newer one, `mount` fails with
