@@ -1,7 +1,9 @@
 # Notes
 
 ## Open questions
-None.
+- A rescued file that has lost its name ends with its last known sector. If the list of lost bytes
+  shows that it went on past that, should the copy be longer, and report those bytes? For now it's
+  cut there, and the report only says that names were unreadable.
 
 ## Rules that must always hold
 1. The forward and reverse maps agree exactly after every completed call.
@@ -13,13 +15,19 @@ None.
 5. Finding a sector's owner takes one tree search.
 6. A change happens wholly or not at all, even if the power is cut. If it fails with `:no_power`, it
    may have happened. After any other failure, it didn't.
-7. A read returns the bytes that the file holds, or fails. Only the two lossy calls give that up.
+7. A read returns the bytes that the file holds, or fails. Only the lossy calls give that up.
 8. On a card that was sound, one bad patch of up to an eighth of it costs only the bytes that lay in
    the patch, however full the card is. No such run holds both copies of any shared bookkeeping.
    Keeping them apart never refuses a removal or a repair. README.md gives the limit.
 9. What a successful call saved or retired is never silently undone. Whichever header slots die,
-   `mount` gives its result, or that of later calls, or fails. Only the two lossy calls give that
-   up.
+   `mount` gives its result, or that of later calls, or fails. Only `mount_lossy` and
+   `format_lossy` give that up.
+10. A rescue never makes up a byte. Each byte of a copied file is the original's, or is lost:
+    reported exactly, and an error to read. The exceptions are the last resort, and up to 511 bytes
+    of padding on a file that has lost its name.
+11. A rescue saves every byte that the surviving bookkeeping leads to, and never writes to the old
+    card. On the new card it's one change, under all the rules above.
+12. A preview gives the report that the rescue would, and writes nothing.
 
 ## Other rules
 - We assume that a card returns what was written or fails. Contents get no checksums.
@@ -39,8 +47,9 @@ None.
   caller can pass fewer sectors, or remove a file.
 - `retire` rebuilds any destroyed map that it needs, and `remove` works without the map.
 - A file that's replaced needs room for both its old and its new contents.
-- New data leaves room for removals, and 16 sectors plus 1/128 of the card for repairs. Once bad
-  sectors have used that up, a repair fails with `:no_space` until something is removed.
+- New data leaves room for removals, and 16 sectors plus 1/128 of the card for repairs. A rescue may
+  use the room for repairs, so that a full card fits on a new one of its size. Once that's used up,
+  a repair fails with `:no_space` until something is removed.
 - A call that adds data may also move up to 128 sectors of any files' contents off each side of the
   card, to make room for bookkeeping. It skips those that it can't read.
 - Shared bookkeeping stays out of the middle eighth of the card. So a card of nothing but empty
@@ -63,5 +72,20 @@ None.
 - A mount writes to the card only to put back copies of the header that are missing or old.
   `check` doesn't report those.
 - Unmount a volume before its card is swapped or used elsewhere. Otherwise a change fails with
-  `:wrong_card`, but a read isn't checked, and may return the other card's bytes.
-- A volume can't be mounted on a card of another size. Copy its files instead.
+  `:wrong_card`, but a read isn't checked, and may return the other card's bytes. A rescue from it
+  fails too, if a sound slot has another header.
+- A volume can't be mounted on a card of another size. Rescue its files instead.
+- A rescue fills an empty folder. Names, sizes, gaps and losses are kept, and bytes in dead sectors
+  become lost. Ids and retired sectors belong to their own card.
+- A rescue finds a sector through the file's own map or the reverse map. Bytes that have none are a
+  gap if the file's own map shows that, or the whole reverse map is readable. Otherwise they're
+  lost. It doesn't need the name index, and it uses any nodes that the volume read before they died.
+- What has lost its name goes directly in `lost+found`, named by its old id: each file that the
+  reverse map has contents for, and each folder that something named is in. That folder is only made
+  when it's needed, as the first free one of `lost+found`, `lost+found.1` and so on.
+- A file's own map is lost with its name, since the checksum that vouches for it is kept there.
+- A rescue fails with `:header_lost` if the old header may be out of date, and with
+  `:bookkeeping_lost` if any of its list of lost bytes is unreadable. The last resort goes ahead,
+  and any gap that the missing part of the list may have covered becomes lost.
+- A rescue fails with `:no_power` if the old card has none, and nothing counts as lost.
+- A rescue's report sorts paths byte for byte, so `/lost+found/10` comes before `/lost+found/2`.
