@@ -44,7 +44,7 @@ fn Volume.repair_files(edit self, runs: [Run]) -> Repair {
   if not broken.is_empty() { @rebuild_maps(broken) }
 
   var repair = Repair { rebuilt_maps: @sorted_paths(broken) }
-  for file, owned in runs_by_file { @rescue(file, owned, edit repair) }
+  for file, owned in runs_by_file { @move_or_lose(file, owned, edit repair) }
   repair.moved.sort_by(range => range.path[..])
   repair.lost.sort_by(range => range.path[..])
   repair
@@ -91,7 +91,7 @@ fn Volume.needs_new_map(edit self, file: FileId, runs: [Run]) -> Bool {
 }
 
 // Moves what can be read of a file's contents in these runs, and records the rest as lost.
-fn Volume.rescue(edit self, id: FileId, runs: [Run], edit repair: Repair) {
+fn Volume.move_or_lose(edit self, id: FileId, runs: [Run], edit repair: Repair) {
   // Each sector is taken for the bytes that its run says it holds.
   claim before Volume.move_sector(_, _, sector, covered) {
     any run in runs {
