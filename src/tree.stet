@@ -9,6 +9,7 @@ import crc
 import cursor { Cursor }
 import ./card { Card, sector_size }
 import ./problem { Problem }
+import ./range { Range }
 import ./sector_io { read_sector }
 
 pub type Tree<R: Record> {
@@ -48,11 +49,32 @@ pub fn Tree.records(edit self, edit card: Card) -> List<R> {
 }
 
 // The nodes of a saved tree that can still be reached, and their records in order.
-pub data Remains<R: Record> { nodes: List<Address> = [], records: List<R> = [] }
+pub data Remains<R: Record> {
+  nodes: List<Address> = [],
+  records: List<R> = [],
+  // The keys that the nodes which can't be read were in charge of, in order.
+  missing: List<KeyRange> = [],
+}
+
+// The keys from `start` up to `end`, which isn't included.
+pub data KeyRange { start: TreeKey, end: TreeKey }
+
+pub fn Remains.is_whole(self) -> Bool { @missing.is_empty() }
+
+// Returns the positions in a group that the missing records may have had. Spans don't overlap, so a
+// missing one also ends within these.
+pub fn Remains.missing_in(self, group: u32) -> List<Range> {
+  first = @missing.partition_point(keys => keys.end.group < group)
+  end = @missing.partition_point(keys => keys.start.group <= group)
+  @missing[first..end].map(keys => Range {
+    start: if keys.start.group == group { keys.start.position } else { 0 },
+    end: if keys.end.group == group { keys.end.position } else { Int.max_value() },
+  })
+}
 
 pub fn Tree.salvage(edit self, edit card: Card) -> Remains<R> {
   var found = Remains<R> {}
-  if edit @root is some(root) { root.salvage(edit card, edit found) }
+  if edit @root is some(root) { root.salvage(edit card, beyond_all_keys, edit found) }
   found
 }
 
@@ -164,16 +186,21 @@ fn Link.scan(edit self, edit card: Card, low: TreeKey, high: TreeKey, edit found
   }
 }
 
+// `end` is the least key after those below this link.
 // allow(may-not-terminate): It goes down one level with each call.
-fn Link.salvage(edit self, edit card: Card, edit found: Remains<R>) {
+fn Link.salvage(edit self, edit card: Card, end: TreeKey, edit found: Remains<R>) {
   @load(edit card) catch problem {
-    if problem == R.if_lost { return }
-    fail problem
+    if problem != R.if_lost { fail problem }
+    return found.missing.push(KeyRange { start: @key, end })
   }
 
   found.nodes.push(@saved_address())
   found.records.extend(@loaded().records)
-  for edit link in @loaded().links { link.salvage(edit card, edit found) }
+  edit links = @loaded().links
+  for at in 0..links.size {
+    next = links.get(at + 1)?.key else end
+    links[at].salvage(edit card, next, edit found)
+  }
 }
 
 // This may leave the node overfull, for its parent to split.

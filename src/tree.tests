@@ -108,3 +108,31 @@ test "salvaging skips a node that's lost, but doesn't take a loss of power for o
   expect shelf.card.write(0, [u8(0); sector_size]) fails :no_power
   expect tree.salvage(edit shelf.card) fails :no_power
 }
+
+test "salvaging says exactly which keys went with the nodes that are lost" (seed: u32) {
+  var rng = random.new(seed), shelf = Shelf {}
+  var tree = Tree<Sample>.open(even_numbers(edit shelf))
+  for _ in 0..rng.below(20) { shelf.card.damage(rng.between(1, shelf.next - 1), :dead) }
+  left = tree.salvage(edit shelf.card)
+  missing = left.missing_in(0)
+  numbers = Set.of(left.records.map(sample => Int(sample.number)))
+  expect left.is_whole() == (numbers.size == 2000)
+
+  // An odd number belongs to the leaf that has the even one before it.
+  for number in 0..4000 {
+    expect missing.any(range => range.has(number)) != numbers.has(number - number % 2)
+  }
+}
+
+test "a missing node may have had the end of one group, the start of another and all between" {
+  keys = KeyRange {
+    start: TreeKey { group: 2, position: 70 },
+    end: TreeKey { group: 4, position: 30 },
+  }
+
+  left = Remains<Sample> { missing: [keys] }
+  expect left.missing_in(1).is_empty() and left.missing_in(5).is_empty()
+  expect left.missing_in(2) == [Range(70, Int.max_value())]
+  expect left.missing_in(3) == [Range(0, Int.max_value())]
+  expect left.missing_in(4) == [Range(0, 30)]
+}
