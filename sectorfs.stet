@@ -24,6 +24,7 @@ pub type Kind = catalog.Kind
 pub type FileRange = volume.FileRange
 pub type Impact = volume.Impact
 pub type Repair = volume.Repair
+pub type Rescue = volume.Rescue
 pub type Findings = volume.Findings
 
 pub type Owner = owner.Owner

@@ -24,7 +24,7 @@ pub data Entry {
 }
 
 // The top folder has no record, since nothing about it can change.
-const top_folder = Entry { id: 0, parent: 0, name: "", kind: :folder }
+pub const top_folder = Entry { id: 0, parent: 0, name: "", kind: :folder }
 
 pub Entry is Record {
   if_lost = :bookkeeping_lost(:catalog)

@@ -13,7 +13,7 @@ import ./tree { Address, Record, Tree, TreeKey }
 // Both maps store an offset as a number of sectors, in 32 bits. That makes 2 TiB.
 pub const max_file_size = (1 << 32) * sector_size
 
-const only_group = 0
+pub const only_group = 0
 
 // Whole sectors of a file, which lie in a row on the card.
 pub data Extent { offset: Int, sectors: Range }

@@ -124,3 +124,18 @@ test merged {
   [] => []
   [Range(7, 8), Range(0, 5), Range(1, 2), Range(5, 6)] => [Range(0, 6), Range(7, 8)]
 }
+
+// Returns the parts of the ranges that are inside `whole`.
+pub fn within(whole: Range, ranges: [Range]) -> List<Range> {
+  ranges.filter_map(range => range.overlap(whole))
+}
+
+// Like `gaps`, but for any ranges.
+pub fn outside(whole: Range, ranges: [Range]) -> List<Range> {
+  gaps(whole, merged(within(whole, ranges)))
+}
+
+test outside {
+  Range(0, 0), [Range(0, 5)]                                         => []
+  Range(2, 9), [Range(8, 20), Range(5, 5), Range(0, 3), Range(1, 4)] => [Range(4, 8)]
+}

@@ -1,7 +1,7 @@
 // A file system on a card. Each call that changes it is saved before it returns, and one that fails
 // changes nothing, except that one which loses its power may be wholly done.
 
-part format, folders, files, assess, repair, check, balance
+part format, folders, files, assess, repair, rescue, check, balance
 
 import ./card { Card, sector_size }
 import ./catalog { Catalog, Child, Entry, Kind }
@@ -12,6 +12,7 @@ import ./owner { FileId, FilePosition, Owner, Structure }
 import ./problem { Problem }
 import ./range { Range, covers, merged, split_at_sectors, whole_sectors }
 import ./reverse_map { ReverseMap, Run }
+import ./salvage { Salvage }
 import ./sector_io { read_sector, write_sector }
 import ./sides { Side }
 import ./store { Store, retires }

@@ -1,0 +1,134 @@
+// Works out what's left of a volume's files and folders, from what's left of its trees.
+
+import ./card { Card, sector_size }
+import ./catalog { Entry, Kind, top_folder }
+import ./file_map { Extent }
+import ./loss_list { Loss }
+import ./owner { FileId }
+import ./range { Range, merged, outside, within }
+import ./reverse_map { Run }
+import ./sector_io { read_sector }
+import ./tree { Remains, Tree }
+
+// A file or a folder, as its copy will be.
+pub data Item {
+  // Its folder's position among the items, which is before its own. The top folder has none.
+  folder: Int?,
+  name: Text,
+  kind: Kind,
+  size: Int = 0,
+  // The sectors that could be read, and the bytes that are lost. Both are in order.
+  readable: List<Extent> = [],
+  lost: List<Range> = [],
+}
+
+pub data Salvage { items: List<Item> = [] }
+
+// Reads every sector of every file, to learn which are dead.
+pub fn Salvage.new(
+  edit card: Card,
+  entries: Remains<Entry>,
+  runs: Remains<Run>,
+  losses: Remains<Loss>,
+) -> Salvage {
+  clues = Clues {
+    children: entries.records.group_by(entry => entry.parent),
+    extents: extents_by_file(runs.records),
+    has_every_extent: runs.is_whole(),
+    losses: losses.records.group_by(loss => loss.file),
+  }
+
+  var salvage = Salvage {}
+  salvage.add_all(edit card, clues, clues.children.get(top_folder.id) else [], none)
+  salvage
+}
+
+pub fn Salvage.path_of(self, item: Item) -> Text {
+  var names: List<Str> = [item.name], folder = item.folder
+  while folder is some(at) {
+    names.push(@items[at].name)
+    folder = @items[at].folder
+  }
+
+  "/" + names.reversed().join("/")
+}
+
+// What the shared bookkeeping still says of each file and folder.
+data Clues {
+  children: Map<FileId, List<Entry>>,
+  extents: Map<FileId, List<Extent>>,
+  has_every_extent: Bool,
+  losses: Map<FileId, List<Loss>>,
+}
+
+fn extents_by_file(runs: [Run]) -> Map<FileId, List<Extent>> {
+  var found = Map<FileId, List<Extent>>()
+  for run in runs {
+    :contents(first) = run.owner else continue
+    found.get_or_insert(first.file, []).push(Extent { offset: first.offset, sectors: run.sectors })
+  }
+
+  found
+}
+
+// Puts the entries in a folder, with all that's inside them. Folders can be nested too deeply for
+// this to recurse.
+fn Salvage.add_all(edit self, edit card: Card, clues: Clues, entries: [Entry], folder: Int?) {
+  var waiting: List<(Int?, [Entry])> = [(folder, entries)]
+  while waiting.pop() is some((parent, siblings)) {
+    for entry in siblings {
+      if clues.children.get(entry.id) is some(inside) { waiting.push((@items.size, inside)) }
+      @items.push(clues.item_for(edit card, entry, parent))
+    }
+  }
+}
+
+fn Clues.item_for(self, edit card: Card, entry: Entry, folder: Int?) -> Item {
+  var tree = Tree<Extent>.open(entry.map)
+  map = tree.salvage(edit card)
+
+  // Both maps join their records by the same rule, so an extent that's in both is alike in both.
+  var extents = map.records + (@extents.get(entry.id) else [])
+  extents.sort_by(extent => extent.offset)
+  extents.dedup()
+
+  readable = extents.flat_map(extent => readable_parts(edit card, extent))
+  evidence = Evidence {
+    mapped: extents.map(extent => extent.bytes()),
+    readable: readable.map(extent => extent.bytes()),
+    recorded: (@losses.get(entry.id) else []).map(loss => loss.bytes),
+    doubtful: if @has_every_extent { [] } else { map.missing_in(file_map.only_group) },
+  }
+
+  lost = evidence.lost_bytes(Range(0, entry.size))
+  Item { folder, name: entry.name, kind: entry.kind, size: entry.size, readable, lost }
+}
+
+// Cuts the dead sectors out of an extent.
+fn readable_parts(edit card: Card, extent: Extent) -> List<Extent> {
+  var dead = List<Range>(), page = [u8(0); sector_size]
+  for at in 0..extent.sectors.size() {
+    if not read_sector(edit card, extent.sectors.start + at, edit page) {
+      offset = extent.offset + at * sector_size
+      dead.push(Range(offset, offset + sector_size))
+    }
+  }
+
+  outside(extent.bytes(), dead).map(bytes => extent.part(bytes))
+}
+
+// What's known of one file's bytes.
+data Evidence {
+  // Those that either map has a sector for, and those whose sector could be read.
+  mapped: List<Range>,
+  readable: List<Range>,
+  // Those that the list of losses has.
+  recorded: List<Range>,
+  // Where bookkeeping is missing, so that a byte with no sector may not be a gap.
+  doubtful: List<Range>,
+}
+
+fn Evidence.lost_bytes(self, file: Range) -> List<Range> {
+  gaps = outside(file, @mapped + @doubtful)
+  merged(outside(file, @readable + gaps) + within(file, @recorded))
+}
