@@ -112,6 +112,11 @@ pub fn Catalog.path_of(edit self, edit card: Card, id: FileId) -> Text {
 
 pub fn Catalog.create(edit self, edit card: Card, path: Str, kind: Kind) -> Entry {
   (parent, name) = @vacancy(edit card, path)
+  @add(edit card, parent, name, kind)
+}
+
+// The folder mustn't have the name already.
+pub fn Catalog.add(edit self, edit card: Card, parent: FileId, name: Str, kind: Kind) -> Entry {
   @last_id = @last_id.checked_add(1) else fail Problem.out_of_ids
   entry = Entry { id: @last_id, parent, name, kind }
   @entries.put(edit card, entry)
@@ -133,11 +138,14 @@ pub fn Catalog.move(edit self, edit card: Card, entry: Entry, path: Str) {
 
 pub fn Catalog.remove(edit self, edit card: Card, entry: Entry) {
   if entry.id == top_folder.id { fail Problem.bad_path("/") }
-  last_child = @children.floor(edit card, Child { parent: entry.id, hash: hash_limit, id: 0 }.key())
-  if last_child?.parent == entry.id { fail Problem.not_empty(@path_of(edit card, entry.id)) }
-
+  @require_empty(edit card, entry.id)
   @children.remove(edit card, entry.as_child().key())
   @entries.remove(edit card, entry.key())
+}
+
+pub fn Catalog.require_empty(edit self, edit card: Card, folder: FileId) {
+  last_child = @children.floor(edit card, Child { parent: folder, hash: hash_limit, id: 0 }.key())
+  if last_child?.parent == folder { fail Problem.not_empty(@path_of(edit card, folder)) }
 }
 
 // Returns what's in a folder, in no particular order.

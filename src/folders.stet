@@ -12,8 +12,7 @@ pub fn Volume.info(edit self, path: Str) -> Info? fails Problem {
 
 // Returns what's in a folder, sorted by name.
 pub fn Volume.list(edit self, path: Str) -> List<Info> fails Problem {
-  folder = @entry_at(path)
-  if folder.kind is not :folder { fail :not_a_folder(path) }
+  folder = @folder_at(path)
   @catalog.list(edit @store.card, folder.id).map(info_of).sorted_by(info => info.name[..])
 }
 
@@ -53,6 +52,12 @@ pub fn Volume.remove(edit self, path: Str) fails Problem {
 
 fn Volume.entry_at(edit self, path: Str) -> Entry {
   @catalog.find(edit @store.card, path) else fail Problem.not_found(path)
+}
+
+fn Volume.folder_at(edit self, path: Str) -> Entry {
+  entry = @entry_at(path)
+  if entry.kind is not :folder { fail Problem.not_a_folder(path) }
+  entry
 }
 
 fn info_of(entry: Entry) -> Info {

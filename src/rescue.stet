@@ -2,11 +2,25 @@
 
 part of volume
 
+// How many sectors of a file are held in memory at once.
+const sectors_per_copy = 2048
+
 // What a rescue copies. Its paths treat the folder that's filled as the top.
 pub data Rescue {
   file_count: Int = 0,
   // Every lost range, old or new, by path and then offset. Ranges that touch are joined.
   lost: List<FileRange> = [],
+}
+
+// Copies all that's left of `source` into an empty folder of this volume, as one change. It never
+// writes to the source's card. It fails with `:header_lost` or `:bookkeeping_lost` if the source's
+// header may be out of date, or any of its list of lost bytes is unreadable.
+pub fn Volume.rescue_from(edit self, edit source: Volume, folder: Str) -> Rescue fails Problem {
+  top = @folder_at(folder).id
+  @catalog.require_empty(edit @store.card, top)
+  salvage = source.salvage()
+  @change(:rescue, volume => volume.copy_items(edit source.store.card, salvage.items, top))
+  report_on(salvage)
 }
 
 // Returns the report that a rescue from this volume would give, and writes nothing.
@@ -25,6 +39,42 @@ fn Volume.salvage(edit self) -> Salvage {
   entries = @catalog.entries.salvage(edit card)
   runs = @store.reverse_map.tree.salvage(edit card)
   Salvage(edit card, entries, runs, losses)
+}
+
+fn Volume.copy_items(edit self, edit source: Card, items: [Item], top: FileId) {
+  var ids = List<FileId>()
+  for item in items {
+    parent = if item.folder is some(at) { ids[at] } else { top }
+    entry = @catalog.add(edit @store.card, parent, item.name, item.kind)
+    ids.push(entry.id)
+    if item.kind is :file { @copy_file(edit source, item, entry) }
+  }
+}
+
+fn Volume.copy_file(edit self, edit source: Card, item: Item, entry: Entry) {
+  var file = OpenFile(Entry { ..entry, size: item.size })
+  for extent in item.readable { @copy_extent(edit source, extent, edit file) }
+  @record_losses(file.entry, item.lost)
+  @save_file(file)
+}
+
+fn Volume.copy_extent(edit self, edit source: Card, extent: Extent, edit file: OpenFile) {
+  for done in 0..extent.sectors.size() by sectors_per_copy {
+    first = extent.sectors.start + done
+    bytes = read_run(edit source, Range(first, min(first + sectors_per_copy, extent.sectors.end)))
+    file.map.write(edit @store, extent.offset + done * sector_size, bytes)
+  }
+}
+
+// If a sector has died since the salvage, the report is out of date, so the rescue has to fail.
+fn read_run(edit card: Card, sectors: Range) -> List<u8> {
+  var bytes = List.filled(sectors.size() * sector_size, u8(0))
+  for sector in sectors.start..sectors.end {
+    edit page = bytes.chunk(sector - sectors.start, sector_size)
+    if not read_sector(edit card, sector, edit page) { fail Problem.dead_sector(sector) }
+  }
+
+  bytes
 }
 
 fn report_on(salvage: Salvage) -> Rescue {

@@ -12,7 +12,7 @@ import ./owner { FileId, FilePosition, Owner, Structure }
 import ./problem { Problem }
 import ./range { Range, covers, merged, split_at_sectors, whole_sectors }
 import ./reverse_map { ReverseMap, Run }
-import ./salvage { Salvage }
+import ./salvage { Item, Salvage }
 import ./sector_io { read_sector, write_sector }
 import ./sides { Side }
 import ./store { Store, retires }
@@ -64,7 +64,10 @@ spec fn is_known_unretired(sector: Int) -> Bool {
 type Commit { replaced: Header, first_slot: Int }
 
 // What a change is for, which decides how much free space it has to leave.
-type Purpose = growth | repair | removal
+type Purpose = growth | rescue | repair | removal
+
+// Whether it has to leave room on each side of the card too.
+fn Purpose.adds_data(self) -> Bool { self is :growth | :rescue }
 
 // Opens a card's volume, and writes any copies of its header that a power cut left out. Fails with
 // `:header_lost` if the newest header that can be read may be out of date.
@@ -168,13 +171,13 @@ fn Volume.change<T>(edit self, purpose: Purpose, work: fn(edit Volume) -> T fail
   sides_before = @side_headrooms()
   {
     outcome = work(edit self)
-    if purpose is :growth { @balance_sides() }
+    if purpose.adds_data() { @balance_sides() }
     next = @save_trees()
     if purpose is not :removal and @headroom() < min(@reserve(purpose), headroom_before) {
       fail Problem.no_space
     }
 
-    if purpose is :growth and @has_crowded_a_side(sides_before) { fail Problem.no_space }
+    if purpose.adds_data() and @has_crowded_a_side(sides_before) { fail Problem.no_space }
     @commit(replaced, next, live_slots)
     outcome
   } catch problem {
@@ -269,7 +272,7 @@ fn Volume.live_slots(self) -> List<Int> {
 fn Volume.headroom(self) -> Int { @store.space.unused_count() - @store.removal_room() }
 
 // The headroom that a change mustn't use. A full card still needs somewhere to move failing
-// sectors.
+// sectors. But a rescue has to fit all that such a card held.
 fn Volume.reserve(self, purpose: Purpose) -> Int {
   if purpose is :growth { 16 + @store.card.sector_count / 128 } else { 0 }
 }

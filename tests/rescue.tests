@@ -1,6 +1,9 @@
 // Copying what's left of a failing card to another.
 
-import sectorfs { Card, FileRange, Owner, Range, Rescue, SectorCount, Structure, Volume }
+import sectorfs {
+  Card, FileRange, Findings, Info, Owner, Range, Rescue, SectorCount, Structure, Volume,
+  max_file_size,
+}
 import ./helpers { photo, remounted, sectors_of, sectors_where, slots, van }
 
 fn blank(sector_count: SectorCount = 1024) -> Volume { Volume.format(Card(sector_count)) }
@@ -35,6 +38,71 @@ fn losses(path: Str, ranges: [Range]) -> List<FileRange> {
   ranges.map(bytes => FileRange { path, bytes })
 }
 
+// Rescues into a folder, and checks all that has to hold of any rescue.
+fn rescue(edit source: Volume, edit target: Volume, folder: Str = "/") -> Rescue {
+  writes = source.card().writes
+  preview = source.preview_rescue()
+  expect target.rescue_from(edit source, folder) == preview
+  expect source.card().writes == writes
+  expect target.check() == Findings {}
+  target = Volume.mount(target.unmount())
+  expect target.check() == Findings {}
+  preview
+}
+
+fn names_in(edit volume: Volume, folder: Str) -> List<Text> {
+  volume.list(folder).map(info => info.name)
+}
+
+test "folders and files keep their names, sizes and bytes, and gaps take no room" {
+  var source = blank(8192), target = blank()
+  for folder in ["/van", "/empty"] { source.make_folder(folder) }
+  source.write("/van/door.jpg", photo(200_000))
+  source.write("/none", "")
+  source.write("/big", "abc")
+  source.resize("/big", max_file_size)
+  source = remounted(source)
+  target.write("/keep", photo(900))
+  target.make_folder("/old")
+
+  expect rescue(edit source, edit target, "/old") == Rescue { file_count: 3 }
+  expect target.list("/old") == source.list("/") and target.list("/old").size == 4
+  expect target.list("/old/van") == source.list("/van") and target.list("/old/empty").is_empty()
+  expect target.read("/old/van/door.jpg") == photo(200_000) and target.read("/old/none").is_empty()
+  expect target.read_at("/old/big", 0, 5) == ['a', 'b', 'c', 0, 0]
+  expect target.read_at("/old/big", max_file_size - 2, 5) == [0, 0]
+  expect names_in(edit target, "/") == ["keep", "old"] and target.read("/keep") == photo(900)
+  expect target.rescue_from(edit source, "/old") fails :not_empty("/old")
+}
+
+test "a rescue needs an empty folder" {
+  var source = van(), target = van()
+  writes = target.card().writes
+  expect target.rescue_from(edit source, "/") fails :not_empty("/")
+  expect target.rescue_from(edit source, "/old") fails :not_found("/old")
+  expect target.rescue_from(edit source, "/van/name.sig") fails :not_a_folder("/van/name.sig")
+  expect target.rescue_from(edit source, "/van/..") fails :bad_path("/van/..")
+  expect target.card().writes == writes
+}
+
+test "a file of several megabytes is copied whole, with its last bytes at the 2 TiB limit" {
+  var source = blank(32_768), target = blank(32_768)
+  bytes = photo(5_000_000)
+  source.write("/a", bytes)
+  source.write_at("/a", max_file_size - 3, "end")
+  expect rescue(edit source, edit target) == Rescue { file_count: 1 }
+  expect target.read_at("/a", 0, bytes.size) == bytes
+  expect target.read_at("/a", max_file_size - 4, 9) == [0, 'e', 'n', 'd']
+}
+
+test "retired sectors belong to their own card" {
+  var source = van(), target = blank()
+  _ = source.retire([40, 41, 700])
+  _ = target.retire([33, 500])
+  expect rescue(edit source, edit target) == Rescue { file_count: 2 }
+  expect owned_by(edit target, :retired) == [33, 500]
+}
+
 // A read-only card, whose file has old losses, dead sectors and no map.
 fn worn_out() -> Volume {
   var volume = blank()
@@ -50,8 +118,67 @@ fn worn_out() -> Volume {
 const worn_losses = [Range(512, 600), Range(602, 1536), Range(4608, 5000)]
 
 test "old losses and dead sectors are reported together, from a card that can only be read" {
-  var source = worn_out()
-  expect source.preview_rescue() == Rescue { file_count: 1, lost: losses("/a", worn_losses) }
+  var source = worn_out(), target = blank()
+  expect rescue(edit source, edit target)
+    == Rescue { file_count: 1, lost: losses("/a", worn_losses) }
+  expect_worn_copy(edit target)
+
+  target.write_at("/a", 0, photo(5000))
+  expect target.lost_ranges("/a").is_empty() and target.read("/a") == photo(5000)
+}
+
+fn expect_worn_copy(edit volume: Volume) {
+  expect volume.list("/") == [Info { name: "a", kind: :file, size: 5000 }]
+  expect volume.lost_ranges("/a") == worn_losses
+  expect volume.read_at("/a", 700, 1) fails :lost(Range { start: 602, end: 1536 })
+  expect volume.read_at("/a", 0, 512) == photo(5000)[..512]
+  expect volume.read_at("/a", 600, 2) == "xy".bytes
+  expect volume.read_at("/a", 1536, 3072) == photo(5000)[1536..4608]
+}
+
+test "a power cut at any write leaves the new volume empty, or with the whole copy" {
+  var source = worn_out(), start = blank(), finished = blank(), not_begun = 0
+  _ = finished.rescue_from(edit source, "/")
+  all_writes = finished.card().writes - start.card().writes
+  for writes in 0..all_writes {
+    var target = copy start
+    target.card().cut_power_after(writes)
+    expect target.rescue_from(edit source, "/") fails :no_power
+    target.card().restore_power()
+    var mounted = remounted(target)
+    expect mounted.check() == Findings {}
+    if mounted.list("/").is_empty() {
+      not_begun += 1
+      _ = rescue(edit source, edit target)
+    } else {
+      expect_worn_copy(edit mounted)
+    }
+
+    expect_worn_copy(edit target)
+  }
+
+  expect 0 < not_begun < all_writes
+}
+
+test "a card whose ends are dead is rescued whole, but only where there's room" {
+  var source = blank(65_536), target = blank(65_536), small = blank(8192)
+  pixels = photo(200_060)
+  for number in 0..60 {
+    source.write("/{number}.jpg", pixels[number..number + 200_000])
+    source.write("/{number}.sig", pixels[number..number + 3000])
+  }
+
+  source = without(source, List.filled_by(32, at => if at < 16 { at } else { 65_504 + at }))
+  expect rescue(edit source, edit target) == Rescue { file_count: 120 }
+  for number in 0..60 {
+    expect target.read("/{number}.jpg") == pixels[number..number + 200_000]
+    expect target.read("/{number}.sig") == pixels[number..number + 3000]
+  }
+
+  expect small.rescue_from(edit source, "/") fails :no_space
+  var mounted = remounted(small)
+  expect small.list("/").is_empty() and mounted.list("/").is_empty()
+  expect small.check() == Findings {} and small.free_bytes() == mounted.free_bytes()
 }
 
 // Two files end in gaps, and the second has no map.
@@ -64,13 +191,19 @@ fn without_a_map() -> Volume {
 }
 
 test "the reverse map stands in for a file's map, gaps and all" {
-  var source = without_a_map()
-  expect source.preview_rescue() == Rescue { file_count: 2 }
+  var source = without_a_map(), target = blank()
+  expect rescue(edit source, edit target) == Rescue { file_count: 2 }
+  for path in ["/a", "/b"] {
+    expect target.read(path) == photo(1024) + List.filled(3072, u8(0))
+  }
 }
 
 test "a file that neither map is left for is all lost" {
-  var source = without_all(without_a_map(), :reverse_map)
-  expect source.preview_rescue() == Rescue { file_count: 2, lost: losses("/b", [Range(0, 4096)]) }
+  var source = without_all(without_a_map(), :reverse_map), target = blank()
+  all = Range(0, 4096)
+  expect rescue(edit source, edit target) == Rescue { file_count: 2, lost: losses("/b", [all]) }
+  expect target.read("/a") == photo(1024) + List.filled(3072, u8(0))
+  expect target.info("/b")?.size == 4096 and target.lost_ranges("/b") == [all]
 }
 
 test "losses are in order of path, and then of offset" {
@@ -101,20 +234,28 @@ fn in_doubt() -> Volume {
 }
 
 test "a rescue is refused if the list of losses is unreadable" {
-  var source = without_loss_list()
+  var source = without_loss_list(), target = blank()
   expect source.preview_rescue() fails :bookkeeping_lost(:loss_list)
+  expect target.rescue_from(edit source, "/") fails :bookkeeping_lost(:loss_list)
+  expect target.list("/").is_empty()
 }
 
 test "a rescue is refused if the header is in doubt" {
-  var source = in_doubt()
+  var source = in_doubt(), target = blank()
   expect source.preview_rescue() fails :header_lost
+  expect target.rescue_from(edit source, "/") fails :header_lost
+  expect target.list("/").is_empty()
 }
 
 test "a card with no power isn't taken for a damaged one, even if it has no contents to read" {
-  var source = each(van(), blank())
+  var source = each(van(), blank()), target = blank()
   source.card().cut_power_after(0)
   expect source.card().write(1000, photo(512)) fails :no_power
   expect source.preview_rescue() fails :no_power
+  expect target.rescue_from(edit source, "/") fails :no_power
+
+  source.card().restore_power()
+  expect rescue(edit source, edit target).lost.is_empty()
 }
 
 test "a card that was changed elsewhere isn't read through the old volume's maps" {
