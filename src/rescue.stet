@@ -10,6 +10,10 @@ pub data Rescue {
   file_count: Int = 0,
   // Every lost range, old or new, by path and then offset. Ranges that touch are joined.
   lost: List<FileRange> = [],
+  // The paths that are put directly in `lost+found`, in order.
+  nameless: List<Text> = [],
+  // Whether any names were unreadable. If so, files may be missing altogether.
+  has_lost_names: Bool = false,
 }
 
 // Copies all that's left of `source` into an empty folder of this volume, as one change. It never
@@ -78,8 +82,12 @@ fn read_run(edit card: Card, sectors: Range) -> List<u8> {
 }
 
 fn report_on(salvage: Salvage) -> Rescue {
-  var lost = List<FileRange>()
+  var lost = List<FileRange>(), nameless = List<Text>()
   for item in salvage.items {
+    if item.folder is not none and item.folder == salvage.lost_and_found {
+      nameless.push(salvage.path_of(item))
+    }
+
     if item.lost.is_empty() { continue }
     path = salvage.path_of(item)
     for bytes in item.lost { lost.push(FileRange { path, bytes }) }
@@ -88,5 +96,7 @@ fn report_on(salvage: Salvage) -> Rescue {
   Rescue {
     file_count: salvage.items.count(item => item.kind is :file),
     lost: lost.sorted_by(range => range.path[..]),
+    nameless: nameless.sorted(),
+    has_lost_names: salvage.has_lost_names,
   }
 }

@@ -22,7 +22,12 @@ pub data Item {
   lost: List<Range> = [],
 }
 
-pub data Salvage { items: List<Item> = [] }
+pub data Salvage {
+  items: List<Item> = [],
+  // The position of the folder for what has lost its name, if one is needed.
+  lost_and_found: Int? = none,
+  has_lost_names: Bool,
+}
 
 // Reads every sector of every file, to learn which are dead.
 pub fn Salvage.new(
@@ -32,15 +37,35 @@ pub fn Salvage.new(
   losses: Remains<Loss>,
 ) -> Salvage {
   clues = Clues {
+    named: Set.of(entries.records.map(entry => entry.id)),
     children: entries.records.group_by(entry => entry.parent),
     extents: extents_by_file(runs.records),
     has_every_extent: runs.is_whole(),
     losses: losses.records.group_by(loss => loss.file),
   }
 
-  var salvage = Salvage {}
-  salvage.add_all(edit card, clues, clues.children.get(top_folder.id) else [], none)
+  var salvage = Salvage { has_lost_names: not entries.is_whole() }
+  top = clues.children.get(top_folder.id) else []
+  salvage.add_all(edit card, clues, top, none)
+  nameless = clues.nameless()
+  if not nameless.is_empty() {
+    salvage.lost_and_found = salvage.items.size
+    salvage.items.push(Item { folder: none, name: lost_and_found_name(top), kind: :folder })
+    salvage.add_all(edit card, clues, nameless, salvage.lost_and_found)
+  }
+
   salvage
+}
+
+fn lost_and_found_name(siblings: [Entry]) -> Text {
+  taken = Set.of(siblings.map(entry => entry.name))
+  var name = "lost+found", number = 0
+  while taken.has(name) {
+    number += 1
+    name = "lost+found.{number}"
+  }
+
+  name
 }
 
 pub fn Salvage.path_of(self, item: Item) -> Text {
@@ -55,6 +80,7 @@ pub fn Salvage.path_of(self, item: Item) -> Text {
 
 // What the shared bookkeeping still says of each file and folder.
 data Clues {
+  named: Set<FileId>,
   children: Map<FileId, List<Entry>>,
   extents: Map<FileId, List<Extent>>,
   has_every_extent: Bool,
@@ -69,6 +95,26 @@ fn extents_by_file(runs: [Run]) -> Map<FileId, List<Extent>> {
   }
 
   found
+}
+
+// Makes up an entry for each folder and file that has lost its own, but still has something in it.
+fn Clues.nameless(self) -> List<Entry> {
+  var found = List<Entry>()
+  for id, _ in @children {
+    if id != top_folder.id and not @named.has(id) { found.push(stand_in(id, :folder, 0)) }
+  }
+
+  for id, extents in @extents {
+    if @named.has(id) { continue }
+    size = extents.map(extent => extent.bytes().end).max() else panic("the file has an extent")
+    found.push(stand_in(id, :file, size))
+  }
+
+  found
+}
+
+fn stand_in(id: FileId, kind: Kind, size: Int) -> Entry {
+  Entry { id, parent: top_folder.id, name: "{id}", kind, size }
 }
 
 // Puts the entries in a folder, with all that's inside them. Folders can be nested too deeply for
@@ -86,6 +132,10 @@ fn Salvage.add_all(edit self, edit card: Card, clues: Clues, entries: [Entry], f
 fn Clues.item_for(self, edit card: Card, entry: Entry, folder: Int?) -> Item {
   var tree = Tree<Extent>.open(entry.map)
   map = tree.salvage(edit card)
+  whole = Range(0, entry.size)
+
+  // A file's map is lost with its entry, so it shows no gaps.
+  unmapped = if @named.has(entry.id) { map.missing_in(file_map.only_group) } else { [whole] }
 
   // Both maps join their records by the same rule, so an extent that's in both is alike in both.
   var extents = map.records + (@extents.get(entry.id) else [])
@@ -97,10 +147,10 @@ fn Clues.item_for(self, edit card: Card, entry: Entry, folder: Int?) -> Item {
     mapped: extents.map(extent => extent.bytes()),
     readable: readable.map(extent => extent.bytes()),
     recorded: (@losses.get(entry.id) else []).map(loss => loss.bytes),
-    doubtful: if @has_every_extent { [] } else { map.missing_in(file_map.only_group) },
+    doubtful: if @has_every_extent { [] } else { unmapped },
   }
 
-  lost = evidence.lost_bytes(Range(0, entry.size))
+  lost = evidence.lost_bytes(whole)
   Item { folder, name: entry.name, kind: entry.kind, size: entry.size, readable, lost }
 }
 

@@ -219,6 +219,105 @@ test "losses are in order of path, and then of offset" {
   ]
 }
 
+fn small_van() -> Volume {
+  var volume = blank()
+  volume.make_folder("/van")
+  volume.write("/van/a", photo(1000))
+  volume.write("/van/none", "")
+  volume
+}
+
+test "losing the name index costs nothing" {
+  var source = without_all(small_van(), :name_index), target = blank()
+  expect rescue(edit source, edit target) == Rescue { file_count: 2 }
+  expect names_in(edit target, "/") == ["van"] and names_in(edit target, "/van") == ["a", "none"]
+  expect target.read("/van/a") == photo(1000) and target.read("/van/none").is_empty()
+}
+
+test "a file that has lost its name is found by the reverse map, and ends with its last sector" {
+  var source = without_all(small_van(), :catalog), target = blank()
+  expect rescue(edit source, edit target)
+    == Rescue { file_count: 1, nameless: ["/lost+found/2"], has_lost_names: true }
+  expect names_in(edit target, "/") == ["lost+found"]
+  expect target.list("/lost+found") == [Info { name: "2", kind: :file, size: 1024 }]
+  expect target.read("/lost+found/2").starts_with(photo(1000))
+}
+
+test "names can be lost with nothing to put in lost+found" {
+  var source = blank(), target = blank()
+  source.write("/none", "")
+  source = without_all(source, :catalog)
+  expect rescue(edit source, edit target) == Rescue { has_lost_names: true }
+  expect target.list("/").is_empty()
+}
+
+test "a file that has lost its name keeps its gaps, and its losses up to its last sector" {
+  var source = blank(), target = blank()
+  source.write("/a", photo(1536))
+  source.write_at("/a", 2048, photo(1024))
+  for offset in [512, 2560] { lose(edit source, offset) }
+  source = without_all(source, :catalog)
+  expect rescue(edit source, edit target).lost == losses("/lost+found/1", [Range(512, 1024)])
+  expect target.read_at("/lost+found/1", 1024, 5000)
+    == concat([photo(1536)[1024..], [u8(0); 512], photo(1024)[..512]])
+}
+
+test "a mounted volume still has the names that it read before they died" {
+  var source = small_van(), target = blank()
+  for sector in owned_by(edit source, :bookkeeping(:catalog)) {
+    source.card().damage(sector, :dead)
+  }
+
+  expect rescue(edit source, edit target) == Rescue { file_count: 2 }
+}
+
+// The names of `/van` and of its first six files are in sectors 22 and 8190.
+fn signatures() -> Volume {
+  var volume = blank(8192)
+  volume.make_folder("/van")
+  for number in 0..40 {
+    volume.write("/van/{number}.sig", photo(1040)[number..number + 1000])
+  }
+
+  volume.make_folder("/lost+found")
+  volume
+}
+
+test "a folder that has lost its name keeps what's named in it" {
+  var source = without(signatures(), [22, 8190]), target = blank()
+  nameless = List.filled_by(7, at => "/lost+found.1/{at + 1}")
+  expect rescue(edit source, edit target)
+    == Rescue { file_count: 40, nameless, has_lost_names: true }
+  expect names_in(edit target, "/") == ["lost+found", "lost+found.1"]
+  expect target.list("/lost+found").is_empty()
+  expect target.list("/lost+found.1").size == 7 and target.list("/lost+found.1/1").size == 34
+  for number in 0..40 {
+    bytes = photo(1040)[number..number + 1000]
+    if number < 6 {
+      padded = target.read("/lost+found.1/{number + 2}")
+      expect padded.size == 1024 and padded.starts_with(bytes)
+    } else {
+      expect target.read("/lost+found.1/1/{number}.sig") == bytes
+    }
+  }
+}
+
+test "the folder for lost names takes the first name that's free in the copy" {
+  var source = blank(), target = blank()
+  for number in 0..12 { source.write("/{number}" + "x".repeat(200), "x") }
+  for name in ["lost+found", "lost+found.1", "lost+found.3"] { source.write(name, "") }
+  first_leaves = owned_by(edit source, :bookkeeping(:catalog)).filter(sector => {
+    var page = [u8(0); 512]
+    source.card().read(sector, edit page)
+    page.contains("xxx") and not page.contains("lost+found")
+  })
+
+  source = without(source, first_leaves)
+  for folder in ["/lost+found.2", "/old"] { target.make_folder(folder) }
+  nameless = rescue(edit source, edit target, "/old").nameless
+  expect nameless.starts_with(["/lost+found.2/1", "/lost+found.2/10"]) and nameless.is_sorted()
+}
+
 fn without_loss_list() -> Volume {
   var volume = blank()
   volume.write("/a", photo(2048))
