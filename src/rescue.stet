@@ -20,25 +20,43 @@ pub data Rescue {
 // writes to the source's card. It fails with `:header_lost` or `:bookkeeping_lost` if the source's
 // header may be out of date, or any of its list of lost bytes is unreadable.
 pub fn Volume.rescue_from(edit self, edit source: Volume, folder: Str) -> Rescue fails Problem {
+  @rescue(edit source, folder, :exact)
+}
+
+// A last resort for a source that `rescue_from` refuses. Any gap that the missing part of the list
+// may have covered becomes lost. The copy may have bytes that the original never held.
+pub fn Volume.rescue_from_lossy(edit self, edit source: Volume, folder: Str) -> Rescue
+    fails Problem {
+  @rescue(edit source, folder, :lossy)
+}
+
+// Returns the report that a rescue from this volume would give, and writes nothing.
+pub fn Volume.preview_rescue(edit self) -> Rescue fails Problem { report_on(@salvage(:exact)) }
+
+// The same, for the last resort.
+pub fn Volume.preview_rescue_lossy(edit self) -> Rescue fails Problem {
+  report_on(@salvage(:lossy))
+}
+
+type Fidelity = exact | lossy
+
+fn Volume.rescue(edit self, edit source: Volume, folder: Str, fidelity: Fidelity) -> Rescue {
   top = @folder_at(folder).id
   @catalog.require_empty(edit @store.card, top)
-  salvage = source.salvage()
+  salvage = source.salvage(fidelity)
   @change(:rescue, volume => volume.copy_items(edit source.store.card, salvage.items, top))
   report_on(salvage)
 }
 
-// Returns the report that a rescue from this volume would give, and writes nothing.
-pub fn Volume.preview_rescue(edit self) -> Rescue fails Problem { report_on(@salvage()) }
-
-fn Volume.salvage(edit self) -> Salvage {
+fn Volume.salvage(edit self, fidelity: Fidelity) -> Salvage {
   // All that's needed may be in memory, so this is also what finds that the card has no power.
   is_confirmed = header.search(edit @store.card).is_confirmed
   if is_confirmed and not @has_own_card() { fail Problem.wrong_card }
-  if @is_in_doubt { fail Problem.header_lost }
+  if fidelity is :exact and @is_in_doubt { fail Problem.header_lost }
 
   edit card = @store.card
   losses = @losses.tree.salvage(edit card)
-  if not losses.is_whole() { fail Problem.bookkeeping_lost(:loss_list) }
+  if fidelity is :exact and not losses.is_whole() { fail Problem.bookkeeping_lost(:loss_list) }
 
   entries = @catalog.entries.salvage(edit card)
   runs = @store.reverse_map.tree.salvage(edit card)

@@ -41,7 +41,8 @@ pub fn Salvage.new(
     children: entries.records.group_by(entry => entry.parent),
     extents: extents_by_file(runs.records),
     has_every_extent: runs.is_whole(),
-    losses: losses.records.group_by(loss => loss.file),
+    losses,
+    losses_by_file: losses.records.group_by(loss => loss.file),
   }
 
   var salvage = Salvage { has_lost_names: not entries.is_whole() }
@@ -84,7 +85,8 @@ data Clues {
   children: Map<FileId, List<Entry>>,
   extents: Map<FileId, List<Extent>>,
   has_every_extent: Bool,
-  losses: Map<FileId, List<Loss>>,
+  losses: read Remains<Loss>,
+  losses_by_file: Map<FileId, List<Loss>>,
 }
 
 fn extents_by_file(runs: [Run]) -> Map<FileId, List<Extent>> {
@@ -146,8 +148,8 @@ fn Clues.item_for(self, edit card: Card, entry: Entry, folder: Int?) -> Item {
   evidence = Evidence {
     mapped: extents.map(extent => extent.bytes()),
     readable: readable.map(extent => extent.bytes()),
-    recorded: (@losses.get(entry.id) else []).map(loss => loss.bytes),
-    doubtful: if @has_every_extent { [] } else { unmapped },
+    recorded: (@losses_by_file.get(entry.id) else []).map(loss => loss.bytes),
+    doubtful: @losses.missing_in(entry.id) + if @has_every_extent { [] } else { unmapped },
   }
 
   lost = evidence.lost_bytes(whole)

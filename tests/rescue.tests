@@ -42,12 +42,26 @@ fn losses(path: Str, ranges: [Range]) -> List<FileRange> {
 fn rescue(edit source: Volume, edit target: Volume, folder: Str = "/") -> Rescue {
   writes = source.card().writes
   preview = source.preview_rescue()
+  expect source.preview_rescue_lossy() == preview
   expect target.rescue_from(edit source, folder) == preview
   expect source.card().writes == writes
-  expect target.check() == Findings {}
-  target = Volume.mount(target.unmount())
-  expect target.check() == Findings {}
+  expect_healthy(edit target)
   preview
+}
+
+fn rescue_lossy(edit source: Volume, edit target: Volume) -> Rescue {
+  writes = source.card().writes
+  preview = source.preview_rescue_lossy()
+  expect target.rescue_from_lossy(edit source, "/") == preview
+  expect source.card().writes == writes
+  expect_healthy(edit target)
+  preview
+}
+
+fn expect_healthy(edit volume: Volume) {
+  expect volume.check() == Findings {}
+  volume = Volume.mount(volume.unmount())
+  expect volume.check() == Findings {}
 }
 
 fn names_in(edit volume: Volume, folder: Str) -> List<Text> {
@@ -332,18 +346,61 @@ fn in_doubt() -> Volume {
   without(volume, slots[1..])
 }
 
-test "a rescue is refused if the list of losses is unreadable" {
+test "only the last resort goes ahead without the list of losses, and then gaps are lost" {
   var source = without_loss_list(), target = blank()
   expect source.preview_rescue() fails :bookkeeping_lost(:loss_list)
   expect target.rescue_from(edit source, "/") fails :bookkeeping_lost(:loss_list)
   expect target.list("/").is_empty()
+
+  lost = [Range(512, 1024), Range(2048, 4096)]
+  expect rescue_lossy(edit source, edit target)
+    == Rescue { file_count: 1, lost: losses("/a", lost) }
+  expect target.lost_ranges("/a") == lost
+  expect target.read_at("/a", 0, 512) == photo(2048)[..512]
+  expect target.read_at("/a", 1024, 1024) == photo(2048)[1024..]
 }
 
-test "a rescue is refused if the header is in doubt" {
+test "the last resort keeps the gaps that the missing part of the list can't have covered" {
+  var source = blank(), target = blank()
+  for number in 1..=30 {
+    source.write("/{number}", "x")
+    lose(edit source, 0)
+    source.resize("/{number}", 1024)
+  }
+
+  // Thirty losses take two leaves, and the first has those of files 1 to 13.
+  first_leaf = owned_by(edit source, :bookkeeping(:loss_list)).filter(sector => {
+    var page = [u8(0); 512]
+    source.card().read(sector, edit page)
+    page.starts_with([0, 13])
+  })
+
+  source = without(source, first_leaf)
+  expect source.preview_rescue() fails :bookkeeping_lost(:loss_list)
+  expect rescue_lossy(edit source, edit target).lost.size == 30
+  for number in 1..=30 {
+    expect target.lost_ranges("/{number}") == [Range(0, if number <= 13 { 1024 } else { 1 })]
+  }
+}
+
+test "the last resort gives zeros for lost bytes whose sector was partly written again" {
+  var source = blank(), target = blank()
+  source.write("/a", photo(512))
+  lose(edit source, 0)
+  source.write_at("/a", 1, "xy")
+  source = without_all(source, :loss_list)
+  expect rescue_lossy(edit source, edit target) == Rescue { file_count: 1 }
+  expect target.read_at("/a", 0, 4) == [0, 'x', 'y', 0]
+}
+
+test "only the last resort goes ahead if the header is in doubt" {
   var source = in_doubt(), target = blank()
   expect source.preview_rescue() fails :header_lost
   expect target.rescue_from(edit source, "/") fails :header_lost
   expect target.list("/").is_empty()
+
+  expect rescue_lossy(edit source, edit target) == Rescue { file_count: 2 }
+  expect target.read("/van/door.jpg") == photo(5000)
 }
 
 test "a card with no power isn't taken for a damaged one, even if it has no contents to read" {
@@ -351,7 +408,9 @@ test "a card with no power isn't taken for a damaged one, even if it has no cont
   source.card().cut_power_after(0)
   expect source.card().write(1000, photo(512)) fails :no_power
   expect source.preview_rescue() fails :no_power
+  expect source.preview_rescue_lossy() fails :no_power
   expect target.rescue_from(edit source, "/") fails :no_power
+  expect target.rescue_from_lossy(edit source, "/") fails :no_power
 
   source.card().restore_power()
   expect rescue(edit source, edit target).lost.is_empty()
