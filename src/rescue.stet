@@ -5,6 +5,9 @@ part of volume
 // How many sectors of a file are held in memory at once.
 const sectors_per_copy = 2048
 
+// About how many extents a node of a file's map can hold.
+const extents_per_node = 40
+
 // What a rescue copies. Its paths treat the folder that's filled as the top.
 pub data Rescue {
   file_count: Int = 0,
@@ -64,6 +67,7 @@ fn Volume.salvage(edit self, fidelity: Fidelity) -> Salvage {
 }
 
 fn Volume.copy_items(edit self, edit source: Card, items: [Item], top: FileId) {
+  @store.plan_for(items.sum(sectors_needed))
   var ids = List<FileId>()
   for item in items {
     parent = if item.folder is some(at) { ids[at] } else { top }
@@ -71,6 +75,10 @@ fn Volume.copy_items(edit self, edit source: Card, items: [Item], top: FileId) {
     ids.push(entry.id)
     if item.kind is :file { @copy_file(edit source, item, entry) }
   }
+}
+
+fn sectors_needed(item: Item) -> Int {
+  item.readable.sum(extent => extent.sectors.size()) + item.readable.size.ceil_div(extents_per_node)
 }
 
 fn Volume.copy_file(edit self, edit source: Card, item: Item, entry: Entry) {

@@ -27,6 +27,9 @@ pub type Store {
   is_index_changed: Bool = false,
   // How many nodes the reverse map has.
   node_count: Int = 0,
+  // How many sectors this change's files will leave on each side, if it has said how many they
+  // need.
+  planned_room: Int? = none,
 }
   // The retired set only changes at either end of a change, and nothing in it is written.
   claim every method except [begin, finish] { identical(@space.retired, old @space.retired) }
@@ -83,6 +86,7 @@ pub fn Store.finish(edit self) {
   }
 
   @space.finish()
+  @planned_room = none
   @is_index_changed = false
 }
 
@@ -90,6 +94,7 @@ pub fn Store.undo(edit self, take saved: ReverseMap) {
   if @is_index_changed { @is_indexed = false }
   @is_index_changed = false
   @space.undo()
+  @planned_room = none
   @reverse_map = saved
 }
 
@@ -113,6 +118,12 @@ pub fn Store.give_to_header(edit self, sector: Int) {
 pub fn Store.withhold(edit self, sectors: Range) {
   @is_index_changed = true
   @space.withhold(sectors)
+}
+
+// Has files of about this many sectors leave the same room on both sides. A change that adds many
+// needs that, since their bookkeeping isn't counted until it's saved.
+pub fn Store.plan_for(edit self, sectors: Int) {
+  @planned_room = max(@space.available_count() - sectors, 0) / 2
 }
 
 pub fn Store.release(edit self, sectors: Range) {
@@ -233,7 +244,7 @@ fn Store.allocate_node(edit self, owner: Owner, placement: Placement) -> Int {
 // sides while it can, and then less and less, so that neither fills up before the other.
 fn Store.allocate_for_file(edit self, wanted: Int, from: Int) -> Range {
   needed = @removal_room() / 2
-  var kept = needed + @card.sector_count / 8
+  var kept = @planned_room else (needed + @card.sector_count / 8)
   loop {
     if @space.propose_run(from, kept) is some(run) {
       return @allocate(min(wanted, run.size()), :starting_at(run.start))

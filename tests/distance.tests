@@ -2,7 +2,7 @@
 // node.
 
 import random { Rng }
-import sectorfs { Card, Findings, SectorCount, Volume }
+import sectorfs { Card, Findings, Rescue, SectorCount, Volume }
 import /src/catalog { Child, Entry }
 import /src/header
 import /src/loss_list { Loss }
@@ -196,5 +196,23 @@ fn Filing.remove_many(edit self) {
     } else {
       remove(edit @volume, @paths.remove(at))
     }
+  }
+}
+
+test "a full card is rescued onto a new one of its size, with its copies apart" {
+  set_time_limit(120s)
+  (sector_count, size, fitted) =
+    each<(SectorCount, Size, Int)>((65_536, 200_000, 165), (8192, 3000, 926))
+  var source = Volume.format(Card(sector_count)), target = Volume.format(Card(sector_count))
+  bytes = photo(size)
+  expect fill(edit source, "/", bytes) == fitted
+
+  source = Volume.mount(source.unmount())
+  expect target.rescue_from(edit source, "/") == Rescue { file_count: fitted }
+  expect_far_apart(edit target)
+  expect target.check() == Findings {}
+  for number in 0..fitted {
+    expect target.read("/{number}") == bytes
+    remove(edit target, "/{number}")
   }
 }
