@@ -160,6 +160,8 @@ spec fn were_released(extents: [Extent]) -> Bool {
     }
 }
 
+pub fn FileMap.pack(edit self) { @tree.pack() }
+
 // Returns the new root.
 pub fn FileMap.save(edit self, edit store: Store) -> Address? {
   store.save_tree(edit @tree, :file_map(@file))

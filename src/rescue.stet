@@ -75,6 +75,13 @@ fn Volume.copy_items(edit self, edit source: Card, items: [Item], top: FileId) {
     ids.push(entry.id)
     if item.kind is :file { @copy_file(edit source, item, entry) }
   }
+
+  // The source's nodes may have been fuller than new ones are, and the copy has to fit where it
+  // did.
+  @catalog.entries.pack()
+  @catalog.children.pack()
+  @losses.tree.pack()
+  @store.reverse_map.tree.pack()
 }
 
 fn sectors_needed(item: Item) -> Int {
@@ -84,6 +91,7 @@ fn sectors_needed(item: Item) -> Int {
 fn Volume.copy_file(edit self, edit source: Card, item: Item, entry: Entry) {
   var file = OpenFile(Entry { ..entry, size: item.size })
   for extent in item.readable { @copy_extent(edit source, extent, edit file) }
+  file.map.pack()
   @record_losses(file.entry, item.lost)
   @save_file(file)
 }

@@ -99,8 +99,15 @@ pub fn Tree.put(edit self, edit card: Card, take record: R) {
 pub fn Tree.remove(edit self, edit card: Card, key: TreeKey) {
   edit root = @root else panic("no record has the key")
   root.remove(edit card, key, edit @stale)
-  while root.is_changed and root.loaded().links.size == 1 { root = root.loaded().links.remove(0) }
+  root.skip_lone_links()
   if root.is_changed and root.loaded().entry_count() == 0 { @root = none }
+}
+
+// Fits the changed nodes' entries into fewer nodes. Adding records in order leaves each half empty.
+pub fn Tree.pack(edit self) {
+  edit root = @root else return
+  root.pack()
+  root.skip_lone_links()
 }
 
 // Marks each node that has a copy in one of these sectors as changed, so it will be written anew.
@@ -150,6 +157,11 @@ fn Link.begin_change(edit self, edit card: Card, edit stale: List<Address>) {
   @load(edit card)
   if not @is_changed { stale.push(@saved_address()) }
   @is_changed = true
+}
+
+// Makes a root that has only one child give way to it.
+fn Link.skip_lone_links(edit self) {
+  while @is_changed and @loaded().links.size == 1 { self = @loaded().links.remove(0) }
 }
 
 // A key below the whole tree belongs in the first child.
@@ -282,6 +294,41 @@ fn Node.merge_children(edit self, edit card: Card, left: Int, edit stale: List<A
   @links[left].loaded().records.append(upper.loaded().records.take())
   @links[left].loaded().links.append(upper.loaded().links.take())
   true
+}
+
+// allow(may-not-terminate): It goes down one level with each call.
+fn Link.pack(edit self) {
+  if not @is_changed { return }
+
+  // Packing first brings more grandchildren together, and packing those then leaves room again.
+  edit node = @loaded()
+  node.pack_children()
+  for edit link in node.links { link.pack() }
+  node.pack_children()
+}
+
+// Tops up each changed child from the changed ones after it, and drops any that are left empty.
+fn Node.pack_children(edit self) {
+  for link in @links.take() {
+    var next = link
+    if edit @links.last() is some(last) and last.is_changed and next.is_changed {
+      last.loaded().top_up(edit next.loaded())
+      if next.loaded().entry_count() == 0 { continue }
+      next.key = next.loaded().least_key()
+    }
+
+    @links.push(next)
+  }
+}
+
+fn Node.top_up(edit self, edit next: Node<R>) {
+  while next.records.first() is some(first) and @used_bytes() + first.encoded_size() <= capacity {
+    @records.push(next.records.remove(0))
+  }
+
+  while not next.links.is_empty() and @used_bytes() + link_size <= capacity {
+    @links.push(next.links.remove(0))
+  }
 }
 
 // allow(may-not-terminate): It goes down one level with each call.

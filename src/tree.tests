@@ -41,6 +41,7 @@ test "a tree agrees with a sorted list as it grows and shrinks" (seed: u32) {
       tree.remove(edit shelf.card, model.remove(rng.below(model.size)).key())
     }
 
+    if rng.chance(0.05) { tree.pack() }
     probe = rng.below(300)
     expect tree.floor(edit shelf.card, key_of(probe)) == model.last_where(s => s.number <= probe)
     expect tree.get(edit shelf.card, key_of(probe)) == model.first_where(s => s.number == probe)
@@ -62,6 +63,24 @@ fn even_numbers(edit shelf: Shelf) -> Address? {
   }
 
   shelf.save(edit tree)
+}
+
+test "packing fills nodes that were left half empty, and leaves saved ones alone" {
+  var shelf = Shelf {}
+  var tree = Tree<Sample>.open(even_numbers(edit shelf))
+  saved = shelf.held.size
+  for number in 4000..8400 {
+    tree.put(edit shelf.card, Sample { number: u16(number), padding: 20 })
+  }
+
+  (records, loose) = (tree.records(edit shelf.card), tree.changed_count())
+
+  // They need at least 200 leaves and 11 branches. Each 21 of the loose leaves may leave one more.
+  tree.pack()
+  expect loose > 400 and tree.changed_count() <= 211 + loose / 21
+  expect tree.take_stale().size == 3 and saved > 100
+  tree = Tree<Sample>.open(shelf.save(edit tree))
+  expect tree.records(edit shelf.card) == records
 }
 
 test "a search reads one node on each level, even between two leaves" {

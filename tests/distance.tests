@@ -216,3 +216,40 @@ test "a full card is rescued onto a new one of its size, with its copies apart" 
     remove(edit target, "/{number}")
   }
 }
+
+// Removals merge nodes, so its trees are fuller than if the same files had just been written.
+test "a card that has been full for a long time fits on a new one of its size too" (seed: u32) {
+  set_time_limit(120s)
+  var rng = random.new(seed), source = Volume.format(Card(1024)), target = copy source
+  size = [1, 600, 1500, 3000, 20_000][rng.below(5)]
+  for round in 0..4 {
+    for info in source.list("/") {
+      if rng.chance(0.3) { source.remove(info.name) }
+    }
+
+    for number in 0..1024 {
+      bytes = List.filled(rng.between(size / 2, size), u8(1))
+      source.write("/{round}-{number}", bytes) catch :no_space { break }
+    }
+  }
+
+  _ = target.rescue_from(edit source, "/")
+  expect target.list("/") == source.list("/")
+  expect_far_apart(edit target)
+}
+
+test "a rescue that only just fits keeps its copies apart, and can be removed" (seed: u32) {
+  set_time_limit(120s)
+  var rng = random.new(seed), filing = Filing { rng, volume: Volume.format(Card(400)) }
+  filing.add_many()
+  for sector_count in 128..512 by 3 {
+    var target = Volume.format(Card(sector_count))
+    _ = target.rescue_from(edit filing.volume, "/") catch :no_space { continue }
+    expect_far_apart(edit target)
+    rng.shuffle(edit filing.paths)
+    for path in filing.paths { remove(edit target, path) }
+    return
+  }
+
+  panic("the files fit on no card")
+}
