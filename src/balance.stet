@@ -10,14 +10,25 @@ const batch_sectors = 128
 
 // Moves some contents off a side that has less than a quarter of the card's headroom, once that
 // side is getting short. It's done early, since this change has yet to save its own bookkeeping.
-fn Volume.balance_sides(edit self) {
-  share = (@store.space.available_count() - @store.removal_room()) / 4
+fn Volume.balance_sides(edit self, purpose: Purpose) {
+  upcoming = if purpose is :rescue { @room_for_unsaved_nodes() } else { 0 }
+  share = (@store.space.available_count() - @store.removal_room() - 2 * upcoming) / 4
   plenty = 16 + @reserve(:growth) / 4
   for side in Side.all {
-    if share > 0 and @store.headroom_on(side) < min(share, plenty) {
+    if share > 0 and @store.headroom_on(side) - upcoming < min(share, plenty) {
       @move_off(@store.space.sides.get(side), min(share, batch_sectors))
     }
   }
+}
+
+// What this change's nodes will take of each side's headroom: a sector each, and room to remove
+// them. Only a rescue has so many that the usual margin isn't enough.
+fn Volume.room_for_unsaved_nodes(self) -> Int {
+  nodes = @catalog.entries.changed_count()
+    + @catalog.children.changed_count()
+    + @losses.tree.changed_count()
+    + @store.reverse_map.tree.changed_count()
+  nodes + nodes * 5 / 4
 }
 
 // Moves up to `wanted` sectors of contents. Each change starts its search in another place, so that

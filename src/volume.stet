@@ -171,7 +171,7 @@ fn Volume.change<T>(edit self, purpose: Purpose, work: fn(edit Volume) -> T fail
   sides_before = @side_headrooms()
   {
     outcome = work(edit self)
-    if purpose.adds_data() { @balance_sides() }
+    if purpose.adds_data() { @balance_sides(purpose) }
     next = @save_trees()
     if purpose is not :removal and @headroom() < min(@reserve(purpose), headroom_before) {
       fail Problem.no_space

@@ -253,3 +253,19 @@ test "a rescue that only just fits keeps its copies apart, and can be removed" (
 
   panic("the files fit on no card")
 }
+
+test "a rescue makes room for its bookkeeping on a card that was emptied on one side" {
+  set_time_limit(120s)
+  var source = Volume.format(Card(16_384)), target = Volume.format(Card(65_536))
+  (door, signature) = (photo(200_000), photo(3000))
+  _ = fill(edit target, "/", door)
+  for number in 0..20 { target.remove("/{number}") }
+  target.make_folder("/old")
+  for number in 0..850 { source.write("/{number}", signature) }
+
+  expect target.rescue_from(edit source, "/old") == Rescue { file_count: 850 }
+  expect_far_apart(edit target)
+  expect target.check() == Findings {}
+  for number in 20..165 { expect target.read("/{number}") == door }
+  for number in 0..850 { expect target.read("/old/{number}") == signature }
+}
