@@ -45,3 +45,17 @@ pub fn sectors_of(edit volume: Volume, file: Int) -> List<Int> {
 pub fn door_bytes(start: Int, end: Int) -> FileRange {
   FileRange { path: "/van/door.jpg", bytes: Range(start, end) }
 }
+
+pub fn ranges_where<T>(items: [T], matches: fn(T) -> Bool) -> List<Range> {
+  var ranges = List<Range>()
+  for at, item in items {
+    if not matches(item) { continue }
+    if edit ranges.last() is some(last) and last.end == at {
+      last.end += 1
+    } else {
+      ranges.push(Range { start: at, end: at + 1 })
+    }
+  }
+
+  ranges
+}

@@ -3,7 +3,7 @@
 
 import random { Rng }
 import sectorfs { Card, Fault, FileRange, Problem, Range, Repair, SectorCount, Structure, Volume }
-import ./helpers { changes_saved, sectors_of, sectors_where }
+import ./helpers { changes_saved, ranges_where, sectors_of, sectors_where }
 
 type World {
   rng: Rng,
@@ -361,18 +361,4 @@ fn raw_sector(edit card: Card, sector: Int) -> List<u8>? {
   var bytes = List.filled(512, u8(0))
   card.read(sector, edit bytes) catch :bad_sector { return none }
   bytes
-}
-
-fn ranges_where<T>(items: [T], matches: fn(T) -> Bool) -> List<Range> {
-  var ranges = List<Range>()
-  for at, item in items {
-    if not matches(item) { continue }
-    if edit ranges.last() is some(last) and last.end == at {
-      last.end += 1
-    } else {
-      ranges.push(Range { start: at, end: at + 1 })
-    }
-  }
-
-  ranges
 }
