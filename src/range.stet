@@ -102,6 +102,9 @@ pub spec fn covers(ranges: [Range], number: Int) -> Bool {
 pub fn merged(ranges: [Range]) -> List<Range> {
   claim every number: Int { covers(result, number) == covers(ranges, number) }
   claim every at in 1..result.size { result[at - 1].end < result[at].start }
+  claim if ranges.all(range => not range.is_empty()) {
+    are_ordered(result) and result.all(range => not range.is_empty())
+  }
 
   var joined = List<Range>()
   in_order = ranges.sorted_by(range => range.start)
@@ -127,12 +130,25 @@ test merged {
 
 // Returns the parts of the ranges that are inside `whole`.
 pub fn within(whole: Range, ranges: [Range]) -> List<Range> {
+  claim every number: Int {
+    covers(result, number) == (whole.has(number) and covers(ranges, number))
+  }
+
   ranges.filter_map(range => range.overlap(whole))
 }
 
 // Like `gaps`, but for any ranges.
 pub fn outside(whole: Range, ranges: [Range]) -> List<Range> {
-  gaps(whole, merged(within(whole, ranges)))
+  claim every number: Int {
+    covers(result, number) == (whole.has(number) and not covers(ranges, number))
+  }
+
+  parts = merged(within(whole, ranges))
+  prove every part in parts {
+    part.start < part.end and covers(parts, part.start) and covers(parts, part.end - 1)
+  }
+
+  gaps(whole, parts)
 }
 
 test outside {

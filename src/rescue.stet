@@ -23,6 +23,9 @@ pub data Rescue {
 // writes to the source's card. It fails with `:header_lost` or `:bookkeeping_lost` if the source's
 // header may be out of date, or any of its list of lost bytes is unreadable.
 pub fn Volume.rescue_from(edit self, edit source: Volume, folder: Str) -> Rescue fails Problem {
+  claim source.store.card.writes == old source.store.card.writes
+  claim if succeeds { trusted(old source) }
+
   @rescue(edit source, folder, :exact)
 }
 
@@ -30,15 +33,29 @@ pub fn Volume.rescue_from(edit self, edit source: Volume, folder: Str) -> Rescue
 // may have covered becomes lost. The copy may have bytes that the original never held.
 pub fn Volume.rescue_from_lossy(edit self, edit source: Volume, folder: Str) -> Rescue
     fails Problem {
+  claim source.store.card.writes == old source.store.card.writes
+
   @rescue(edit source, folder, :lossy)
 }
 
 // Returns the report that a rescue from this volume would give, and writes nothing.
-pub fn Volume.preview_rescue(edit self) -> Rescue fails Problem { report_on(@salvage(:exact)) }
+pub fn Volume.preview_rescue(edit self) -> Rescue fails Problem {
+  claim Card.write never called
+  claim if succeeds { trusted(old self) }
+
+  report_on(@salvage(:exact))
+}
 
 // The same, for the last resort.
 pub fn Volume.preview_rescue_lossy(edit self) -> Rescue fails Problem {
+  claim Card.write never called
+
   report_on(@salvage(:lossy))
+}
+
+// Whether the source's header isn't in doubt, and all of its list of lost bytes was read.
+spec fn trusted(source: Volume) -> Bool {
+  not source.is_in_doubt and any Tree<Loss>.salvage returned losses { losses.missing.is_empty() }
 }
 
 type Fidelity = exact | lossy
@@ -89,6 +106,13 @@ fn sectors_needed(item: Item) -> Int {
 }
 
 fn Volume.copy_file(edit self, edit source: Card, item: Item, entry: Entry) {
+  // The copy's list of losses is given just those that the report has.
+  claim if succeeds {
+    every offset: Int {
+      is_recorded(entry.id, offset) == (covers(item.lost, offset) and 0 <= offset < item.size)
+    }
+  }
+
   var file = OpenFile(Entry { ..entry, size: item.size })
   for extent in item.readable { @copy_extent(edit source, extent, edit file) }
   file.map.pack()
@@ -97,6 +121,16 @@ fn Volume.copy_file(edit self, edit source: Card, item: Item, entry: Entry) {
 }
 
 fn Volume.copy_extent(edit self, edit source: Card, extent: Extent, edit file: OpenFile) {
+  // What's written was read from the sectors that hold that part of the file.
+  claim before FileMap.write(_, _, offset, bytes) {
+    any read_run(_, sectors) returned fetched {
+      fetched == bytes
+        and offset == extent.offset + (sectors.start - extent.sectors.start) * sector_size
+        and extent.sectors.start <= sectors.start
+        and sectors.end <= extent.sectors.end
+    }
+  }
+
   for done in 0..extent.sectors.size() by sectors_per_copy {
     first = extent.sectors.start + done
     bytes = read_run(edit source, Range(first, min(first + sectors_per_copy, extent.sectors.end)))
@@ -106,6 +140,8 @@ fn Volume.copy_extent(edit self, edit source: Card, extent: Extent, edit file: O
 
 // If a sector has died since the salvage, the report is out of date, so the rescue has to fail.
 fn read_run(edit card: Card, sectors: Range) -> List<u8> {
+  claim if succeeds { were_read(sectors) }
+
   var bytes = List.filled(sectors.size() * sector_size, u8(0))
   for sector in sectors.start..sectors.end {
     edit page = bytes.chunk(sector - sectors.start, sector_size)

@@ -5,7 +5,7 @@ import ./catalog { Entry, Kind, top_folder }
 import ./file_map { Extent }
 import ./loss_list { Loss }
 import ./owner { FileId }
-import ./range { Range, merged, outside, within }
+import ./range { Range, covers, merged, outside, within }
 import ./reverse_map { Run }
 import ./sector_io { read_sector }
 import ./tree { Remains, Tree }
@@ -181,6 +181,26 @@ data Evidence {
 }
 
 fn Evidence.lost_bytes(self, file: Range) -> List<Range> {
+  // A byte that isn't lost was never recorded as lost, and either was read or is surely a gap.
+  claim every offset in file.start..file.end {
+    covers(result, offset)
+      or (not covers(@recorded, offset)
+        and (covers(@readable, offset)
+          or not (covers(@mapped, offset) or covers(@doubtful, offset))))
+  }
+
+  // No other byte is given up.
+  claim every offset: Int {
+    if covers(result, offset) {
+      file.has(offset)
+        and (covers(@recorded, offset)
+          or (not covers(@readable, offset)
+            and (covers(@mapped, offset) or covers(@doubtful, offset))))
+    }
+  }
+
+  claim every at in 1..result.size { result[at - 1].end < result[at].start }
+
   gaps = outside(file, @mapped + @doubtful)
   merged(outside(file, @readable + gaps) + within(file, @recorded))
 }

@@ -7,7 +7,7 @@ import ./card { Card, sector_size }
 import ./catalog { Catalog, Child, Entry, Kind }
 import ./file_map { Extent, FileMap, max_file_size }
 import ./header { Header, Search }
-import ./loss_list { LossList }
+import ./loss_list { Loss, LossList }
 import ./owner { FileId, FilePosition, Owner, Structure }
 import ./problem { Problem }
 import ./range { Range, covers, merged, split_at_sectors, whole_sectors }
