@@ -109,6 +109,13 @@ test "a file of several megabytes is copied whole, with its last bytes at the 2 
   expect target.read_at("/a", max_file_size - 4, 9) == [0, 'e', 'n', 'd']
 }
 
+test "the two cards can be of any sizes" {
+  var source = blank(each(128, 0xffff_ffff)), target = blank(each(128, 0xffff_ffff))
+  source.write("/a", photo(5000))
+  expect rescue(edit source, edit target) == Rescue { file_count: 1 }
+  expect target.read("/a") == photo(5000)
+}
+
 test "retired sectors belong to their own card" {
   var source = van(), target = blank()
   _ = source.retire([40, 41, 700])
