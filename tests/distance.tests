@@ -208,7 +208,12 @@ test "a full card is rescued onto a new one of its size, with its copies apart" 
   expect fill(edit source, "/", bytes) == fitted
 
   source = Volume.mount(source.unmount())
+  writes = source.card().writes
+  expect source.preview_rescue() == Rescue { file_count: fitted }
   expect target.rescue_from(edit source, "/") == Rescue { file_count: fitted }
+  expect source.card().writes == writes and target.check() == Findings {}
+
+  target = Volume.mount(target.unmount())
   expect_far_apart(edit target)
   expect target.check() == Findings {}
   for number in 0..fitted {
