@@ -1,9 +1,7 @@
 # Notes
 
 ## Open questions
-- A rescued file that has lost its name ends with its last known sector. If the list of lost bytes
-  shows that it went on past that, should the copy be longer, and report those bytes? For now it's
-  cut there, and the report only says that names were unreadable.
+None.
 
 ## Rules that must always hold
 1. The forward and reverse maps agree exactly after every completed call.
@@ -28,6 +26,9 @@
 11. A rescue saves every byte that the surviving bookkeeping leads to, and never writes to the old
     card. On the new card it's one change, under all the rules above.
 12. A preview gives the report that the rescue would, and writes nothing.
+13. After a drop, the file reads as the old one did from that offset on, and no other file has
+    changed.
+14. Like a removal, a drop works on a full card, however much of the file stays.
 
 ## Other rules
 - We assume that a card returns what was written or fails. Contents get no checksums.
@@ -40,6 +41,11 @@
 - A `read` or `read_at` that would return more than 1 GiB, gaps included, fails with
   `:read_too_large`. If any of those bytes are lost, it fails with `:lost` instead.
 - Writing over lost bytes, or cutting them off, clears just those bytes from the list of losses.
+- A drop moves a file's losses and gaps along with its bytes, and `owner_of` gives the new offsets.
+  The file can then grow to 2 TiB again.
+- A drop checks its path, and then that its number is a multiple of 512, even one that's past the
+  file's end. Dropping 0 bytes writes nothing, so it succeeds on a volume that can only be read.
+- A drop needs the file's map, as `resize` does, and fails with `:map_destroyed` until it's rebuilt.
 - A read never retires anything. A call that needs a dead sector's contents fails with
   `:dead_sector` until the caller retires it.
 - A sector that refuses a write is retired as part of that change, unless it's a header's.
@@ -83,6 +89,8 @@
 - What has lost its name goes directly in `lost+found`, named by its old id: each file that the
   reverse map has contents for, and each folder that something named is in. That folder is only made
   when it's needed, as the first free one of `lost+found`, `lost+found.1` and so on.
+- A file that has lost its name ends with its last known sector or its last recorded loss, whichever
+  ends later. Losses alone don't get it copied.
 - A file's own map is lost with its name, since the checksum that vouches for it is kept there.
 - A rescue fails with `:header_lost` if the old header may be out of date, and with
   `:bookkeeping_lost` if any of its list of lost bytes is unreadable. The last resort goes ahead,
