@@ -108,7 +108,11 @@ fn Clues.nameless(self) -> List<Entry> {
 
   for id, extents in @extents {
     if @named.has(id) { continue }
-    size = extents.map(extent => extent.bytes().end).max() else panic("the file has an extent")
+
+    // Without its last losses, a file that's known to lack its end would look whole.
+    lost = (@losses_by_file.get(id) else []).map(loss => loss.bytes)
+    known = extents.map(extent => extent.bytes()) + lost
+    size = known.map(bytes => bytes.end).max() else panic("the file has an extent")
     found.push(stand_in(id, :file, size))
   }
 

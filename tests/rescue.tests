@@ -272,15 +272,38 @@ test "names can be lost with nothing to put in lost+found" {
   expect target.list("/").is_empty()
 }
 
-test "a file that has lost its name keeps its gaps, and its losses up to its last sector" {
+test "a file that has lost its name keeps its gaps and its losses" {
   var source = blank(), target = blank()
   source.write("/a", photo(1536))
   source.write_at("/a", 2048, photo(1024))
   for offset in [512, 2560] { lose(edit source, offset) }
   source = without_all(source, :catalog)
-  expect rescue(edit source, edit target).lost == losses("/lost+found/1", [Range(512, 1024)])
-  expect target.read_at("/lost+found/1", 1024, 5000)
+  expect rescue(edit source, edit target).lost
+    == losses("/lost+found/1", [Range(512, 1024), Range(2560, 3072)])
+  expect target.info("/lost+found/1")?.size == 3072
+  expect target.read_at("/lost+found/1", 1024, 1536)
     == concat([photo(1536)[1024..], [u8(0); 512], photo(1024)[..512]])
+}
+
+test "a file that has lost its name and its end doesn't look whole" {
+  var source = blank(), target = blank()
+  source.write("/a", photo(1000))
+  lose(edit source, 512)
+  source = without_all(source, :catalog)
+  (path, end) = ("/lost+found/1", Range(512, 1000))
+  expect rescue(edit source, edit target)
+    == Rescue { file_count: 1, lost: losses(path, [end]), nameless: [path], has_lost_names: true }
+  expect target.info(path)?.size == 1000 and target.lost_ranges(path) == [end]
+  expect target.read(path) fails :lost(Range { start: 512, end: 1000 })
+  expect target.read_at(path, 0, 512) == photo(1000)[..512]
+}
+
+test "a file that has lost its name and all its sectors isn't copied" {
+  var source = blank(), target = blank()
+  source.write("/a", photo(500))
+  lose(edit source, 0)
+  source = without_all(source, :catalog)
+  expect rescue(edit source, edit target) == Rescue { has_lost_names: true }
 }
 
 test "a mounted volume still has the names that it read before they died" {

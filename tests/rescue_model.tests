@@ -146,7 +146,14 @@ fn World.size_of_copy(edit self, original: Original) -> Int? {
   }
 
   pieces = original.sector_by_offset.entry_list().filter(piece => @is_in_reverse_map(piece.value))
-  pieces.map(piece => piece.key + 512).max()
+  var size = try pieces.map(piece => piece.key + 512).max()
+  var losses = Tree<Loss>.open(@saved.loss_list)
+  for offset, byte in original.bytes {
+    key = TreeKey { group: original.entry.id, position: offset }
+    if byte is none and @is_in_loss_list(edit losses, key) { size = max(size, offset + 1) }
+  }
+
+  size
 }
 
 fn World.path_of_copy(edit self, id: FileId, lost_and_found: Str) -> Text {
