@@ -3,7 +3,7 @@
 
 import crc
 import cursor { Cursor }
-import ./card { Card }
+import ./card { Card, sector_size }
 import ./owner { FileId }
 import ./problem { Problem }
 import ./tree { Address, Record, Tree, TreeKey, decode_address, encode_address }
@@ -21,7 +21,13 @@ pub data Entry {
   size: Int = 0,
   // The root of a file's map, if it has any sectors.
   map: Address? = none,
+  // How far ahead of the file's offsets its map's are. It's 0 if there's no map.
+  map_shift: Int = 0,
 }
+
+// Marks the kind of an entry that has a shift, so a version that doesn't know of shifts refuses it.
+// The shift is stored in place of the map's second copy, which it doesn't have. So no entry grows.
+const shifted_mark: u8 = 0x80
 
 // The top folder has no record, since nothing about it can change.
 pub const top_folder = Entry { id: 0, parent: 0, name: "", kind: :folder }
@@ -38,23 +44,27 @@ pub Entry is Record {
     out.put_le32(@parent)
     out.push(u8(@name.size))
     out.extend(@name)
-    out.push(u8(Int(@kind)))
+    out.push(u8(Int(@kind)) | if @map_shift > 0 { shifted_mark } else { 0 })
     out.put_le64(u64(@size))
-    encode_address(@map, edit out)
+    var stored = @map
+    if @map_shift > 0 and edit stored is some(root) { root.second = u32(@map_shift / sector_size) }
+    encode_address(stored, edit out)
   }
 
   fn decode(edit input: Cursor) -> Entry? {
     (id, parent, name_size) = (input.le32(), input.le32(), input.u8())
     name = try input.bytes(name_size).utf8()
-    kind = try Kind.all.get(input.u8())
-    Entry {
-      id,
-      parent,
-      name,
-      kind,
-      size: try Int.of(input.le64()),
-      map: decode_address(edit input),
+    marked_kind = input.u8()
+    kind = try Kind.all.get(marked_kind & ~shifted_mark)
+    size = try Int.of(input.le64())
+    var map = decode_address(edit input), map_shift = 0
+    if (marked_kind & shifted_mark) != 0 {
+      edit root = try map
+      map_shift = Int(root.second) * sector_size
+      root.second = root.first
     }
+
+    Entry { id, parent, name, kind, size, map, map_shift }
   }
 }
 

@@ -64,7 +64,7 @@ fn Survey.add_file(edit self, edit card: Card, entry: Entry) {
   var map = Tree<Extent>.open(entry.map)
   @add_nodes(edit card, edit map, :file_map(entry.id))
   for extent in map.records(edit card) {
-    position = FilePosition { file: entry.id, offset: extent.offset }
+    position = FilePosition { file: entry.id, offset: extent.offset - entry.map_shift }
     @runs.push(Run { sectors: extent.sectors, owner: :contents(position) })
   }
 }

@@ -1,5 +1,8 @@
 // A file's forward map: a tree of its own that says which sectors hold which of its bytes. Each
 // edit here makes the matching edit in the reverse map, through the store.
+//
+// The offsets in the tree may all be ahead of the file's, by the map's shift. So the file's bytes
+// can move to the front without a second map, which a full card has no room for.
 
 import cursor { Cursor }
 import ./card { sector_size }
@@ -19,6 +22,10 @@ pub const only_group = 0
 pub data Extent { offset: Int, sectors: Range }
 
 pub fn Extent.bytes(self) -> Range { Range(@offset, @offset + @sectors.size() * sector_size) }
+
+pub fn Extent.moved_by(self, distance: Int) -> Extent {
+  Extent { ..self, offset: @offset + distance }
+}
 
 // Adding this to the offset of a byte in the file gives its position on the card.
 spec fn Extent.displacement(self) -> Int { @sectors.start * sector_size - @offset }
@@ -68,11 +75,11 @@ pub Extent is Span {
   }
 }
 
-// Its methods take offsets and ranges of bytes that are whole sectors.
-pub type FileMap { file: FileId, tree: Tree<Extent> }
+// Its methods take and return the file's own offsets, and ranges of bytes that are whole sectors.
+pub type FileMap { file: FileId, tree: Tree<Extent>, pub readonly shift: Int }
 
-pub fn FileMap.open(file: FileId, root: Address?) -> FileMap {
-  FileMap { file, tree: Tree<Extent>.open(root) }
+pub fn FileMap.open(file: FileId, root: Address?, shift: Int) -> FileMap {
+  FileMap { file, tree: Tree<Extent>.open(root), shift }
 }
 
 // Builds a map from all the runs that the file owns, and releases the sectors of its old map.
@@ -83,7 +90,7 @@ pub fn FileMap.rebuild(edit store: Store, file: FileId, runs: [Run]) -> FileMap 
     }
   }
 
-  var map = FileMap.open(file, none)
+  var map = FileMap.open(file, none, 0)
   for run in runs {
     if run.owner is :contents(_) { map.add(edit store, run) } else { store.release(run.sectors) }
   }
@@ -92,7 +99,8 @@ pub fn FileMap.rebuild(edit store: Store, file: FileId, runs: [Run]) -> FileMap 
 }
 
 pub fn FileMap.extents(edit self, edit store: Store, bytes: Range) -> List<Extent> {
-  spans.inside(edit @tree, edit store.card, only_group, bytes)
+  found = spans.inside(edit @tree, edit store.card, only_group, bytes.moved_by(@shift))
+  found.map(extent => extent.moved_by(-@shift))
 }
 
 pub fn FileMap.is_destroyed(edit self, edit store: Store) -> Bool {
@@ -108,12 +116,23 @@ pub fn FileMap.write(edit self, edit store: Store, offset: Int, bytes: [u8]) {
   }
 
   @release(edit store, Range(offset, offset + bytes.size))
+  if offset + bytes.size + @shift > max_file_size { @clear_shift(edit store) }
   runs = store.write_contents(FilePosition { file: @file, offset }, bytes)
   for at, run in runs {
     invariant every other: Run { was_mapped(other) == runs[..at].has(other) }
 
     @add(edit store, run)
   }
+}
+
+// Gives the tree the file's own offsets, which always fit in a record. It changes every node.
+fn FileMap.clear_shift(edit self, edit store: Store) {
+  for extent in spans.cut(edit @tree, edit store.card, only_group, Range(0, max_file_size)) {
+    @tree.put(edit store.card, extent.moved_by(-@shift))
+  }
+
+  @tree.pack()
+  @shift = 0
 }
 
 spec fn was_mapped(run: Run) -> Bool {
@@ -125,24 +144,25 @@ fn FileMap.add(edit self, edit store: Store, run: Run) {
   claim if succeeds {
     any spans.add<Extent>(_, _, extent) returned _ {
       extent.sectors == run.sectors
-        and run.owner == :contents(FilePosition { file: @file, offset: extent.offset })
+        and run.owner == :contents(FilePosition { file: @file, offset: extent.offset - @shift })
     }
   }
 
   :contents(first) = run.owner else panic("the run holds contents")
   if first.file != @file { panic("the run is this file's") }
-  spans.add(edit @tree, edit store.card, Extent { offset: first.offset, sectors: run.sectors })
+  extent = Extent { offset: first.offset + @shift, sectors: run.sectors }
+  spans.add(edit @tree, edit store.card, extent)
 }
 
 pub fn FileMap.release(edit self, edit store: Store, bytes: Range) {
   // Both maps give up the same sectors.
   claim if succeeds {
     any spans.cut<Extent>(_, _, _, range) returned extents {
-      range == bytes and were_released(extents)
+      range == bytes.moved_by(@shift) and were_released(extents)
     }
   }
 
-  extents = spans.cut(edit @tree, edit store.card, only_group, bytes)
+  extents = spans.cut(edit @tree, edit store.card, only_group, bytes.moved_by(@shift))
   for at, extent in extents {
     invariant were_released(extents[..at])
 
@@ -164,5 +184,7 @@ pub fn FileMap.pack(edit self) { @tree.pack() }
 
 // Returns the new root.
 pub fn FileMap.save(edit self, edit store: Store) -> Address? {
-  store.save_tree(edit @tree, :file_map(@file))
+  root = store.save_tree(edit @tree, :file_map(@file))
+  if root is none { @shift = 0 }
+  root
 }

@@ -111,7 +111,7 @@ pub fn Volume.resize(edit self, path: Str, size: Size) fails Problem {
 type OpenFile { entry: Entry, map: FileMap }
 
 fn OpenFile.new(entry: Entry) -> OpenFile {
-  OpenFile { entry, map: FileMap.open(entry.id, entry.map) }
+  OpenFile { entry, map: FileMap.open(entry.id, entry.map, entry.map_shift) }
 }
 
 fn OpenFile.bytes(self) -> Range { Range(0, @entry.size) }
@@ -124,6 +124,7 @@ fn Volume.open_file(edit self, path: Str) -> OpenFile {
 
 fn Volume.save_file(edit self, take file: OpenFile) {
   file.entry.map = file.map.save(edit @store)
+  file.entry.map_shift = file.map.shift
   @catalog.entries.put(edit @store.card, file.entry)
 }
 

@@ -19,6 +19,8 @@ pub fn Range.is_empty(self) -> Bool { @end <= @start }
 
 pub fn Range.has(self, number: Int) -> Bool { @start <= number < @end }
 
+pub fn Range.moved_by(self, distance: Int) -> Range { Range(@start + distance, @end + distance) }
+
 pub fn Range.overlap(self, other: Range) -> Range? {
   claim every number: Int {
     (@has(number) and other.has(number)) == (result is some(both) and both.has(number))

@@ -86,8 +86,8 @@ fn Volume.move_bookkeeping(edit self, runs: [Run]) {
 // A map is rebuilt if it's in the runs, or if it has to be edited and is destroyed already.
 fn Volume.needs_new_map(edit self, file: FileId, runs: [Run]) -> Bool {
   if runs.any(run => run.owner is :file_map(_)) { return true }
-  var map = FileMap.open(file, @catalog.entry(edit @store.card, file).map)
-  map.is_destroyed(edit @store)
+  var opened = OpenFile(@catalog.entry(edit @store.card, file))
+  opened.map.is_destroyed(edit @store)
 }
 
 // Moves what can be read of a file's contents in these runs, and records the rest as lost.

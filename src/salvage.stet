@@ -141,10 +141,12 @@ fn Clues.item_for(self, edit card: Card, entry: Entry, folder: Int?) -> Item {
   whole = Range(0, entry.size)
 
   // A file's map is lost with its entry, so it shows no gaps.
-  unmapped = if @named.has(entry.id) { map.missing_in(file_map.only_group) } else { [whole] }
+  missing = map.missing_in(file_map.only_group).map(bytes => bytes.moved_by(-entry.map_shift))
+  unmapped = if @named.has(entry.id) { missing } else { [whole] }
 
   // Both maps join their records by the same rule, so an extent that's in both is alike in both.
-  var extents = map.records + (@extents.get(entry.id) else [])
+  var extents = map.records.map(extent => extent.moved_by(-entry.map_shift))
+  extents.extend(@extents.get(entry.id) else [])
   extents.sort_by(extent => extent.offset)
   extents.dedup()
 

@@ -1,0 +1,34 @@
+import ./card { Card }
+import ./reverse_map { ReverseMap }
+
+const sector = [u8(1); sector_size]
+
+// Sector 0 is set aside, as it is on a volume. Contents start at sector 32.
+fn new_store() -> Store {
+  var store = Store(Card(1024), ReverseMap.open(none, 0, 0))
+  store.begin()
+  store.give_to_header(0)
+  store
+}
+
+test "a shift doesn't show in either map's answers, and is cleared when an offset wouldn't fit" {
+  var store = new_store(), map = FileMap.open(7, none, 1024)
+  (last, shift) = each((512, 1024), (max_file_size - 1536, 1024), (max_file_size - 1024, 0))
+  for offset in [0, last] { map.write(edit store, offset, sector) }
+  root = map.save(edit store)
+  expect map.shift == shift
+
+  map = FileMap.open(7, root, shift)
+  for (offset, held) in [(0, 32), (last, 33)] {
+    expect map.extents(edit store, Range(offset, offset + 512))
+      == [Extent { offset, sectors: Range.only(held) }]
+    expect store.owner_of(held) == :contents(FilePosition { file: 7, offset })
+  }
+}
+
+test "a map that's left empty has no shift" {
+  var store = new_store(), map = FileMap.open(7, none, 1024)
+  map.write(edit store, 0, sector)
+  map.release(edit store, Range(0, 512))
+  expect map.save(edit store) is none and map.shift == 0 and store.owner_of(32) is none
+}
