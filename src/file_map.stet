@@ -180,6 +180,15 @@ spec fn were_released(extents: [Extent]) -> Bool {
     }
 }
 
+// Releases the first `size` bytes, and moves the rest to the front.
+pub fn FileMap.drop_start(edit self, edit store: Store, size: Size) {
+  @release(edit store, Range(0, size))
+  @shift += size
+  for extent in @extents(edit store, Range(0, max_file_size)) {
+    store.reverse_map.set_offset(edit store.card, extent.sectors, extent.offset)
+  }
+}
+
 pub fn FileMap.pack(edit self) { @tree.pack() }
 
 // Returns the new root.

@@ -107,6 +107,21 @@ pub fn Volume.resize(edit self, path: Str, size: Size) fails Problem {
   })
 }
 
+// Drops `size` bytes from the start of a file, or all that it has, and moves the rest to the front.
+// `size` has to be a multiple of 512. Nothing is copied, so it works on a full card.
+pub fn Volume.drop_start(edit self, path: Str, size: Size) fails Problem {
+  var file = @open_file(path)
+  if size % sector_size != 0 { fail :not_whole_sectors }
+  if size == 0 { return }
+
+  @change(:removal, volume => {
+    file.map.drop_start(edit volume.store, size)
+    volume.losses.drop_start(edit volume.store.card, file.entry.id, size)
+    file.entry.size = max(file.entry.size - size, 0)
+    volume.save_file(file)
+  })
+}
+
 // A file's map is read anew by each call, so the first call after it's destroyed will notice.
 type OpenFile { entry: Entry, map: FileMap }
 

@@ -84,6 +84,16 @@ pub fn LossList.add(edit self, edit card: Card, file: FileId, bytes: Range) {
   spans.add(edit @tree, edit card, Loss { file, bytes })
 }
 
+// Forgets the losses in a file's first `size` bytes, and moves the rest to the front.
+pub fn LossList.drop_start(edit self, edit card: Card, file: FileId, size: Size) {
+  @forget(edit card, file, Range(0, size))
+  for loss in spans.cut(edit @tree, edit card, file, Range(size, Int.max_value())) {
+    @tree.put(edit card, Loss { file, bytes: loss.bytes.moved_by(-size) })
+  }
+
+  @tree.pack()  // A full card has no room for more nodes than these losses had before.
+}
+
 pub fn LossList.forget(edit self, edit card: Card, file: FileId, bytes: Range) {
   _ = spans.cut(edit @tree, edit card, file, bytes)
 }

@@ -18,6 +18,7 @@ pub type Problem =
   | inside_itself(Text)
   | too_large
   | read_too_large
+  | not_whole_sectors
   | out_of_ids
   | no_space
   | worn_out
@@ -46,6 +47,7 @@ Problem is Shown {
       :inside_itself(path) => "{path} is inside the folder that's being moved"
       :too_large => "a file can't be larger than 2 TiB"
       :read_too_large => "a read can't return more than 1 GiB, so read the file in parts"
+      :not_whole_sectors => "the number of bytes to drop has to be a multiple of 512"
       :out_of_ids => "the volume has used all of its file ids"
       :no_space => "the card is full"
       :worn_out => "too few of the card's headers still work, so it can only be read"

@@ -126,6 +126,15 @@ pub fn ReverseMap.assign(edit self, edit card: Card, run: Run) {
   @tally(run.owner, run.sectors.size())
 }
 
+// Says where in its file a whole run of contents now starts. Its record is replaced where it is, so
+// no node splits.
+pub fn ReverseMap.set_offset(edit self, edit card: Card, sectors: Range, offset: Int) {
+  run = @tree.get(edit card, key_of(sectors.start)) else panic("a run starts there")
+  :contents(first) = run.owner else panic("the run holds contents")
+  if run.sectors != sectors { panic("the run ends there") }
+  @tree.put(edit card, Run { sectors, owner: :contents(FilePosition { ..first, offset }) })
+}
+
 // Takes sectors from their owners, and returns those that are now free. Retired ones stay retired.
 pub fn ReverseMap.release(edit self, edit card: Card, sectors: Range) -> List<Range> {
   claim before spans.cut<Run>(_, _, _, erased) {
