@@ -71,7 +71,13 @@ fn Store.place_nodes(edit self, edit places: List<Places>) {
       @space.vacate(kept)
     }
 
-    needed = @reverse_map.tree.changed_count()
+    // A drop may change every leaf and free no record, so on a full card they mustn't all split.
+    var needed = @reverse_map.tree.changed_count()
+    if not @has_room_for(needed - places.size) {
+      @reverse_map.tree.pack()
+      needed = @reverse_map.tree.changed_count()
+    }
+
     if places.size != needed {
       while places.size < needed { places.push(@take_places()) }
       for pair in places.split_off(needed) { @space.vacate(pair.sectors()) }
@@ -81,6 +87,13 @@ fn Store.place_nodes(edit self, edit places: List<Places>) {
       return
     }
   }
+}
+
+// Whether this many more nodes can be written, and would leave the room that a removal needs.
+fn Store.has_room_for(self, nodes: Int) -> Bool {
+  sectors = 2 * nodes
+  sectors <= @space.available_count()
+    and @space.unused_count() - sectors >= @removal_room() + sectors * 5 / 4
 }
 
 // The other trees can't use spares, so those mustn't take up the room on either side.

@@ -3,25 +3,7 @@
 
 import random { Rng }
 import sectorfs { Card, Findings, Rescue, SectorCount, Volume }
-import /src/catalog { Child, Entry }
-import /src/header
-import /src/loss_list { Loss }
-import /src/reverse_map { Run }
-import /src/tree { Tree }
-import ./helpers { photo }
-
-// Goes by what's on the card, and not by what the volume remembers.
-fn expect_far_apart(edit volume: Volume) {
-  edit card = volume.card()
-  saved = header.search(edit card).newest else panic("the card has a header")
-  var runs = Tree<Run>.open(saved.reverse_map), entries = Tree<Entry>.open(saved.catalog)
-  var children = Tree<Child>.open(saved.name_index), losses = Tree<Loss>.open(saved.loss_list)
-  var nodes = runs.addresses(edit card) + entries.addresses(edit card)
-  nodes.append(children.addresses(edit card) + losses.addresses(edit card))
-  for node in nodes {
-    expect (Int(node.second) - node.first).abs() >= card.sector_count / 8
-  }
-}
+import ./helpers { expect_far_apart, photo }
 
 // Returns false if there's no room.
 fn try_write(edit volume: Volume, path: Str, bytes: [u8]) -> Bool {

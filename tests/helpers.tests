@@ -1,6 +1,10 @@
 import random
 import sectorfs { Card, FileRange, Owner, Range, Volume }
+import /src/catalog { Child, Entry }
 import /src/header
+import /src/loss_list { Loss }
+import /src/reverse_map { Run }
+import /src/tree { Tree }
 
 // Where a card of 1024 sectors has its headers.
 pub const slots = [0, 128, 256, 384, 512, 640, 768, 896]
@@ -26,6 +30,20 @@ pub fn remounted(volume: Volume) -> Volume { Volume.mount(volume.card()) }
 // How many changes the card has had. This tells whether a call that lost its power was done.
 pub fn changes_saved(edit volume: Volume) -> u64 {
   header.search(edit volume.card()).newest?.generation else 0
+}
+
+// Checks the distance between each node's copies. It goes by what's on the card, and not by what
+// the volume remembers.
+pub fn expect_far_apart(edit volume: Volume) {
+  edit card = volume.card()
+  saved = header.search(edit card).newest else panic("the card has a header")
+  var runs = Tree<Run>.open(saved.reverse_map), entries = Tree<Entry>.open(saved.catalog)
+  var children = Tree<Child>.open(saved.name_index), losses = Tree<Loss>.open(saved.loss_list)
+  var nodes = runs.addresses(edit card) + entries.addresses(edit card)
+  nodes.append(children.addresses(edit card) + losses.addresses(edit card))
+  for node in nodes {
+    expect (Int(node.second) - node.first).abs() >= card.sector_count / 8
+  }
 }
 
 pub fn sectors_where(edit volume: Volume, matches: fn(Owner) -> Bool) -> List<Int> {

@@ -1,0 +1,111 @@
+// A drop works on a full card, however much of the file stays and however scattered that is.
+
+import sectorfs { Card, Findings, Range, SectorCount, Volume }
+import ./helpers { expect_far_apart, photo, sectors_of }
+
+// Adds a gap of one sector and then some sectors, so that no two pieces share a record. Returns
+// false if there's no room.
+fn add_piece(edit volume: Volume, path: Str, sectors: Int) -> Bool {
+  end = volume.info(path)?.size else panic("the file exists")
+  volume.write_at(
+    path,
+    end + 512,
+    photo(end / 512 + sectors * 512).last_items(sectors * 512),
+  ) catch :no_space {
+    return false
+  }
+
+  true
+}
+
+fn with_empty_files(sector_count: SectorCount, paths: [Str]) -> Volume {
+  var volume = Volume.format(Card(sector_count))
+  for path in paths { volume.write(path, "") }
+  volume
+}
+
+// A rescue packs every tree, and may use the room for repairs.
+fn on_smallest_card(edit source: Volume) -> Volume {
+  var too_small = 127, enough = 2 * source.card().sector_count, smallest: Volume? = none
+  while enough - too_small > 1 {
+    tried = (too_small + enough) / 2
+    var target = Volume.format(Card(tried))
+    _ = target.rescue_from(edit source, "/") catch :no_space {
+      too_small = tried
+      continue
+    }
+
+    (enough, smallest) = (tried, target)
+  }
+
+  smallest else panic("the files fit on no card")
+}
+
+// Drops one sector at a time, which frees the least.
+fn expect_drops(edit volume: Volume, is_sound: Bool) {
+  log = volume.read("/log")
+  for _ in 0..12 {
+    volume.drop_start("/log", 512)
+    if is_sound { expect_far_apart(edit volume) }
+  }
+
+  volume = Volume.mount(volume.unmount())
+  expect volume.read("/log") == log[12 * 512..] and volume.check() == Findings {}
+}
+
+test "a log whose every sector has its own record can be dropped from on a full card" {
+  set_time_limit(120s)
+  paths: List<Str> = each<List<Str>>(["/log"], ["/log", "/other"])
+  var volume = with_empty_files(4096, paths)
+  while paths.all(path => add_piece(edit volume, path, 1)) {}
+  if each(false, true) { volume = on_smallest_card(edit volume) }
+
+  others = paths[1..].map(path => volume.read(path))
+  expect_drops(edit volume, true)
+  expect paths[1..].map(path => volume.read(path)) == others
+  for path in paths { volume.remove(path) }
+}
+
+test "a log of nothing but losses can be dropped from on a full card" {
+  set_time_limit(120s)
+  var volume = with_empty_files(8192, ["/log"])
+  for _ in 0..2000 { expect add_piece(edit volume, "/log", 1) }
+  for sector in sectors_of(edit volume, 1) { volume.card().damage(sector, :dead) }
+  volume = on_smallest_card(edit volume)
+  for dropped in 1..=6 {
+    volume.drop_start("/log", 1024)
+    expect_far_apart(edit volume)
+    expect volume.lost_ranges("/log")
+      == List.filled_by(2000 - dropped, at => Range(at * 1024 + 512, at * 1024 + 1024))
+  }
+
+  expect volume.check() == Findings {}
+}
+
+// The reverse map's new nodes go in the holes, so each of its leaves gets more records too.
+test "a drop works when the reverse map's leaves are full, and all that's free is between them" {
+  set_time_limit(120s)
+  (sector_count, pieces, filler, hole) = each<(SectorCount, Int, Int, Int)>(
+    (477, 8, 10, 3),
+    (536, 8, 18, 4),
+    (468, 10, 19, 3),
+    (1870, 9, 19, 3),
+  )
+  var volume = with_empty_files(sector_count, ["/log", "/filler", "/holes"])
+  pattern = List<(Str, Int)>.filled(pieces, ("/log", 1)) + [("/filler", filler), ("/holes", hole)]
+  while pattern.all(((path, sectors)) => add_piece(edit volume, path, sectors)) {}
+  volume.remove("/filler")
+  while add_piece(edit volume, "/log", 1) {}
+
+  // Repairs use up all the other room.
+  all = List.filled_by(sector_count, sector => sector)
+  free = all.filter(sector => volume.owner_of(sector) is none)
+  volume.remove("/holes")
+  for sector in free + all {
+    if volume.owner_of(sector) is none {
+      _ = volume.retire([sector]) catch :no_space { continue }
+    }
+  }
+
+  expect_drops(edit volume, false)
+}
