@@ -172,8 +172,14 @@ fn Filing.remove_many(edit self) {
   order = @rng.below(3)
   for _ in 0..@rng.below(@paths.size + 1) {
     at = [0, @paths.size - 1, @rng.below(@paths.size)][order]
-    if @rng.chance(0.2) {
-      @volume.resize(@paths[at], (@volume.info(@paths[at])?.size else 0) / 2)
+    if @rng.chance(0.3) {
+      half = (@volume.info(@paths[at])?.size else 0) / 2
+      if @rng.chance(0.5) {
+        @volume.resize(@paths[at], half)
+      } else {
+        @volume.drop_start(@paths[at], half.round_up(512))
+      }
+
       expect_far_apart(edit @volume)
     } else {
       remove(edit @volume, @paths.remove(at))

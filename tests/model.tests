@@ -102,7 +102,7 @@ fn World.step(edit self) {
     @rng.below((@files.get(path)?.size else 0) + 1)
   }
 
-  match if @files.has(path) { @rng.below(12) } else { 0 } {
+  match if @files.has(path) { @rng.below(14) } else { 0 } {
     0 => if @attempt(size, volume => volume.write(path, bytes)) {
       @files[path] = bytes.map(byte => some(byte))
     }
@@ -127,7 +127,18 @@ fn World.step(edit self) {
       sector = @some_sector()
       @volume.card().damage(sector, :weak)  // The volume isn't told of this one.
     }
+    9 | 10 => @drop_start(path, if @rng.chance(0.8) { offset / 2048 * 512 + 512 } else { offset })
     else => @damage_and_retire()
+  }
+}
+
+// Like a removal, it's never refused for want of room.
+fn World.drop_start(edit self, path: Str, size: Size) {
+  if size % 512 != 0 {
+    expect @volume.drop_start(path, size) fails :not_whole_sectors
+  } else if @attempt(none, volume => volume.drop_start(path, size)) {
+    edit file = @files[path]
+    file.remove_range(0, min(size, file.size))
   }
 }
 

@@ -11,6 +11,7 @@ type Call =
   | patch
   | shrink
   | grow
+  | drop_start
   | make_folder
   | rename
   | remove
@@ -24,6 +25,7 @@ fn make(edit volume: Volume, call: Call, sectors: [Int]) {
     :patch => volume.write_at(door, 100, photo(1500))
     :shrink => volume.resize(door, 1500)
     :grow => volume.resize(door, 9000)
+    :drop_start => volume.drop_start(door, 1536)
     :make_folder => volume.make_folder("/van/monday")
     :rename => volume.rename(door, "/van/gate.jpg")
     :remove => volume.remove(door)

@@ -46,6 +46,7 @@ fn deep_volume(edit rng: Rng) -> Volume {
   for sector in lost { volume.card().damage(sector, :dead) }
   _ = volume.retire(lost)
   for _ in 0..10 { volume.write_at("/scattered", rng.below(72_000), "xy") }
+  volume.drop_start("/scattered", rng.below(4) * 1536)
 
   // A folder can be newer than what's in it.
   volume.make_folder("/lost+found")
@@ -125,7 +126,7 @@ fn World.is_in_own_map(edit self, original: Original, offset: Int) -> Bool {
   }
 
   var map = Tree<Extent>.open(original.entry.map)
-  @can_tell(edit map, TreeKey { group: 0, position: offset })
+  @can_tell(edit map, TreeKey { group: 0, position: offset + original.entry.map_shift })
 }
 
 // The same, of the list of losses.
