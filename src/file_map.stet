@@ -8,7 +8,7 @@ import cursor { Cursor }
 import ./card { sector_size }
 import ./owner { FileId, FilePosition }
 import ./range { Range }
-import ./reverse_map { Run }
+import ./reverse_map { ReverseMap, Run }
 import ./spans { Span }
 import ./store { Store, was_assigned }
 import ./tree { Address, Record, Tree, TreeKey }
@@ -182,10 +182,34 @@ spec fn were_released(extents: [Extent]) -> Bool {
 
 // Releases the first `size` bytes, and moves the rest to the front.
 pub fn FileMap.drop_start(edit self, edit store: Store, size: Size) {
+  claim before FileMap.release(_, _, bytes) { bytes == Range(0, size) }
+
+  // Both maps move what stays by the same distance.
+  claim if succeeds {
+    FileMap.release returned _
+      and @shift == old @shift + size
+      and any spans.inside<Extent>(_, _, _, searched) returned extents {
+        searched == Range(@shift, @shift + max_file_size) and were_moved(extents, @shift)
+      }
+  }
+
   @release(edit store, Range(0, size))
   @shift += size
-  for extent in @extents(edit store, Range(0, max_file_size)) {
-    store.reverse_map.set_offset(edit store.card, extent.sectors, extent.offset)
+  kept =
+    spans.inside(edit @tree, edit store.card, only_group, Range(@shift, @shift + max_file_size))
+  for at, extent in kept {
+    invariant were_moved(kept[..at], @shift)
+
+    store.reverse_map.set_offset(edit store.card, extent.sectors, extent.offset - @shift)
+  }
+}
+
+// Whether the reverse map has been given the file's offset for each of the tree's extents.
+spec fn were_moved(extents: [Extent], shift: Int) -> Bool {
+  every extent in extents {
+    any ReverseMap.set_offset(_, _, sectors, offset) returned _ {
+      sectors == extent.sectors and offset == extent.offset - shift
+    }
   }
 }
 

@@ -110,6 +110,22 @@ pub fn Volume.resize(edit self, path: Str, size: Size) fails Problem {
 // Drops `size` bytes from the start of a file, or all that it has, and moves the rest to the front.
 // `size` has to be a multiple of 512. Nothing is copied, so it works on a full card.
 pub fn Volume.drop_start(edit self, path: Str, size: Size) fails Problem {
+  claim if size % sector_size != 0 { fails }
+  claim if size == 0 or size % sector_size != 0 { Card.write never called }
+  claim Store.write_contents never called
+
+  // The file's sectors, its losses and its size all go by the same number.
+  claim if succeeds and size > 0 {
+    any Volume.open_file(_, opened) returned file {
+      opened == path
+        and FileMap.drop_start(size: size) returned _
+        and LossList.drop_start(file: file.entry.id, size: size) returned _
+        and any Volume.save_file(_, saved) returned _ {
+          saved.entry.id == file.entry.id and saved.entry.size == max(file.entry.size - size, 0)
+        }
+    }
+  }
+
   var file = @open_file(path)
   if size % sector_size != 0 { fail :not_whole_sectors }
   if size == 0 { return }

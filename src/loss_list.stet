@@ -86,12 +86,32 @@ pub fn LossList.add(edit self, edit card: Card, file: FileId, bytes: Range) {
 
 // Forgets the losses in a file's first `size` bytes, and moves the rest to the front.
 pub fn LossList.drop_start(edit self, edit card: Card, file: FileId, size: Size) {
+  // Each loss that stays is put back at its new offset.
+  claim if succeeds {
+    any spans.cut<Loss>(_, _, group, range) returned kept {
+      group == file and range == Range(size, Int.max_value()) and were_moved(kept, size)
+    }
+  }
+
   @forget(edit card, file, Range(0, size))
-  for loss in spans.cut(edit @tree, edit card, file, Range(size, Int.max_value())) {
-    @tree.put(edit card, Loss { file, bytes: loss.bytes.moved_by(-size) })
+  kept = spans.cut(edit @tree, edit card, file, Range(size, Int.max_value()))
+  for at, loss in kept {
+    invariant were_moved(kept[..at], size)
+
+    @tree.put(edit card, Loss { ..loss, bytes: loss.bytes.moved_by(-size) })
   }
 
   @tree.pack()  // A full card has no room for more nodes than these losses had before.
+}
+
+spec fn were_moved(losses: [Loss], distance: Int) -> Bool {
+  every loss in losses {
+    any Tree<Loss>.put(_, _, moved) returned _ {
+      moved.file == loss.file
+        and moved.bytes.start == loss.bytes.start - distance
+        and moved.bytes.end == loss.bytes.end - distance
+    }
+  }
 }
 
 pub fn LossList.forget(edit self, edit card: Card, file: FileId, bytes: Range) {
