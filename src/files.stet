@@ -112,7 +112,10 @@ pub fn Volume.resize(edit self, path: Str, size: Size) fails Problem {
 pub fn Volume.drop_start(edit self, path: Str, size: Size) fails Problem {
   claim if size % sector_size != 0 { fails }
   claim if size == 0 or size % sector_size != 0 { Card.write never called }
-  claim Store.write_contents never called
+
+  // It writes no contents, not even to make room on a side.
+  claim never uses Store.write_contents except [Volume.balance_sides]
+  claim Volume.balance_sides never called
 
   // The file's sectors, its losses and its size all go by the same number.
   claim if succeeds and size > 0 {
@@ -126,16 +129,17 @@ pub fn Volume.drop_start(edit self, path: Str, size: Size) fails Problem {
     }
   }
 
-  var file = @open_file(path)
+  file = @open_file(path)
   if size % sector_size != 0 { fail :not_whole_sectors }
   if size == 0 { return }
 
   @change(:removal, volume => {
-    file.map.drop_start(edit volume.store, size)
-    volume.losses.drop_start(edit volume.store.card, file.entry.id, size)
-    file.entry.size = max(file.entry.size - size, 0)
-    volume.save_file(file)
-  })
+    volume.store.keep_removal_room()
+    volume.save_without_start(file, size)
+  }) catch :no_space {
+    // Bad sectors may have left too little room to pack the reverse map, but enough for the drop.
+    @change(:removal, volume => volume.save_without_start(file, size))
+  }
 }
 
 // A file's map is read anew by each call, so the first call after it's destroyed will notice.
@@ -248,4 +252,11 @@ fn Volume.shrink(edit self, edit file: OpenFile, size: Int) {
   file.map.release(edit @store, Range(size.round_up(sector_size), max_file_size))
   @losses.forget(edit @store.card, file.entry.id, Range(size, max_file_size))
   file.entry.size = size
+}
+
+fn Volume.save_without_start(edit self, take file: OpenFile, size: Size) {
+  file.map.drop_start(edit @store, size)
+  @losses.drop_start(edit @store.card, file.entry.id, size)
+  file.entry.size = max(file.entry.size - size, 0)
+  @save_file(file)
 }

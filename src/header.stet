@@ -76,6 +76,7 @@ pub fn require_two_sound(card: Card, live_slots: [Int]) {
 // Removes the headers from slots that are about to be retired.
 pub fn clear(edit card: Card, leaving_slots: [Int]) {
   claim before Card.write(_, sector, _) { leaving_slots.has(sector) }
+  claim if fails problem { problem is :no_power }
 
   var page = copy cleared_mark.bytes
   page.grow_to(sector_size, 0)
@@ -101,6 +102,7 @@ pub data Written { first_slot: Int, is_cut_short: Bool }
 pub fn Header.commit(self, edit card: Card, live_slots: [Int]) -> Written {
   claim before Card.write(_, sector, _) { live_slots.has(sector) }
   claim succeeds == (write_sector returned true)
+  claim if fails problem { problem is :no_power | :worn_out }
 
   // Only a power cut keeps it from trying every slot.
   claim write_sector failed _ or every slot in live_slots { write_sector(sector: slot) returned _ }

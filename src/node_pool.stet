@@ -65,19 +65,13 @@ fn Store.place_nodes(edit self, edit places: List<Places>) {
   loop {
     invariant every pair in places { @can_use(pair) }
 
-    for address in @reverse_map.tree.take_stale() {
-      @node_count -= 1
-      kept = address.sectors().filter(sector => @space.is_in_service(sector))
-      @space.vacate(kept)
+    @vacate_stale_nodes()
+    if @is_short_of_room(@reverse_map.tree.changed_count() - places.size) {
+      @reverse_map.tree.pack_all(edit @card)
+      @vacate_stale_nodes()
     }
 
-    // A drop may change every leaf and free no record, so on a full card they mustn't all split.
-    var needed = @reverse_map.tree.changed_count()
-    if not @has_room_for(needed - places.size) {
-      @reverse_map.tree.pack()
-      needed = @reverse_map.tree.changed_count()
-    }
-
+    needed = @reverse_map.tree.changed_count()
     if places.size != needed {
       while places.size < needed { places.push(@take_places()) }
       for pair in places.split_off(needed) { @space.vacate(pair.sectors()) }
@@ -89,11 +83,19 @@ fn Store.place_nodes(edit self, edit places: List<Places>) {
   }
 }
 
-// Whether this many more nodes can be written, and would leave the room that a removal needs.
-fn Store.has_room_for(self, nodes: Int) -> Bool {
+fn Store.vacate_stale_nodes(edit self) {
+  for address in @reverse_map.tree.take_stale() {
+    @node_count -= 1
+    kept = address.sectors().filter(sector => @space.is_in_service(sector))
+    @space.vacate(kept)
+  }
+}
+
+// Whether this many more nodes can't be written, or would take room that this change has to keep.
+fn Store.is_short_of_room(self, nodes: Int) -> Bool {
   sectors = 2 * nodes
-  sectors <= @space.available_count()
-    and @space.unused_count() - sectors >= @removal_room() + sectors * 5 / 4
+  if sectors > @space.available_count() { return true }
+  @keeps_removal_room and @space.unused_count() - sectors < @removal_room() + sectors * 5 / 4
 }
 
 // The other trees can't use spares, so those mustn't take up the room on either side.

@@ -30,6 +30,7 @@ pub type Store {
   // How many sectors this change's files will leave on each side, if it has said how many they
   // need.
   planned_room: Int? = none,
+  keeps_removal_room: Bool = false,
 }
   // The retired set only changes at either end of a change, and nothing in it is written.
   claim every method except [begin, finish] { identical(@space.retired, old @space.retired) }
@@ -87,6 +88,7 @@ pub fn Store.finish(edit self) {
 
   @space.finish()
   @planned_room = none
+  @keeps_removal_room = false
   @is_index_changed = false
 }
 
@@ -95,6 +97,7 @@ pub fn Store.undo(edit self, take saved: ReverseMap) {
   @is_index_changed = false
   @space.undo()
   @planned_room = none
+  @keeps_removal_room = false
   @reverse_map = saved
 }
 
@@ -125,6 +128,10 @@ pub fn Store.withhold(edit self, sectors: Range) {
 pub fn Store.plan_for(edit self, sectors: Int) {
   @planned_room = max(@space.available_count() - sectors, 0) / 2
 }
+
+// Has this change pack the reverse map sooner than let it grow into the room for removals. A drop
+// needs that, since it may split many leaves and free nothing, again and again.
+pub fn Store.keep_removal_room(edit self) { @keeps_removal_room = true }
 
 pub fn Store.release(edit self, sectors: Range) {
   claim before ReverseMap.release(_, _, released) { released == sectors }

@@ -110,6 +110,12 @@ pub fn Tree.pack(edit self) {
   root.skip_lone_links()
 }
 
+// Changes and packs every node. Packing just a few, time after time, leaves many nearly empty.
+pub fn Tree.pack_all(edit self, edit card: Card) {
+  if edit @root is some(root) { root.change_all(edit card, edit @stale) }
+  @pack()
+}
+
 // Marks each node that has a copy in one of these sectors as changed, so it will be written anew.
 pub fn Tree.move_off(edit self, edit card: Card, sectors: Set<Int>) {
   if edit @root is some(root) { root.move_off(edit card, sectors, edit @stale) }
@@ -305,6 +311,12 @@ fn Link.pack(edit self) {
   node.pack_children()
   for edit link in node.links { link.pack() }
   node.pack_children()
+}
+
+// allow(may-not-terminate): It goes down one level with each call.
+fn Link.change_all(edit self, edit card: Card, edit stale: List<Address>) {
+  @begin_change(edit card, edit stale)
+  for edit link in @loaded().links { link.change_all(edit card, edit stale) }
 }
 
 // Tops up each changed child from the changed ones after it, and drops any that are left empty.

@@ -233,6 +233,9 @@ fn Volume.commit(edit self, replaced: Header, next: Header, earlier_slots: [Int]
     }
   }
 
+  // A change that had no room hasn't begun to commit, and can be tried again.
+  claim if fails problem { problem is :no_power | :worn_out }
+
   // Success leaves no slot behind that could have been written, so no dead slot can undo it.
   claim if succeeds {
     any Volume.live_slots returned live {

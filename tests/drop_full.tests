@@ -66,6 +66,36 @@ test "a log whose every sector has its own record can be dropped from on a full 
   for path in paths { volume.remove(path) }
 }
 
+test "drop after drop doesn't use up the room on a card that a rescue only just fits" {
+  set_time_limit(120s)
+  (sector_count, logs) = each<(SectorCount, Int)>((733, 1), (820, 1), (388, 8), (577, 8))
+  paths = List.filled_by(logs, number => "/{number}")
+  var volume = with_empty_files(sector_count, paths.map(path => path[..]))
+  while paths.all(path => add_piece(edit volume, path, 1)) {}
+  volume = on_smallest_card(edit volume)
+  for round in 0..60 {
+    volume.drop_start(paths[round % logs], 512)
+    expect_far_apart(edit volume)
+  }
+
+  expect volume.check() == Findings {}
+}
+
+test "a small drop works as a small removal does, when half of a full card's room has gone bad" {
+  set_time_limit(120s)
+  var volume = with_empty_files(4096, ["/other"])
+  volume.write("/log", photo(10_000))
+  while add_piece(edit volume, "/other", 1) {}
+  volume = on_smallest_card(edit volume)
+  for sector in 0..volume.card().sector_count / 2 {
+    if volume.owner_of(sector) is none { volume.card().damage(sector, :dead) }
+  }
+
+  var removed = copy volume
+  removed.remove("/log")
+  expect_drops(edit volume, false)
+}
+
 test "a log of nothing but losses can be dropped from on a full card" {
   set_time_limit(120s)
   var volume = with_empty_files(8192, ["/log"])
