@@ -46,6 +46,8 @@ None.
 - A drop checks its path, and then that its number is a multiple of 512, even one that's past the
   file's end. Dropping 0 bytes writes nothing, so it succeeds on a volume that can only be read.
 - A drop needs the file's map, as `resize` does, and fails with `:map_destroyed` until it's rebuilt.
+- The first write that ends more than 2 TiB past where the file began before its drops renumbers the
+  file's map, and needs room for a second one while it does.
 - A read never retires anything. A call that needs a dead sector's contents fails with
   `:dead_sector` until the caller retires it.
 - A sector that refuses a write is retired as part of that change, unless it's a header's.
