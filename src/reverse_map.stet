@@ -129,6 +129,12 @@ pub fn ReverseMap.assign(edit self, edit card: Card, run: Run) {
 // Says where in its file a whole run of contents now starts. Its record is replaced where it is, so
 // no node splits.
 pub fn ReverseMap.set_offset(edit self, edit card: Card, sectors: Range, offset: Int) {
+  claim if succeeds {
+    any Tree<Run>.put(_, _, moved) returned _ {
+      moved.sectors == sectors and moved.owner is :contents(start) and start.offset == offset
+    }
+  }
+
   run = @tree.get(edit card, key_of(sectors.start)) else panic("a run starts there")
   :contents(first) = run.owner else panic("the run holds contents")
   if run.sectors != sectors { panic("the run ends there") }
