@@ -110,6 +110,8 @@ pub fn FileMap.is_destroyed(edit self, edit store: Store) -> Bool {
 
 // Puts the bytes in new sectors, and releases the ones that they replace.
 pub fn FileMap.write(edit self, edit store: Store, offset: Int, bytes: [u8]) {
+  require bytes.size % sector_size == 0
+
   // Both maps are given the same runs.
   claim if succeeds {
     every run: Run { was_mapped(run) == was_assigned(run) }
