@@ -1,5 +1,5 @@
 import random
-import sectorfs { Card, FileRange, Owner, Range, Volume }
+import sectorfs { Card, FileRange, Owner, Range, SectorCount, Volume }
 import /src/catalog { Child, Entry }
 import /src/header
 import /src/loss_list { Loss }
@@ -21,6 +21,25 @@ pub fn van() -> Volume {
   volume.make_folder("/van")
   volume.write("/van/door.jpg", photo(5000))
   volume.write("/van/name.sig", photo(700))
+  volume
+}
+
+// Adds lines to `/log` until one doesn't fit, and returns them. No two are alike.
+pub fn fill_log(edit volume: Volume, line_size: Size = 300) -> List<u8> {
+  start = volume.info("/log")?.size else panic("the log exists")
+  var rng = random.new(volume.card().writes), added = List<u8>()
+  loop {
+    line = rng.bytes(line_size)
+    volume.write_at("/log", start + added.size, line) catch :no_space { return added }
+    added.extend(line)
+  }
+}
+
+// Returns a new card that's full of `/log`, whose id is 1.
+pub fn with_full_log(sector_count: SectorCount, line_size: Size = 300) -> Volume {
+  var volume = Volume.format(Card(sector_count))
+  volume.write("/log", "")
+  _ = fill_log(edit volume, line_size)
   volume
 }
 
