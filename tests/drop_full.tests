@@ -1,7 +1,7 @@
 // A drop works on a full card, however much of the file stays and however scattered that is.
 
 import sectorfs { Card, Findings, Range, SectorCount, Volume }
-import ./helpers { expect_far_apart, photo, sectors_of }
+import ./helpers { expect_far_apart, on_smallest_card, photo, sectors_of }
 
 // Adds a gap of one sector and then some sectors, so that no two pieces share a record. Returns
 // false if there's no room.
@@ -22,23 +22,6 @@ fn with_empty_files(sector_count: SectorCount, paths: [Str]) -> Volume {
   var volume = Volume.format(Card(sector_count))
   for path in paths { volume.write(path, "") }
   volume
-}
-
-// A rescue packs every tree, and may use the room for repairs.
-fn on_smallest_card(edit source: Volume) -> Volume {
-  var too_small = 127, enough = 2 * source.card().sector_count, smallest: Volume? = none
-  while enough - too_small > 1 {
-    tried = (too_small + enough) / 2
-    var target = Volume.format(Card(tried))
-    _ = target.rescue_from(edit source, "/") catch :no_space {
-      too_small = tried
-      continue
-    }
-
-    (enough, smallest) = (tried, target)
-  }
-
-  smallest else panic("the files fit on no card")
 }
 
 // Drops one sector at a time, which frees the least.

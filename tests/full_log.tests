@@ -1,7 +1,10 @@
 // A van adds lines to its log until the card is full, and then drops the oldest.
 
-import sectorfs { Findings, Repair, Volume }
-import ./helpers { fill_log, remounted, sectors_where, with_full_log }
+import random { Rng }
+import sectorfs { Card, Findings, Repair, SectorCount, Volume }
+import ./helpers {
+  fill_log, on_smallest_card, photo, remounted, root_of_log, sectors_where, with_full_log,
+}
 
 test "a dead sector in the map of a log that was filled again after a drop can be repaired" {
   set_time_limit(120s)
@@ -22,5 +25,61 @@ test "a dead sector in the map of a log that was filled again after a drop can b
     retired.drop_start("/log", 4096)
     rebuilt.rebuild_map("/log")
     expect rebuilt.read("/log") == expected
+  }
+}
+
+// Returns a sound card that `/log` has filled, beside other files and after any drops.
+fn some_full_card(edit rng: Rng) -> Volume {
+  sizes: List<SectorCount> = [700, 1024, 2048, 4096]
+  var volume = Volume.format(Card(sizes[rng.below(sizes.size)]))
+  volume.write("/log", photo([0, 0, 100_000][rng.below(3)]))
+  other_size = [600, 3000, 20_000][rng.below(3)]
+  for number in 0..rng.below(volume.free_bytes() / (other_size + 2000) / 2) {
+    volume.write("/{number}", photo(other_size))
+  }
+
+  for round in 0..rng.between(1, 4) {
+    if round > 0 { volume.drop_start("/log", [512, 4096, 65_536][rng.below(3)]) }
+    for info in volume.list("/") {
+      if info.name != "log" and rng.chance(0.2) { volume.remove(info.name) }
+    }
+
+    if rng.chance(0.4) { fill_with_pieces(edit volume) }
+    _ = fill_log(edit volume, [300, 1000, 4096][rng.below(3)])
+  }
+
+  volume
+}
+
+// Leaves a gap before each sector, so that every one has a record of its own in both maps.
+fn fill_with_pieces(edit volume: Volume) {
+  end = volume.info("/log")?.size else panic("the log exists")
+  var offset = end.round_up(512) + 512
+  loop {
+    volume.write_at("/log", offset, "{offset}".pad_end(512)) catch :no_space { return }
+    offset += 1024
+  }
+}
+
+test "any one dead sector of a file's map can be repaired, however full the card is" (seed: u32) {
+  set_time_limit(120s)
+  var rng = random.new(seed), full = some_full_card(edit rng)
+  if rng.chance(0.5) { full = on_smallest_card(edit full) }
+  for _ in 0..rng.below(3) { full.drop_start("/log", 512) }
+
+  maps = sectors_where(edit full, owner => owner is :file_map(_))
+  for sector in rng.sample(maps, min(maps.size, 4)) + [root_of_log(edit full)] {
+    path = full.assess([sector]).file_maps[0]
+    expected = full.read(path)
+    var retired = copy full
+    retired.card().damage(sector, :dead)
+    var rebuilt = copy retired
+    expect retired.retire([sector]) == Repair { rebuilt_maps: [path] }
+    expect retired.read(path) == expected and retired.check() == Findings {}
+    retired.drop_start("/log", 512)
+
+    rebuilt.rebuild_map(path)
+    expect rebuilt.read(path) == expected
+    expect rebuilt.check() == Findings { failing_sectors: [sector] }
   }
 }

@@ -43,6 +43,23 @@ pub fn with_full_log(sector_count: SectorCount, line_size: Size = 300) -> Volume
   volume
 }
 
+// A rescue packs every tree, and may use the room for repairs.
+pub fn on_smallest_card(edit source: Volume) -> Volume {
+  var too_small = 127, enough = 2 * source.card().sector_count, smallest: Volume? = none
+  while enough - too_small > 1 {
+    tried = (too_small + enough) / 2
+    var target = Volume.format(Card(tried))
+    _ = target.rescue_from(edit source, "/") catch :no_space {
+      too_small = tried
+      continue
+    }
+
+    (enough, smallest) = (tried, target)
+  }
+
+  smallest else panic("the files fit on no card")
+}
+
 // Mounts a copy of the card, so that only what was saved is seen.
 pub fn remounted(volume: Volume) -> Volume { Volume.mount(volume.card()) }
 
@@ -63,6 +80,14 @@ pub fn expect_far_apart(edit volume: Volume) {
   for node in nodes {
     expect (Int(node.second) - node.first).abs() >= card.sector_count / 8
   }
+}
+
+// Returns the sector that has the root of the log's map.
+pub fn root_of_log(edit volume: Volume) -> Int {
+  saved = header.search(edit volume.card()).newest else panic("the card has a header")
+  var entries = Tree<Entry>.open(saved.catalog)
+  log = entries.records(edit volume.card()).first_where(entry => entry.name == "log")
+  log?.map?.first else panic("the log has a map")
 }
 
 pub fn sectors_where(edit volume: Volume, matches: fn(Owner) -> Bool) -> List<Int> {
