@@ -29,6 +29,8 @@ None.
 13. After a drop, the file reads as the old one did from that offset on, and no other file has
     changed.
 14. Like a removal, a drop works on a full card, however much of the file stays.
+15. On a card that was sound, any one dead sector of a file's map can be repaired, however full the
+    card is, and whatever was dropped before.
 
 ## Other rules
 - We assume that a card returns what was written or fails. Contents get no checksums.
@@ -54,10 +56,13 @@ None.
 - `retire` does all or nothing. Without room for all of it, it fails with `:no_space`, and the
   caller can pass fewer sectors, or remove a file.
 - `retire` rebuilds any destroyed map that it needs, and `remove` works without the map.
+- A rebuilt map keeps each of its old nodes that's sound and right, so it needs room only for the
+  others and those above them.
 - A file that's replaced needs room for both its old and its new contents.
 - New data leaves room for removals, and 16 sectors plus 1/128 of the card for repairs. A rescue may
   use the room for repairs, so that a full card fits on a new one of its size. Once that's used up,
-  a repair fails with `:no_space` until something is removed.
+  a repair fails with `:no_space` until something is removed, unless it leaves the card with at most
+  one retired sector.
 - A call that adds data may also move up to 128 sectors of any files' contents off each side of the
   card, to make room for bookkeeping. It skips those that it can't read.
 - Shared bookkeeping stays out of the middle eighth of the card. So a card of nothing but empty

@@ -82,17 +82,23 @@ pub fn FileMap.open(file: FileId, root: Address?, shift: Int) -> FileMap {
   FileMap { file, tree: Tree<Extent>.open(root), shift }
 }
 
-// Builds a map from all the runs that the file owns, and releases the sectors of its old map.
-pub fn FileMap.rebuild(edit store: Store, file: FileId, runs: [Run]) -> FileMap {
+// Builds a map from all the runs that the file owns. A full card has no room for a second map, so
+// it keeps those of the old one's nodes that are right, for which it needs the old shift.
+pub fn FileMap.rebuild(edit store: Store, file: FileId, runs: [Run], shift: Int = 0) -> FileMap {
   claim if succeeds {
     every run: Run {
       was_mapped(run) == (runs.has(run) and run.owner is :contents(_))
     }
   }
 
-  var map = FileMap.open(file, none, 0)
+  var map = FileMap.open(file, none, shift), nodes = List<Int>()
   for run in runs {
-    if run.owner is :contents(_) { map.add(edit store, run) } else { store.release(run.sectors) }
+    if run.owner is :contents(_) { map.add(edit store, run) } else { nodes.push(run.sectors.start) }
+  }
+
+  reused = map.tree.reuse(edit store.card, nodes)
+  for sector in nodes {
+    if not reused.has(sector) { store.release(Range.only(sector)) }
   }
 
   map

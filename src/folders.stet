@@ -42,7 +42,7 @@ pub fn Volume.remove(edit self, path: Str) fails Problem {
     volume.catalog.remove(edit volume.store.card, file.entry)
     if file.map.is_destroyed(edit volume.store) {
       runs = volume.runs_of([id])
-      file.map = FileMap.rebuild(edit volume.store, id, runs[id])
+      file.map = FileMap.rebuild(edit volume.store, id, runs[id], file.map.shift)
     }
 
     volume.shrink(edit file, 0)

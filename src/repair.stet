@@ -27,8 +27,8 @@ pub fn Volume.retire(edit self, sectors: [Int]) -> Repair fails Problem {
   })
 }
 
-// Gives a file a new map, built from the reverse map alone, so it doesn't matter what's left of the
-// old one. It reads the whole reverse map.
+// Builds a file's map again from the reverse map, so it doesn't matter what's left of the old one.
+// It reads the whole reverse map, and writes only the nodes that are missing, weak or wrong.
 pub fn Volume.rebuild_map(edit self, path: Str) fails Problem {
   id = @open_file(path).entry.id
   @change(:repair, volume => volume.rebuild_maps([id]))
@@ -64,7 +64,7 @@ fn Volume.runs_of(edit self, files: [FileId]) -> Map<FileId, List<Run>> {
 fn Volume.rebuild_maps(edit self, files: [FileId]) {
   for file, runs in @runs_of(files) {
     entry = @catalog.entry(edit @store.card, file)
-    @save_file(OpenFile { entry, map: FileMap.rebuild(edit @store, file, runs) })
+    @save_file(OpenFile { entry, map: FileMap.rebuild(edit @store, file, runs, entry.map_shift) })
   }
 }
 

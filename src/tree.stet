@@ -3,7 +3,7 @@
 //
 // A link has its child's checksum, so damage can't make a cycle for a walk to get stuck in.
 
-part node
+part node, reuse
 
 import crc
 import cursor { Cursor }

@@ -155,3 +155,25 @@ test "a missing node may have had the end of one group, the start of another and
   expect left.missing_in(3) == [Range(0, Int.max_value())]
   expect left.missing_in(4) == [Range(0, 30)]
 }
+
+test "a new tree reuses all of an old one but the nodes that are lost or wrong" (seed: u32) {
+  var rng = random.new(seed), shelf = Shelf {}, tree = Tree<Sample>.open(none)
+  var earlier = Tree<Sample>.open(even_numbers(edit shelf))
+  var records = earlier.records(edit shelf.card)
+  sectors = shelf.held.keys()
+  sector = if rng.chance(0.2) { shelf.next - 1 } else { rng.between(1, shelf.next - 1) }
+  match rng.below(4) {
+    0 => shelf.card.damage(sector, :dead)
+    1 => shelf.card.damage(sector, :weak)
+    2 => shelf.card.write(sector, rng.bytes(sector_size))
+    else => records[rng.below(records.size)].padding = 19
+  }
+
+  // The tree has three levels, so at most three nodes are new.
+  for record in records { tree.put(edit shelf.card, record) }
+  reused = tree.reuse(edit shelf.card, sectors)
+  expect 1 <= tree.changed_count() <= 3 and reused.size + tree.changed_count() == sectors.size
+  expect reused.all(kept => shelf.card.is_sound(kept))
+  tree = Tree<Sample>.open(shelf.save(edit tree))
+  expect tree.records(edit shelf.card) == records
+}

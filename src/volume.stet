@@ -173,7 +173,7 @@ fn Volume.change<T>(edit self, purpose: Purpose, work: fn(edit Volume) -> T fail
     outcome = work(edit self)
     if purpose.adds_data() { @balance_sides(purpose) }
     next = @save_trees()
-    if purpose is not :removal and @headroom() < min(@reserve(purpose), headroom_before) {
+    if @has_to_leave_room(purpose) and @headroom() < min(@reserve(purpose), headroom_before) {
       fail Problem.no_space
     }
 
@@ -273,6 +273,16 @@ fn Volume.live_slots(self) -> List<Int> {
 
 // How many sectors are unused, beyond those that a removal may need.
 fn Volume.headroom(self) -> Int { @store.space.unused_count() - @store.removal_room() }
+
+// A rescue may have left no room for repairs. The room for removals has a few sectors to spare,
+// which are enough for the repair of a card's first bad one.
+fn Volume.has_to_leave_room(self, purpose: Purpose) -> Bool {
+  match purpose {
+    :growth | :rescue => true
+    :repair => @store.reverse_map.retired_sectors > 1
+    :removal => false
+  }
+}
 
 // The headroom that a change mustn't use. A full card still needs somewhere to move failing
 // sectors. But a rescue has to fit all that such a card held.
