@@ -1,8 +1,9 @@
 // A volume can still use the nodes that it read before they died. A call that fails doesn't change
 // that, or anything else.
 
-import sectorfs { Card, Rescue, Volume }
-import ./helpers { photo, remounted, sectors_where }
+import random { Rng }
+import sectorfs { Card, Info, Owner, Problem, Repair, Rescue, Volume }
+import ./helpers { photo, remounted, sectors_where, van }
 
 test "a refused call doesn't lose the files of a catalog that died while it was mounted" {
   var volume = Volume.format(Card(1024)), fresh = copy volume
@@ -27,4 +28,95 @@ test "a refused call doesn't lose the files of a catalog that died while it was 
   _ = volume.retire(dead)
   volume = remounted(volume)
   expect volume.read("/van/door.jpg") == photo(5000)
+}
+
+const file_count = 60
+
+fn path_for(number: Int) -> Text { "/van/{number}" + "x".repeat(number) }
+
+// Returns a full card, none of whose trees fits in one node.
+fn with_deep_trees() -> Volume {
+  var volume = Volume.format(Card(768))
+  for folder in ["/van", "/empty"] { volume.make_folder(folder) }
+  for number in 0..file_count { volume.write(path_for(number), photo(1500 + number)) }
+  dead = sectors_where(edit volume, owner => owner is :contents(at) and at.offset == 512)
+  for sector in dead { volume.card().damage(sector, :dead) }
+  _ = volume.retire(dead)
+  volume.write("/filler", photo(volume.free_bytes() - 4096))
+  volume
+}
+
+// Most of these fail, some at once and some after they've written all but the header.
+fn some_call(edit volume: Volume, edit rng: Rng) {
+  path = path_for(rng.below(file_count))
+  size = [3000, 6000, 12_000, 400_000][rng.below(4)]
+  match rng.below(9) {
+    0 => volume.make_folder(path)
+    1 => volume.write(path, photo(size))
+    2 => volume.write("/van/new", photo(size))
+    3 => volume.write_at(path, 700, photo(size))
+    4 => volume.rename(path, path_for(rng.below(2 * file_count)))
+    5 => volume.remove(if rng.chance(0.5) { path } else { "/van" })
+    6 => volume.drop_start(path, 512)
+    7 => _ = volume.retire(List.filled_by(min(size / 100, 600), at => 100 + at))
+    else => {
+      var source = van()
+      _ = volume.rescue_from(edit source, "/empty")
+    }
+  }
+}
+
+type Answer =
+  | listed(List<Info>)
+  | contents(List<u8>)
+  | owned(Owner?)
+  | rescued(Rescue)
+  | repaired(Repair)
+  | refused(Problem)
+
+fn answer(call: fn() -> Answer fails Problem) -> Answer {
+  call() catch problem { :refused(problem) }
+}
+
+fn all_that_reads(edit volume: Volume) -> List<Answer> {
+  var answers: List<Answer> = [answer(() => :listed(volume.list("/van")))]
+  for number in 0..file_count {
+    for offset in [0, 512] {
+      answers.push(answer(() => :contents(volume.read_at(path_for(number), offset, 512))))
+    }
+  }
+
+  for sector in 0..768 by 4 { answers.push(answer(() => :owned(volume.owner_of(sector)))) }
+  answers
+}
+
+// What can be read and rescued, and then what a repair makes of the card.
+fn all_answers(take volume: Volume, dead: [Int]) -> List<Answer> {
+  var answers = all_that_reads(edit volume)
+  answers.push(answer(() => :rescued(volume.preview_rescue_lossy())))
+  volume.remove("/filler") catch :bookkeeping_lost(_) {}
+  answers.push(answer(() => :repaired(volume.retire(dead))))
+  var later = remounted(volume)
+  answers + all_that_reads(edit later)
+}
+
+test "a call that fails changes nothing that could be read, repaired or rescued" (seed: u32) {
+  set_time_limit(120s)
+  var rng = random.new(seed), volume = with_deep_trees()
+  nodes = sectors_where(edit volume, owner => owner is :bookkeeping(kind) and kind != :header)
+  if rng.chance(0.5) {
+    volume = remounted(volume)
+    _ = volume.free_bytes()
+    for _ in 0..rng.below(20) { _ = volume.lost_ranges(path_for(rng.below(file_count))) }
+  }
+
+  share = [0.3, 0.7, 1.0][rng.below(3)]
+  dead = nodes.filter(_ => rng.chance(share))
+  for sector in dead { volume.card().damage(sector, :dead) }
+  for _ in 0..4 {
+    untouched = copy volume
+    some_call(edit volume, edit rng) catch _ {
+      expect all_answers(volume, dead) == all_answers(untouched, dead)
+    }
+  }
 }
