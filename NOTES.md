@@ -31,6 +31,8 @@ None.
 14. Like a removal, a drop works on a full card, however much of the file stays.
 15. On a card that was sound, any one dead sector of a file's map can be repaired, however full the
     card is, and whatever was dropped before.
+16. Unless the power went, a call that fails leaves everything that could be read, repaired or
+    rescued just as it was. That includes nodes which have died since the volume read them.
 
 ## Other rules
 - We assume that a card returns what was written or fails. Contents get no checksums.

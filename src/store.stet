@@ -87,6 +87,7 @@ pub fn Store.finish(edit self) {
   }
 
   @space.finish()
+  @reverse_map.tree.finish()
   @planned_room = none
   @keeps_removal_room = false
   @is_index_changed = false
@@ -98,6 +99,7 @@ pub fn Store.undo(edit self, take saved: ReverseMap) {
   @space.undo()
   @planned_room = none
   @keeps_removal_room = false
+  saved.tree.recover_from(edit @reverse_map.tree)
   @reverse_map = saved
 }
 

@@ -3,7 +3,7 @@
 //
 // A link has its child's checksum, so damage can't make a cycle for a walk to get stuck in.
 
-part node, reuse
+part node, reuse, undo
 
 import crc
 import cursor { Cursor }
@@ -12,11 +12,7 @@ import ./problem { Problem }
 import ./range { Range }
 import ./sector_io { read_sector }
 
-pub type Tree<R: Record> {
-  root: Link<R>?,
-  // Where the nodes that have been changed or removed were saved.
-  stale: List<Address> = [],
-}
+pub type Tree<R: Record> { root: Link<R>?, journal: Journal<R> = Journal {} }
 
 const lowest_key = TreeKey { group: 0, position: 0 }
 const beyond_all_keys = TreeKey { group: u32.max_value(), position: Int.max_value() }
@@ -85,7 +81,7 @@ pub fn Tree.put(edit self, edit card: Card, take record: R) {
     return
   }
 
-  root.put(edit card, record, edit @stale)
+  root.put(edit card, record, edit @journal)
   siblings = root.split_overflow()
   if siblings.is_empty() { return }
 
@@ -98,7 +94,7 @@ pub fn Tree.put(edit self, edit card: Card, take record: R) {
 // Removes the record that has this key, which must exist.
 pub fn Tree.remove(edit self, edit card: Card, key: TreeKey) {
   edit root = @root else panic("no record has the key")
-  root.remove(edit card, key, edit @stale)
+  root.remove(edit card, key, edit @journal)
   root.skip_lone_links()
   if root.is_changed and root.loaded().entry_count() == 0 { @root = none }
 }
@@ -112,13 +108,13 @@ pub fn Tree.pack(edit self) {
 
 // Changes and packs every node. Packing just a few, time after time, leaves many nearly empty.
 pub fn Tree.pack_all(edit self, edit card: Card) {
-  if edit @root is some(root) { root.change_all(edit card, edit @stale) }
+  if edit @root is some(root) { root.change_all(edit card, edit @journal) }
   @pack()
 }
 
 // Marks each node that has a copy in one of these sectors as changed, so it will be written anew.
 pub fn Tree.move_off(edit self, edit card: Card, sectors: Set<Int>) {
-  if edit @root is some(root) { root.move_off(edit card, sectors, edit @stale) }
+  if edit @root is some(root) { root.move_off(edit card, sectors, edit @journal) }
 }
 
 // Returns where every node of a saved tree is.
@@ -132,7 +128,7 @@ pub fn Tree.addresses(edit self, edit card: Card) -> List<Address> {
 pub fn Tree.changed_count(self) -> Int { @root?.changed_count() else 0 }
 
 // Hands over the addresses that the tree no longer uses.
-pub fn Tree.take_stale(edit self) -> List<Address> { @stale.take() }
+pub fn Tree.take_stale(edit self) -> List<Address> { @journal.stale.take() }
 
 // Passes each changed node to `store`, children first. It can be repeated until `mark_saved`.
 pub fn Tree.write<R: Record, E>(edit self, store: fn([u8]) -> Address fails E) fails E {
@@ -159,9 +155,9 @@ fn Link.load(edit self, edit card: Card) {
 }
 
 // Loads the node, and notes that its saved form is about to be out of date.
-fn Link.begin_change(edit self, edit card: Card, edit stale: List<Address>) {
+fn Link.begin_change(edit self, edit card: Card, edit journal: Journal<R>) {
   @load(edit card)
-  if not @is_changed { stale.push(@saved_address()) }
+  if not @is_changed { journal.note(@saved_address(), @loaded()) }
   @is_changed = true
 }
 
@@ -223,8 +219,8 @@ fn Link.salvage(edit self, edit card: Card, end: TreeKey, edit found: Remains<R>
 
 // This may leave the node overfull, for its parent to split.
 // allow(may-not-terminate): It goes down one level with each call.
-fn Link.put(edit self, edit card: Card, take record: R, edit stale: List<Address>) {
-  @begin_change(edit card, edit stale)
+fn Link.put(edit self, edit card: Card, take record: R, edit journal: Journal<R>) {
+  @begin_change(edit card, edit journal)
   edit node = @loaded()
   key = record.key()
   if node.is_leaf() {
@@ -236,7 +232,7 @@ fn Link.put(edit self, edit card: Card, take record: R, edit stale: List<Address
     }
   } else {
     at = node.child_for(key)
-    node.links[at].put(edit card, record, edit stale)
+    node.links[at].put(edit card, record, edit journal)
     siblings = node.links[at].split_overflow()
     if not siblings.is_empty() { node.links.replace_range(at + 1, at + 1, siblings) }
   }
@@ -263,39 +259,39 @@ fn Link.split_overflow(edit self) -> List<Link<R>> {
 
 // This may leave the node empty, for its parent to drop.
 // allow(may-not-terminate): It goes down one level with each call.
-fn Link.remove(edit self, edit card: Card, key: TreeKey, edit stale: List<Address>) {
-  @begin_change(edit card, edit stale)
+fn Link.remove(edit self, edit card: Card, key: TreeKey, edit journal: Journal<R>) {
+  @begin_change(edit card, edit journal)
   edit node = @loaded()
   if node.is_leaf() {
     removed = node.records.remove(node.count_up_to(key) - 1)
     if removed.key() != key { panic("no record has the key") }
   } else {
     at = node.child_for(key)
-    node.links[at].remove(edit card, key, edit stale)
-    node.merge_if_small(edit card, at, edit stale)
+    node.links[at].remove(edit card, key, edit journal)
+    node.merge_if_small(edit card, at, edit journal)
   }
 
   if node.entry_count() > 0 { @key = node.least_key() }
 }
 
-fn Node.merge_if_small(edit self, edit card: Card, at: Int, edit stale: List<Address>) {
+fn Node.merge_if_small(edit self, edit card: Card, at: Int, edit journal: Journal<R>) {
   used = @links[at].loaded().used_bytes()
   if used == 0 {
     @links.remove(at)
   } else if used < capacity / 2 {
     for left in max(at - 1, 0)..min(at + 1, @links.size - 1) {
-      if @merge_children(edit card, left, edit stale) { break }
+      if @merge_children(edit card, left, edit journal) { break }
     }
   }
 }
 
 // Merges a child with the next one. Returns false if they wouldn't fit in one sector.
-fn Node.merge_children(edit self, edit card: Card, left: Int, edit stale: List<Address>) -> Bool {
+fn Node.merge_children(edit self, edit card: Card, left: Int, edit journal: Journal<R>) -> Bool {
   edit pair = @links[left..left + 2]
   for edit link in pair { link.load(edit card) }
   if pair.sum(link => link.loaded().used_bytes()) > capacity { return false }
 
-  for edit link in pair { link.begin_change(edit card, edit stale) }
+  for edit link in pair { link.begin_change(edit card, edit journal) }
   var upper = @links.remove(left + 1)
   @links[left].loaded().records.append(upper.loaded().records.take())
   @links[left].loaded().links.append(upper.loaded().links.take())
@@ -314,9 +310,9 @@ fn Link.pack(edit self) {
 }
 
 // allow(may-not-terminate): It goes down one level with each call.
-fn Link.change_all(edit self, edit card: Card, edit stale: List<Address>) {
-  @begin_change(edit card, edit stale)
-  for edit link in @loaded().links { link.change_all(edit card, edit stale) }
+fn Link.change_all(edit self, edit card: Card, edit journal: Journal<R>) {
+  @begin_change(edit card, edit journal)
+  for edit link in @loaded().links { link.change_all(edit card, edit journal) }
 }
 
 // Tops up each changed child from the changed ones after it, and drops any that are left empty.
@@ -344,15 +340,21 @@ fn Node.top_up(edit self, edit next: Node<R>) {
 }
 
 // allow(may-not-terminate): It goes down one level with each call.
-fn Link.move_off(edit self, edit card: Card, sectors: Set<Int>, edit stale: List<Address>) {
+fn Link.move_off(edit self, edit card: Card, sectors: Set<Int>, edit journal: Journal<R>) {
   @load(edit card)
   has_branches = @loaded().level > 1  // A leaf only has to be read if it's hit.
-  for edit link in @loaded().links {
-    if has_branches or link.is_saved_in(sectors) { link.move_off(edit card, sectors, edit stale) }
+  for at in 0..@loaded().links.size {
+    edit link = @loaded().links[at]
+    if not has_branches and not link.is_saved_in(sectors) { continue }
+    link.move_off(edit card, sectors, edit journal) catch problem {
+      // An undo only looks for changed nodes below others.
+      @begin_change(edit card, edit journal)
+      fail problem
+    }
   }
 
   if @is_saved_in(sectors) or @loaded().links.any(link => link.is_changed) {
-    @begin_change(edit card, edit stale)
+    @begin_change(edit card, edit journal)
   }
 }
 

@@ -177,3 +177,25 @@ test "a new tree reuses all of an old one but the nodes that are lost or wrong" 
   tree = Tree<Sample>.open(shelf.save(edit tree))
   expect tree.records(edit shelf.card) == records
 }
+
+test "undoing a change gives back the saved tree, with nothing read again" (seed: u32) {
+  var rng = random.new(seed), shelf = Shelf {}
+  root = even_numbers(edit shelf)
+  var tree = Tree<Sample>.open(root), recovered = Tree<Sample>.open(root)
+  records = tree.records(edit shelf.card)
+  first = rng.below(2000)
+  for record in records[if rng.chance(0.2) { 0 } else { first }..].first_items(rng.below(4000)) {
+    tree.remove(edit shelf.card, record.key())
+  }
+
+  for _ in 0..rng.below(50) {
+    tree.put(edit shelf.card, Sample { number: u16(rng.below(4000)), padding: 200 })
+  }
+
+  if rng.chance(0.2) { tree.pack_all(edit shelf.card) }
+  if rng.chance(0.5) { _ = shelf.save(edit tree) }
+  reads = shelf.card.reads
+  recovered.recover_from(edit tree)
+  expect recovered.records(edit shelf.card) == records and shelf.card.reads == reads
+  expect recovered.changed_count() == 0 and recovered.take_stale().is_empty()
+}

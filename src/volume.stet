@@ -250,6 +250,9 @@ fn Volume.commit(edit self, replaced: Header, next: Header, earlier_slots: [Int]
   @last_commit = Commit { replaced, first_slot: written.first_slot }
   @saved = next
   @store.finish()
+  @catalog.entries.finish()
+  @catalog.children.finish()
+  @losses.tree.finish()
 
   // The death of the few slots that have the header would undo the change, so the call fails. But
   // the volume keeps the change, since a slot that goes weak could never be rid of that header.
@@ -258,8 +261,12 @@ fn Volume.commit(edit self, replaced: Header, next: Header, earlier_slots: [Int]
 
 fn Volume.undo(edit self) {
   @store.undo(saved_reverse_map(@saved))
-  @catalog = saved_catalog(@saved)
-  @losses = LossList.open(@saved.loss_list)
+  var catalog = saved_catalog(@saved), losses = LossList.open(@saved.loss_list)
+  catalog.entries.recover_from(edit @catalog.entries)
+  catalog.children.recover_from(edit @catalog.children)
+  losses.tree.recover_from(edit @losses.tree)
+  @catalog = catalog
+  @losses = losses
 }
 
 fn Volume.live_slots(self) -> List<Int> {

@@ -16,7 +16,7 @@ test "a refused call doesn't lose the files of a catalog that died while it was 
     match call {
       0 => expect volume.make_folder("/van") fails :already_exists(_)
       1 => expect volume.write("/big", photo(1_000_000)) fails :no_space
-      else => expect volume.retire(List.filled_by(900, at => 100 + at)) fails :no_space
+      else => expect volume.retire(List.filled_by(900, at => 100 + at)) fails :worn_out
     }
 
     expect volume.read("/van/door.jpg") == photo(5000)
