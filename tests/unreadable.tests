@@ -1,0 +1,43 @@
+// A write may move other files' contents, to make room on a side. What can't be read of those is no
+// business of its caller's.
+
+import sectorfs { Card, SectorCount, Volume }
+import ./helpers { fill_log, photo, sectors_where }
+
+// Returns a card whose high side is full of `/log`, whose id is 1, and whose low side has room.
+fn with_log_on_high_side(sector_count: SectorCount, photos: Int) -> Volume {
+  var volume = Volume.format(Card(sector_count))
+  volume.write("/log", "")
+  pixels = photo(100_000)
+  for number in 0..photos { volume.write("/photo{number}", pixels) }
+  _ = fill_log(edit volume)
+  for number in 0..photos { volume.remove("/photo{number}") }
+  volume
+}
+
+// Returns how many reads and writes of the card it took.
+fn write_signature(edit volume: Volume, number: Int) -> Int {
+  before = volume.card().reads + volume.card().writes
+  volume.write("/{number}", photo(3000))
+  volume.card().reads + volume.card().writes - before
+}
+
+// Writes signatures to both volumes.
+fn expect_about_as_quick(edit damaged: Volume, take sound: Volume, count: Int) {
+  var slowest = 0
+  for number in 0..count { slowest = max(slowest, write_signature(edit sound, number)) }
+  for number in 0..count { expect write_signature(edit damaged, number) <= 2 * slowest }
+}
+
+test "a dead sector in the log's map doesn't slow the writes of other files" {
+  set_time_limit(240s)
+  var sound = with_log_on_high_side(131_072, 200), damaged = copy sound
+  log = sound.read("/log")
+  map = sectors_where(edit sound, owner => owner == :file_map(1))
+  dead = map[map.size / 2]
+  damaged.card().damage(dead, :dead)
+  expect_about_as_quick(edit damaged, sound, 1000)
+
+  _ = damaged.retire([dead])
+  expect damaged.read("/log") == log
+}
