@@ -1,8 +1,9 @@
 // A write may move other files' contents, to make room on a side. What can't be read of those is no
 // business of its caller's.
 
-import sectorfs { Card, SectorCount, Volume }
-import ./helpers { fill_log, photo, sectors_where }
+import random
+import sectorfs { Card, Findings, SectorCount, Volume }
+import ./helpers { fill_log, photo, root_of_log, sectors_of, sectors_where }
 
 // Returns a card whose high side is full of `/log`, whose id is 1, and whose low side has room.
 fn with_log_on_high_side(sector_count: SectorCount, photos: Int) -> Volume {
@@ -40,4 +41,24 @@ test "a dead sector in the log's map doesn't slow the writes of other files" {
 
   _ = damaged.retire([dead])
   expect damaged.read("/log") == log
+}
+
+test "writes succeed about as quickly, whatever has died of another file" (seed: u32) {
+  set_time_limit(120s)
+  var rng = random.new(seed), sound = with_log_on_high_side(8192, 12), damaged = copy sound
+  map = sectors_where(edit sound, owner => owner == :file_map(1))
+  contents = sectors_of(edit sound, 1)
+  dead: List<Int> = match rng.below(4) {
+    0 => [root_of_log(edit sound)]
+    1 => rng.sample(map, 1)
+    2 => rng.sample(map, rng.between(2, map.size))
+    else => contents.last_items(rng.between(1, contents.size)).list()
+  }
+
+  hit = sound.assess(dead)
+  for sector in dead { damaged.card().damage(sector, :dead) }
+  expect_about_as_quick(edit damaged, sound, 200)
+
+  expect damaged.retire(dead).lost == hit.contents and damaged.check() == Findings {}
+  if hit.contents.is_empty() { expect damaged.read("/log") == sound.read("/log") }
 }
