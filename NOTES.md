@@ -66,7 +66,8 @@ None.
   a repair fails with `:no_space` until something is removed, unless it leaves the card with at most
   one retired sector.
 - A call that adds data may also move up to 128 sectors of any files' contents off each side of the
-  card, to make room for bookkeeping. It skips those that it can't read.
+  card, to make room for bookkeeping. It skips those that it can't read, or whose part of their map
+  is lost, and gives up after 128 such runs. It then goes ahead even if that side is short of room.
 - Shared bookkeeping stays out of the middle eighth of the card. So a card of nothing but empty
   files and folders refuses more while `free_bytes` still counts that eighth.
 - The reverse map keeps spare sectors for its nodes, and counts as their owner.

@@ -5,20 +5,26 @@
 
 part of volume
 
-// The most sectors that one change moves off a side, so that no call is held up for long.
+// The most sectors that one change moves off a side, and the most unreadable runs that it tries, so
+// that no call is held up for long.
 const batch_sectors = 128
 
 // Moves some contents off a side that has less than a quarter of the card's headroom, once that
 // side is getting short. It's done early, since this change has yet to save its own bookkeeping.
-fn Volume.balance_sides(edit self, purpose: Purpose) {
+// Returns false if unreadable contents were in the way.
+fn Volume.balance_sides(edit self, purpose: Purpose) -> Bool {
   upcoming = if purpose is :rescue { @room_for_unsaved_nodes() } else { 0 }
   share = (@store.space.available_count() - @store.removal_room() - 2 * upcoming) / 4
   plenty = 16 + @reserve(:growth) / 4
+  var is_unhindered = true
   for side in Side.all {
-    if share > 0 and @store.headroom_on(side) - upcoming < min(share, plenty) {
-      @move_off(@store.space.sides.get(side), min(share, batch_sectors))
+    if share <= 0 or @store.headroom_on(side) - upcoming >= min(share, plenty) { continue }
+    if not @move_off(@store.space.sides.get(side), min(share, batch_sectors)) {
+      is_unhindered = false
     }
   }
+
+  is_unhindered
 }
 
 // What this change's nodes will take of each side's headroom: a sector each, and room to remove
@@ -32,19 +38,22 @@ fn Volume.room_for_unsaved_nodes(self) -> Int {
 }
 
 // Moves up to `wanted` sectors of contents. Each change starts its search in another place, so that
-// it seldom goes through the records that earlier ones have.
-fn Volume.move_off(edit self, side: Range, wanted: Int) {
+// it seldom goes through the records that earlier ones have. Returns false if it met
+// unreadable contents, and moved fewer.
+fn Volume.move_off(edit self, side: Range, wanted: Int) -> Bool {
   stretches = side.size().ceil_div(batch_sectors)
-  var left = wanted
+  var left = wanted, unreadable = 0
   for step in 0..stretches {
     start = side.start + (Int(@saved.generation) + step) % stretches * batch_sectors
     for run in @runs_in([Range(start, min(start + batch_sectors, side.end))]) {
       :contents(first) = run.owner else continue
       count = min(run.sectors.size(), left)
-      if @move_contents(first, count) { left -= count }
-      if left == 0 { return }
+      if @move_contents(first, count) { left -= count } else { unreadable += 1 }
+      if left == 0 or unreadable == batch_sectors { return left == 0 }
     }
   }
+
+  unreadable == 0
 }
 
 // Writes sectors of a file again. Returns false if they can't be read, and leaves them to `retire`.
@@ -53,9 +62,9 @@ fn Volume.move_contents(edit self, first: FilePosition, count: Int) -> Bool {
 
   entry = @catalog.entry(edit @store.card, first.file) catch :bookkeeping_lost(_) { return false }
   var file = OpenFile(entry)
-  if file.map.is_destroyed(edit @store) { return false }
-
   covered = Range(first.offset, first.offset + count * sector_size)
+  if not file.map.can_replace(edit @store, covered) { return false }
+
   bytes = @read_sectors(edit file, covered) catch :dead_sector(_) { return false }
   file.map.write(edit @store, covered.start, bytes)
   @save_file(file)

@@ -114,6 +114,17 @@ pub fn FileMap.is_destroyed(edit self, edit store: Store) -> Bool {
   false
 }
 
+// Whether the nodes that a write over these bytes needs can be read. The bytes must have sectors.
+// Those nodes are the ones from the extent before them to the one after. But with none before, the
+// first leaves may be emptied, and the write go to a later one.
+pub fn FileMap.can_replace(edit self, edit store: Store, bytes: Range) -> Bool {
+  held = bytes.moved_by(@shift)
+  low = TreeKey { group: only_group, position: held.start - 1 }
+  high = TreeKey { group: only_group, position: held.end + 1 }
+  near = @tree.scan(edit store.card, low, high) catch :map_destroyed { return false }
+  near[0].offset < held.start or not @is_destroyed(edit store)
+}
+
 // Puts the bytes in new sectors, and releases the ones that they replace.
 pub fn FileMap.write(edit self, edit store: Store, offset: Int, bytes: [u8]) {
   require bytes.size % sector_size == 0

@@ -1,3 +1,4 @@
+import random
 import ./card { Card }
 import ./reverse_map { ReverseMap }
 
@@ -31,4 +32,25 @@ test "a map that's left empty has no shift" {
   map.write(edit store, 0, sector)
   map.release(edit store, Range(0, 512))
   expect map.save(edit store) is none and map.shift == 0 and store.owner_of(32) is none
+}
+
+test "a write needs no more of a damaged map than `can_replace` has read" (seed: u32) {
+  var rng = random.new(seed), store = new_store(), map = FileMap.open(7, none, 1024)
+  for block in 0..100 { map.write(edit store, block * 1024, sector) }
+  var blocks = List.filled_by(100, block => block)
+  rng.shuffle(edit blocks)
+  for block in blocks.split_off(rng.between(10, 100)) {
+    map.release(edit store, Range(block * 1024, block * 1024 + 512))
+  }
+
+  root = map.save(edit store)
+  nodes = map.tree.addresses(edit store.card)
+  store.card.damage(nodes[rng.below(nodes.size)].first, :dead)
+  for block in blocks {
+    map = FileMap.open(7, root, 1024)
+    var changed = copy store
+    if map.can_replace(edit changed, Range(block * 1024, block * 1024 + 512)) {
+      expect map.write(edit changed, block * 1024, sector) succeeds
+    }
+  }
 }

@@ -154,6 +154,16 @@ fn Link.load(edit self, edit card: Card) {
   if @node is none { @node = read_node<R>(edit card, @saved_address()) }
 }
 
+// Returns false if the node is lost.
+fn Link.try_load(edit self, edit card: Card) -> Bool {
+  @load(edit card) catch problem {
+    if problem != R.if_lost { fail problem }
+    return false
+  }
+
+  true
+}
+
 // Loads the node, and notes that its saved form is about to be out of date.
 fn Link.begin_change(edit self, edit card: Card, edit journal: Journal<R>) {
   @load(edit card)
@@ -203,10 +213,7 @@ fn Link.scan(edit self, edit card: Card, low: TreeKey, high: TreeKey, edit found
 // `end` is the least key after those below this link.
 // allow(may-not-terminate): It goes down one level with each call.
 fn Link.salvage(edit self, edit card: Card, end: TreeKey, edit found: Remains<R>) {
-  @load(edit card) catch problem {
-    if problem != R.if_lost { fail problem }
-    return found.missing.push(KeyRange { start: @key, end })
-  }
+  if not @try_load(edit card) { return found.missing.push(KeyRange { start: @key, end }) }
 
   found.nodes.push(@saved_address())
   found.records.extend(@loaded().records)
@@ -285,10 +292,11 @@ fn Node.merge_if_small(edit self, edit card: Card, at: Int, edit journal: Journa
   }
 }
 
-// Merges a child with the next one. Returns false if they wouldn't fit in one sector.
+// Merges a child with the next one. Returns false if they wouldn't fit in one sector, or if one is
+// lost, which is no reason to refuse a removal from the other.
 fn Node.merge_children(edit self, edit card: Card, left: Int, edit journal: Journal<R>) -> Bool {
   edit pair = @links[left..left + 2]
-  for edit link in pair { link.load(edit card) }
+  if not pair[0].try_load(edit card) or not pair[1].try_load(edit card) { return false }
   if pair.sum(link => link.loaded().used_bytes()) > capacity { return false }
 
   for edit link in pair { link.begin_change(edit card, edit journal) }

@@ -171,13 +171,13 @@ fn Volume.change<T>(edit self, purpose: Purpose, work: fn(edit Volume) -> T fail
   sides_before = @side_headrooms()
   {
     outcome = work(edit self)
-    if purpose.adds_data() { @balance_sides(purpose) }
+    keeps_sides = purpose.adds_data() and @balance_sides(purpose)
     next = @save_trees()
     if @has_to_leave_room(purpose) and @headroom() < min(@reserve(purpose), headroom_before) {
       fail Problem.no_space
     }
 
-    if purpose.adds_data() and @has_crowded_a_side(sides_before) { fail Problem.no_space }
+    if keeps_sides and @has_crowded_a_side(sides_before) { fail Problem.no_space }
     @commit(replaced, next, live_slots)
     outcome
   } catch problem {

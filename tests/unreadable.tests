@@ -3,7 +3,7 @@
 
 import random
 import sectorfs { Card, Findings, SectorCount, Volume }
-import ./helpers { fill_log, photo, root_of_log, sectors_of, sectors_where }
+import ./helpers { expect_far_apart, fill_log, photo, root_of_log, sectors_of, sectors_where }
 
 // Returns a card whose high side is full of `/log`, whose id is 1, and whose low side has room.
 fn with_log_on_high_side(sector_count: SectorCount, photos: Int) -> Volume {
@@ -38,6 +38,7 @@ test "a dead sector in the log's map doesn't slow the writes of other files" {
   dead = map[map.size / 2]
   damaged.card().damage(dead, :dead)
   expect_about_as_quick(edit damaged, sound, 1000)
+  expect_far_apart(edit damaged)
 
   _ = damaged.retire([dead])
   expect damaged.read("/log") == log
