@@ -83,3 +83,22 @@ test "any one dead sector of a file's map can be repaired, however full the card
     expect rebuilt.check() == Findings { failing_sectors: [sector] }
   }
 }
+
+test "a drop from a full card succeeds, wherever 292 sectors in a row are weak" {
+  set_time_limit(120s)
+  var full = with_full_log(8192)
+  full.drop_start("/log", 512)
+  _ = fill_log(edit full)
+  log = full.read("/log")
+  for first in reverse 0..=7900 {
+    if first % 100 != 0 { continue }
+    for size in [4096, 512, 65_536, 262_144] {
+      var volume = copy full
+      for sector in first..first + 292 { volume.card().damage(sector, :weak) }
+      volume.drop_start("/log", size)
+      expect volume.read("/log") == log[size..]
+      volume = remounted(volume)
+      expect volume.read("/log") == log[size..]
+    }
+  }
+}
