@@ -102,3 +102,31 @@ test "a drop from a full card succeeds, wherever 292 sectors in a row are weak" 
     }
   }
 }
+
+test "drops succeed on a full card while up to 1/28 of it is weak" (seed: u32) {
+  set_time_limit(120s)
+  var rng = random.new(seed), volume = some_full_card(edit rng)
+  count = volume.card().sector_count
+  all = List.filled_by(count, sector => sector)
+
+  // A drop can only miss the sectors that it might have written to.
+  unused = all.filter(sector => volume.owner_of(sector) is none)
+  first = min(unused[rng.below(unused.size)], count - count / 28)
+  weak = if rng.chance(0.5) {
+    all[first..first + count / 28].list()
+  } else {
+    rng.sample(unused, min(count / 28, unused.size))
+  }
+
+  for sector in weak { volume.card().damage(sector, :weak) }
+
+  var log = volume.read("/log")
+  for _ in 0..6 {
+    size = [512, 512, 4096, 65_536][rng.below(4)]
+    volume.drop_start("/log", size)
+    log.remove_range(0, min(size, log.size))
+  }
+
+  volume = remounted(volume)
+  expect volume.read("/log") == log and volume.check().disagreements.is_empty()
+}
