@@ -28,7 +28,8 @@ None.
 12. A preview gives the report that the rescue would, and writes nothing.
 13. After a drop, the file reads as the old one did from that offset on, and no other file has
     changed.
-14. Like a removal, a drop works on a full card, however much of the file stays.
+14. Like a removal, a drop works on a full card, however much of the file stays. That holds while up
+    to 1/28 of the card is weak. README.md gives the limit.
 15. On a card that was sound, any one dead sector of a file's map can be repaired, however full the
     card is, and whatever was dropped before.
 16. Unless the power went, a call that fails leaves everything that could be read, repaired or
@@ -61,7 +62,7 @@ None.
 - A rebuilt map keeps each of its old nodes that's sound and right, so it needs room only for the
   others and those above them.
 - A file that's replaced needs room for both its old and its new contents.
-- New data leaves room for removals, and 16 sectors plus 1/128 of the card for repairs. A rescue may
+- New data leaves room for removals, and 16 sectors plus 1/28 of the card for repairs. A rescue may
   use the room for repairs, so that a full card fits on a new one of its size. Once that's used up,
   a repair fails with `:no_space` until something is removed, unless it leaves the card with at most
   one retired sector.

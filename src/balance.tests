@@ -37,7 +37,7 @@ fn lopsided() -> Volume {
   earlier = Header { ..volume.saved, has_had_room: false }
   _ = earlier.commit(edit volume.store.card, volume.live_slots())
   volume = Volume.mount(volume.unmount())
-  expect volume.check() == Findings {} and volume.free_bytes() > 500 * sector_size
+  expect volume.check() == Findings {} and volume.free_bytes() > 472 * sector_size
   expect volume.store.headroom_on(:high) < 0
   volume
 }

@@ -292,7 +292,8 @@ fn Volume.has_to_leave_room(self, purpose: Purpose) -> Bool {
 }
 
 // The headroom that a change mustn't use. A full card still needs somewhere to move failing
-// sectors. But a rescue has to fit all that such a card held.
+// sectors, and a drop may need all the room for removals, even when some has gone bad. But a rescue
+// has to fit all that such a card held.
 fn Volume.reserve(self, purpose: Purpose) -> Int {
-  if purpose is :growth { 16 + @store.card.sector_count / 128 } else { 0 }
+  if purpose is :growth { 16 + @store.card.sector_count / 28 } else { 0 }
 }

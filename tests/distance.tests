@@ -189,11 +189,12 @@ fn Filing.remove_many(edit self) {
 
 test "a full card is rescued onto a new one of its size, with its copies apart" {
   set_time_limit(120s)
-  (sector_count, size, fitted) =
-    each<(SectorCount, Size, Int)>((65_536, 200_000, 165), (8192, 3000, 926))
+  (sector_count, size, least) =
+    each<(SectorCount, Size, Int)>((65_536, 200_000, 157), (8192, 3000, 880))
   var source = Volume.format(Card(sector_count)), target = Volume.format(Card(sector_count))
   bytes = photo(size)
-  expect fill(edit source, "/", bytes) == fitted
+  fitted = fill(edit source, "/", bytes)
+  expect fitted >= least
 
   source = Volume.mount(source.unmount())
   writes = source.card().writes
@@ -251,7 +252,7 @@ test "a rescue makes room for its bookkeeping on a card that was emptied on one 
   set_time_limit(120s)
   var source = Volume.format(Card(16_384)), target = Volume.format(Card(65_536))
   (door, signature) = (photo(200_000), photo(3000))
-  _ = fill(edit target, "/", door)
+  photos = fill(edit target, "/", door)
   for number in 0..20 { target.remove("/{number}") }
   target.make_folder("/old")
   for number in 0..850 { source.write("/{number}", signature) }
@@ -259,6 +260,6 @@ test "a rescue makes room for its bookkeeping on a card that was emptied on one 
   expect target.rescue_from(edit source, "/old") == Rescue { file_count: 850 }
   expect_far_apart(edit target)
   expect target.check() == Findings {}
-  for number in 20..165 { expect target.read("/{number}") == door }
+  for number in 20..photos { expect target.read("/{number}") == door }
   for number in 0..850 { expect target.read("/old/{number}") == signature }
 }

@@ -130,3 +130,9 @@ test "drops succeed on a full card while up to 1/28 of it is weak" (seed: u32) {
   volume = remounted(volume)
   expect volume.read("/log") == log and volume.check().disagreements.is_empty()
 }
+
+test "a log fills most of a new card" {
+  set_time_limit(120s)
+  var full = with_full_log(32_768)
+  expect (full.info("/log")?.size else 0) >= 11_807_370
+}
