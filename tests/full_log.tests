@@ -136,3 +136,34 @@ test "a log fills most of a new card" {
   var full = with_full_log(32_768)
   expect (full.info("/log")?.size else 0) >= 11_807_370
 }
+
+// Drops from a full log and fills it again, 20 times.
+fn expect_room_back(sector_count: SectorCount, line_size: Size, size: Size) {
+  var volume = with_full_log(sector_count, line_size), log = volume.read("/log")
+  for round in 0..20 {
+    volume.drop_start("/log", size)
+    if round == 0 {
+      var other = copy volume
+      other.write("/photo", photo(size * 3 / 4))
+    }
+
+    added = fill_log(edit volume, line_size)
+    expect added.size >= size * 3 / 4
+    log = log[size..] + added
+  }
+
+  expect volume.read("/log") == log and volume.check() == Findings {}
+}
+
+test "a full log takes three quarters as much as was dropped, time after time" {
+  set_time_limit(120s)
+  (sector_count, line_size, size) = each<(SectorCount, Size, Size)>(
+    (32_768, 300, 262_144),
+    (32_768, 300, 65_536),
+    (32_768, 4096, 65_536),
+    (8192, 100, 65_536),
+    (8192, 300, 65_536),
+    (8192, 1000, 65_536),
+  )
+  expect_room_back(sector_count, line_size, size)
+}
