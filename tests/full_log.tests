@@ -3,7 +3,8 @@
 import random { Rng }
 import sectorfs { Card, Findings, Repair, SectorCount, Volume }
 import ./helpers {
-  fill_log, on_smallest_card, photo, remounted, root_of_log, sectors_where, with_full_log,
+  expect_far_apart, fill_log, on_smallest_card, photo, remounted, root_of_log, sectors_of,
+  sectors_where, with_full_log,
 }
 
 test "a dead sector in the map of a log that was filled again after a drop can be repaired" {
@@ -166,4 +167,31 @@ test "a full log takes three quarters as much as was dropped, time after time" {
     (8192, 1000, 65_536),
   )
   expect_room_back(sector_count, line_size, size)
+}
+
+test "three quarters of what's dropped from any full card fits again" (seed: u32) {
+  set_time_limit(120s)
+  var rng = random.new(seed), volume = some_full_card(edit rng)
+  if rng.chance(0.3) { volume = on_smallest_card(edit volume) }
+  for _ in 0..3 {
+    // Gaps don't count, so this goes by how many sectors the log has.
+    held = sectors_of(edit volume, 1).size
+    wanted = [128, 128, 300][rng.below(3)]
+    if held <= wanted { return }
+    var dropped = 0
+    step = [4, 32, 128][rng.below(3)]
+    while dropped < wanted {
+      volume.drop_start("/log", min(step, wanted - dropped) * 512)
+      dropped = held - sectors_of(edit volume, 1).size
+    }
+
+    if rng.chance(0.5) { volume = remounted(volume) }
+    least = dropped * 512 * 3 / 4
+    var other = copy volume
+    expect other.free_bytes() >= least
+    other.write("/photo", photo(least))
+    line_size = [100, 300, 1000, 4096][rng.below(4)]
+    expect fill_log(edit volume, line_size).size >= least - least % line_size
+    expect_far_apart(edit volume)
+  }
 }
