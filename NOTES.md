@@ -34,6 +34,9 @@ None.
     card is, and whatever was dropped before.
 16. Unless the power went, a call that fails leaves everything that could be read, repaired or
     rescued just as it was. That includes nodes which have died since the volume read them.
+17. On a sound card, once 65,536 bytes or more have been dropped, at one go or in several drops in a
+    row, at least three quarters as many fit again, as lines of a log or as one file. Dropped gaps
+    don't count.
 
 ## Other rules
 - We assume that a card returns what was written or fails. Contents get no checksums.
@@ -66,6 +69,8 @@ None.
   use the room for repairs, so that a full card fits on a new one of its size. Once that's used up,
   a repair fails with `:no_space` until something is removed, unless it leaves the card with at most
   one retired sector.
+- What a drop frees is promised to new data, also after a mount, even if a rescue or an earlier
+  version has used the room for repairs. But once a sector is retired, that room is made up first.
 - A call that adds data may also move up to 128 sectors of any files' contents off each side of the
   card, to make room for bookkeeping. It skips those that it can't read, or whose part of their map
   is lost, and gives up after 128 such runs. It then goes ahead even if that side is short of room.

@@ -15,7 +15,7 @@ const batch_sectors = 128
 fn Volume.balance_sides(edit self, purpose: Purpose) -> Bool {
   upcoming = if purpose is :rescue { @room_for_unsaved_nodes() } else { 0 }
   share = (@store.space.available_count() - @store.removal_room() - 2 * upcoming) / 4
-  plenty = 16 + @reserve(:growth) / 4
+  plenty = 16 + @reserve() / 4
   var is_unhindered = true
   for side in Side.all {
     if share <= 0 or @store.headroom_on(side) - upcoming >= min(share, plenty) { continue }
@@ -37,10 +37,24 @@ fn Volume.room_for_unsaved_nodes(self) -> Int {
   nodes + nodes * 5 / 4
 }
 
-// Moves up to `wanted` sectors of contents. Each change starts its search in another place, so that
-// it seldom goes through the records that earlier ones have. Returns false if it met
-// unreadable contents, and moved fewer.
+// Moves up to `wanted` sectors of contents. Returns false if it met unreadable ones, and moved
+// fewer. Each map is saved just once, since the sectors of one that's replaced aren't free until
+// the commit.
 fn Volume.move_off(edit self, side: Range, wanted: Int) -> Bool {
+  var files = Map<FileId, OpenFile>()
+  is_unhindered = @move_runs(side, wanted, edit files)
+  for _, file in files { @save_file(file) }
+  is_unhindered
+}
+
+// Each change starts its search in another place, so that it seldom goes through the records that
+// earlier ones have.
+fn Volume.move_runs(
+  edit self,
+  side: Range,
+  wanted: Int,
+  edit files: Map<FileId, OpenFile>,
+) -> Bool {
   stretches = side.size().ceil_div(batch_sectors)
   var left = wanted, unreadable = 0
   for step in 0..stretches {
@@ -48,7 +62,7 @@ fn Volume.move_off(edit self, side: Range, wanted: Int) -> Bool {
     for run in @runs_in([Range(start, min(start + batch_sectors, side.end))]) {
       :contents(first) = run.owner else continue
       count = min(run.sectors.size(), left)
-      if @move_contents(first, count) { left -= count } else { unreadable += 1 }
+      if @move_contents(first, count, edit files) { left -= count } else { unreadable += 1 }
       if left == 0 or unreadable == batch_sectors { return left == 0 }
     }
   }
@@ -56,18 +70,23 @@ fn Volume.move_off(edit self, side: Range, wanted: Int) -> Bool {
   unreadable == 0
 }
 
-// Writes sectors of a file again. Returns false if they can't be read, and leaves them to `retire`.
-fn Volume.move_contents(edit self, first: FilePosition, count: Int) -> Bool {
+// Writes sectors of a file again, and adds it to `files`. Returns false if they can't be read, and
+// leaves them to `retire`.
+fn Volume.move_contents(
+  edit self,
+  first: FilePosition,
+  count: Int,
+  edit files: Map<FileId, OpenFile>,
+) -> Bool {
   require count <= batch_sectors
 
   entry = @catalog.entry(edit @store.card, first.file) catch :bookkeeping_lost(_) { return false }
-  var file = OpenFile(entry)
+  edit file = files.get_or_insert(first.file, OpenFile(entry))
   covered = Range(first.offset, first.offset + count * sector_size)
   if not file.map.can_replace(edit @store, covered) { return false }
 
   bytes = @read_sectors(edit file, covered) catch :dead_sector(_) { return false }
   file.map.write(edit @store, covered.start, bytes)
-  @save_file(file)
   true
 }
 

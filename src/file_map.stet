@@ -110,7 +110,7 @@ pub fn FileMap.extents(edit self, edit store: Store, bytes: Range) -> List<Exten
 }
 
 pub fn FileMap.is_destroyed(edit self, edit store: Store) -> Bool {
-  _ = @tree.addresses(edit store.card) catch :map_destroyed { return true }
+  _ = @tree.records(edit store.card) catch :map_destroyed { return true }
   false
 }
 

@@ -133,10 +133,7 @@ pub fn Volume.drop_start(edit self, path: Str, size: Size) fails Problem {
   if size % sector_size != 0 { fail :not_whole_sectors }
   if size == 0 { return }
 
-  @change(:removal, volume => {
-    volume.store.keep_removal_room()
-    volume.save_without_start(file, size)
-  }) catch :no_space {
+  @change(:drop(size), volume => volume.save_without_start(file, size)) catch :no_space {
     // Bad sectors may have left too little room to pack the reverse map, but enough for the drop.
     @change(:removal, volume => volume.save_without_start(file, size))
   }
@@ -204,6 +201,7 @@ fn Volume.overwrite(edit self, edit file: OpenFile, offset: Int, bytes: [u8]) {
   if bytes.is_empty() { return }
   end = offset + bytes.size
   if end > max_file_size { fail Problem.too_large }
+  is_appending = offset >= file.entry.size
   if offset > file.entry.size { @grow(edit file, offset) }
 
   (head, middle, tail) = split_at_sectors(Range(offset, end))
@@ -215,6 +213,9 @@ fn Volume.overwrite(edit self, edit file: OpenFile, offset: Int, bytes: [u8]) {
   @patch_sector(edit file, tail.start, bytes[tail.start - offset..])
   @losses.forget(edit @store.card, file.entry.id, Range(offset, end))
   file.entry.size = max(file.entry.size, end)
+
+  // A leaf that's split at the end of a map would stay half empty.
+  if is_appending { file.map.pack() }
 }
 
 // Writes bytes that lie within one sector, and keeps whatever else of the file is in it.

@@ -32,6 +32,8 @@ pub data Header {
   retired_sectors: u32 = 0,
   // Whether the volume has ever had room on both sides. An earlier version may have left it none.
   has_had_room: Bool = false,
+  // How much of the room that drops have freed is still to be used.
+  promised_sectors: u32 = 0,
 }
 
 // A header with no trees.
@@ -135,6 +137,7 @@ fn Header.encode(self) -> List<u8> {
   encode_address(@loss_list, edit page)
   page.put_le32(@retired_sectors)
   page.push(u8(Int(@has_had_room)))
+  page.put_le32(@promised_sectors)
   page.grow_to(checksum_at, 0)
   page.put_le32(crc.crc32c(0, page))
   page
@@ -158,5 +161,6 @@ fn decode_fields(fields: [u8]) -> Header {
     loss_list: decode_address(edit input),
     retired_sectors: input.le32(),
     has_had_room: input.u8() != 0,
+    promised_sectors: input.le32(),
   }
 }

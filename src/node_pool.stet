@@ -10,9 +10,10 @@ part of store
 // one, so it comes last.
 pub fn Store.save_reverse_map(edit self) -> Address? {
   @is_index_changed = true
+  steady_size = @steady_size()
   var places = List<Places>()
   loop {
-    @place_nodes(edit places)
+    @place_nodes(edit places, steady_size)
     var pages = List<List<u8>>()
     @reverse_map.tree.write(page => {
       at = pages.size
@@ -58,7 +59,7 @@ fn Store.write_pages(edit self, pages: [List<u8>], places: [Places]) -> Set<Int>
 // Adjusts the list until it has exactly one pair of places for each changed node. Growing or
 // shrinking the pool may itself change, split or merge nodes, so this goes round until nothing
 // moves. It ends because a saved node goes stale only once, and a new record seldom splits one.
-fn Store.place_nodes(edit self, edit places: List<Places>) {
+fn Store.place_nodes(edit self, edit places: List<Places>, steady_size: Int) {
   proved require every pair in places { @can_use(pair) }
   claim every pair in places { @can_use(pair) }
 
@@ -66,10 +67,7 @@ fn Store.place_nodes(edit self, edit places: List<Places>) {
     invariant every pair in places { @can_use(pair) }
 
     @vacate_stale_nodes()
-    if @is_short_of_room(@reverse_map.tree.changed_count() - places.size) {
-      @reverse_map.tree.pack_all(edit @card)
-      @vacate_stale_nodes()
-    }
+    if @should_pack(places.size, steady_size) { @pack_reverse_map() }
 
     needed = @reverse_map.tree.changed_count()
     if places.size != needed {
@@ -83,6 +81,14 @@ fn Store.place_nodes(edit self, edit places: List<Places>) {
   }
 }
 
+// Its old sectors aren't kept as spares, since their records would make it larger.
+fn Store.pack_reverse_map(edit self) {
+  @reverse_map.tree.pack_all(edit @card)
+  @vacate_stale_nodes()
+  for sectors in @space.take_vacated() { @release(sectors) }
+  @reverse_map.tree.pack()
+}
+
 fn Store.vacate_stale_nodes(edit self) {
   for address in @reverse_map.tree.take_stale() {
     @node_count -= 1
@@ -91,12 +97,23 @@ fn Store.vacate_stale_nodes(edit self) {
   }
 }
 
-// Whether this many more nodes can't be written, or would take room that this change has to keep.
-fn Store.is_short_of_room(self, nodes: Int) -> Bool {
-  sectors = 2 * nodes
-  if sectors > @space.available_count() { return true }
-  @keeps_removal_room and @space.unused_count() - sectors < @removal_room() + sectors * 5 / 4
+// Whether the changed nodes that have no places yet can't be written, or would take room that this
+// change has to keep.
+fn Store.should_pack(self, placed: Int, steady_size: Int) -> Bool {
+  changed = @reverse_map.tree.changed_count()
+  unplaced = changed - placed
+  if 2 * unplaced > @space.available_count() { return true }
+
+  wanted = @wanted_headroom else return false
+  is_loose = 2 * (@node_count + changed) > steady_size
+  if @headroom() - cost_of(2 * unplaced) < (if is_loose { wanted } else { 0 }) { return true }
+
+  // Bad sectors may keep a side short for good, and packing at every change would be slow.
+  @reverse_map.retired_sectors == 0 and Side.all.any(side => @headroom_on(side) < cost_of(unplaced))
 }
+
+// The headroom that new sectors of bookkeeping take: themselves, and the room to remove them.
+fn cost_of(sectors: Int) -> Int { sectors + sectors * 5 / 4 }
 
 // The other trees can't use spares, so those mustn't take up the room on either side.
 fn Store.has_too_many_spares(self, nodes: Int) -> Bool {

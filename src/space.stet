@@ -185,10 +185,14 @@ pub fn Space.return_spare(edit self, sector: Int) {
   @spares.add(Range.only(sector))
 }
 
+// Takes every sector that was going to be a spare.
+pub fn Space.take_vacated(edit self) -> List<Range> {
+  @vacated.take().map(sector => Range.only(sector))
+}
+
 // Takes every spare, and every sector that was going to be one.
 pub fn Space.take_all_spares(edit self) -> List<Range> {
-  @vacated.take().map(sector => Range.only(sector))
-    + replace(edit @spares, SectorSet(@sides)).ranges()
+  @take_vacated() + replace(edit @spares, SectorSet(@sides)).ranges()
 }
 
 // Keeps whichever of these sectors are free from being allocated until the change is finished.

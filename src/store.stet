@@ -25,12 +25,14 @@ pub type Store {
   pub readonly space: Space = Space(),
   is_indexed: Bool = false,
   is_index_changed: Bool = false,
-  // How many nodes the reverse map has.
+  // How many nodes the reverse map has, and how many records it had when this change began.
   node_count: Int = 0,
+  saved_run_count: Int = 0,
   // How many sectors this change's files will leave on each side, if it has said how many they
   // need.
   planned_room: Int? = none,
-  keeps_removal_room: Bool = false,
+  // The headroom that this change would pack the reverse map to keep.
+  wanted_headroom: Int? = none,
 }
   // The retired set only changes at either end of a change, and nothing in it is written.
   claim every method except [begin, finish] { identical(@space.retired, old @space.retired) }
@@ -77,6 +79,7 @@ pub fn Store.begin(edit self) {
   nodes = @reverse_map.tree.addresses(edit @card)
   @space.load(Range(0, @card.sector_count), runs, nodes.flat_map(node => node.sectors()))
   @node_count = nodes.size
+  @saved_run_count = runs.size
   @is_indexed = true
 }
 
@@ -87,9 +90,10 @@ pub fn Store.finish(edit self) {
   }
 
   @space.finish()
+  @saved_run_count += @reverse_map.tree.added_records()
   @reverse_map.tree.finish()
   @planned_room = none
-  @keeps_removal_room = false
+  @wanted_headroom = none
   @is_index_changed = false
 }
 
@@ -98,7 +102,7 @@ pub fn Store.undo(edit self, take saved: ReverseMap) {
   @is_index_changed = false
   @space.undo()
   @planned_room = none
-  @keeps_removal_room = false
+  @wanted_headroom = none
   saved.tree.recover_from(edit @reverse_map.tree)
   @reverse_map = saved
 }
@@ -108,7 +112,26 @@ fn Store.bookkeeping_count(self) -> Int { @reverse_map.bookkeeping_sectors - @sp
 
 // Even a removal needs unused sectors, and removing a scattered file may rewrite nearly all of the
 // shared bookkeeping and split some of it. It needs half of them on each side.
-pub fn Store.removal_room(self) -> Int { @bookkeeping_count() * 5 / 4 + 8 }
+pub fn Store.removal_room(self) -> Int { room_to_remove(@bookkeeping_count()) }
+
+fn room_to_remove(bookkeeping: Int) -> Int { bookkeeping * 5 / 4 + 8 }
+
+// How many sectors are unused, beyond those that a removal may need.
+pub fn Store.headroom(self) -> Int { @space.unused_count() - @removal_room() }
+
+// What the headroom would be if the reverse map had its steady size.
+pub fn Store.steady_headroom(self) -> Int {
+  growth = @steady_size() - 2 * @node_count
+  @space.unused_count() - growth - room_to_remove(@bookkeeping_count() + growth)
+}
+
+// How many sectors the reverse map would have with its nodes about four fifths full. That's more
+// than it has when it's packed, so many nodes can split before it has to be packed again. The
+// records of its own sectors are allowed for, and not counted, since they come and go.
+fn Store.steady_size(self) -> Int {
+  own_sectors = 2 * @node_count + @space.spare_count()
+  2 + (@saved_run_count + @reverse_map.tree.added_records() - own_sectors) / 10
+}
 
 // How many of a side's sectors are unused, beyond those that a removal may need.
 pub fn Store.headroom_on(self, side: Side) -> Int { @space.unused_on(side) - @removal_room() / 2 }
@@ -131,9 +154,10 @@ pub fn Store.plan_for(edit self, sectors: Int) {
   @planned_room = max(@space.available_count() - sectors, 0) / 2
 }
 
-// Has this change pack the reverse map sooner than let it grow into the room for removals. A drop
-// needs that, since it may split many leaves and free nothing, again and again.
-pub fn Store.keep_removal_room(edit self) { @keeps_removal_room = true }
+// Has this change pack the reverse map sooner than let it take this much headroom by growing past
+// its steady size, or take the room for removals at any size. A drop may split many leaves and free
+// nothing, again and again.
+pub fn Store.keep_headroom(edit self, sectors: Int) { @wanted_headroom = sectors }
 
 pub fn Store.release(edit self, sectors: Range) {
   claim before ReverseMap.release(_, _, released) { released == sectors }

@@ -78,6 +78,7 @@ pub fn Tree.salvage(edit self, edit card: Card) -> Remains<R> {
 pub fn Tree.put(edit self, edit card: Card, take record: R) {
   edit root = @root else {
     @root = link_to(Node { level: 0, records: [record] })
+    @journal.added_records += 1
     return
   }
 
@@ -236,6 +237,7 @@ fn Link.put(edit self, edit card: Card, take record: R, edit journal: Journal<R>
       node.records[at - 1] = record
     } else {
       node.records.insert(at, record)
+      journal.added_records += 1
     }
   } else {
     at = node.child_for(key)
@@ -272,6 +274,7 @@ fn Link.remove(edit self, edit card: Card, key: TreeKey, edit journal: Journal<R
   if node.is_leaf() {
     removed = node.records.remove(node.count_up_to(key) - 1)
     if removed.key() != key { panic("no record has the key") }
+    journal.added_records -= 1
   } else {
     at = node.child_for(key)
     node.links[at].remove(edit card, key, edit journal)

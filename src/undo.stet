@@ -3,12 +3,13 @@
 
 part of tree
 
-// What a change has replaced.
+// What a change has done.
 data Journal<R: Record> {
   // Where the nodes that have been changed or removed were saved.
   stale: List<Address> = [],
   // Those nodes as they were saved, with none of their children.
   originals: List<(Address, Node<R>)> = [],
+  added_records: Int = 0,
 }
 
 fn Journal.note(edit self, address: Address, node: Node<R>) {
@@ -18,7 +19,13 @@ fn Journal.note(edit self, address: Address, node: Node<R>) {
 }
 
 // Makes the change final, once it has been committed.
-pub fn Tree.finish(edit self) { @journal.originals.clear() }
+pub fn Tree.finish(edit self) {
+  @journal.originals.clear()
+  @journal.added_records = 0
+}
+
+// How many records the change has added, less those that it has removed.
+pub fn Tree.added_records(self) -> Int { @journal.added_records }
 
 // Gives a tree that has just been opened all of its nodes that `abandoned` has in memory, or had
 // before its change. That change may have been written, but not finished.

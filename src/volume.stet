@@ -1,7 +1,7 @@
 // A file system on a card. Each call that changes it is saved before it returns, and one that fails
 // changes nothing, except that one which loses its power may be wholly done.
 
-part format, folders, files, assess, repair, rescue, check, balance
+part format, folders, files, assess, repair, rescue, check, balance, room
 
 import ./card { Card, sector_size }
 import ./catalog { Catalog, Child, Entry, Kind }
@@ -62,12 +62,6 @@ spec fn is_known_unretired(sector: Int) -> Bool {
 // The header that a commit replaced, and the first slot to get the new one. After a power cut, that
 // may be the only slot that has it.
 type Commit { replaced: Header, first_slot: Int }
-
-// What a change is for, which decides how much free space it has to leave.
-type Purpose = growth | rescue | repair | removal
-
-// Whether it has to leave room on each side of the card too.
-fn Purpose.adds_data(self) -> Bool { self is :growth | :rescue }
 
 // Opens a card's volume, and writes any copies of its header that a power cut left out. Fails with
 // `:header_lost` if the newest header that can be read may be out of date.
@@ -136,12 +130,6 @@ pub fn Volume.owner_of(edit self, sector: Int) -> Owner? fails Problem {
   @store.owner_of(sector)
 }
 
-// The room that's left for new files and their bookkeeping.
-pub fn Volume.free_bytes(edit self) -> Int fails Problem {
-  @store.begin()
-  max(@headroom() - @reserve(:growth), 0) * sector_size
-}
-
 fn Volume.open(saved: Header, take card: Card) -> Volume {
   Volume {
     store: Store(card, saved_reverse_map(saved)),
@@ -167,17 +155,20 @@ fn saved_catalog(saved: Header) -> Catalog {
 fn Volume.change<T>(edit self, purpose: Purpose, work: fn(edit Volume) -> T fails Problem) -> T {
   live_slots = @begin_change()
   replaced = @saved
-  headroom_before = @headroom()
+  var headroom_before = @headroom()
   sides_before = @side_headrooms()
   {
     outcome = work(edit self)
+    unmoved = @store.steady_headroom()
     keeps_sides = purpose.adds_data() and @balance_sides(purpose)
-    next = @save_trees()
-    if @has_to_leave_room(purpose) and @headroom() < min(@reserve(purpose), headroom_before) {
-      fail Problem.no_space
-    }
 
+    // Moving contents may scatter them, but their new records don't come out of what's promised.
+    if @saved.promised_sectors > 0 { headroom_before.steady += @store.steady_headroom() - unmoved }
+    @protect_promise(purpose, headroom_before)
+    var next = @save_trees()
+    if not @has_left_room(purpose, headroom_before) { fail Problem.no_space }
     if keeps_sides and @has_crowded_a_side(sides_before) { fail Problem.no_space }
+    next.promised_sectors = u32(@promised_after(purpose, headroom_before))
     @commit(replaced, next, live_slots)
     outcome
   } catch problem {
@@ -276,24 +267,4 @@ fn Volume.live_slots(self) -> List<Int> {
   }
 
   header.slots(@store.card).filter(slot => @store.space.is_in_service(slot))
-}
-
-// How many sectors are unused, beyond those that a removal may need.
-fn Volume.headroom(self) -> Int { @store.space.unused_count() - @store.removal_room() }
-
-// A rescue may have left no room for repairs. The room for removals has a few sectors to spare,
-// which are enough for the repair of a card's first bad one.
-fn Volume.has_to_leave_room(self, purpose: Purpose) -> Bool {
-  match purpose {
-    :growth | :rescue => true
-    :repair => @store.reverse_map.retired_sectors > 1
-    :removal => false
-  }
-}
-
-// The headroom that a change mustn't use. A full card still needs somewhere to move failing
-// sectors, and a drop may need all the room for removals, even when some has gone bad. But a rescue
-// has to fit all that such a card held.
-fn Volume.reserve(self, purpose: Purpose) -> Int {
-  if purpose is :growth { 16 + @store.card.sector_count / 28 } else { 0 }
 }
