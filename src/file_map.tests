@@ -54,3 +54,17 @@ test "a write needs no more of a damaged map than `can_replace` has read" (seed:
     }
   }
 }
+
+test "a first extent that's alone in its leaf can't be replaced if the next leaf is lost" {
+  var store = new_store(), map = FileMap.open(7, none, 0)
+  for block in 0..100 { map.write(edit store, block * 1024, sector) }
+  map.pack()
+  map.release(edit store, Range(0, 41 * 1024))  // A full leaf has 42 extents.
+  root = map.save(edit store)
+  store.card.damage(map.tree.addresses(edit store.card)[2].first, :dead)
+
+  map = FileMap.open(7, root, 0)
+  first = Range(41 * 1024, 41 * 1024 + 512)
+  expect map.extents(edit store, first).size == 1 and not map.can_replace(edit store, first)
+  expect map.write(edit store, first.start, sector) fails :map_destroyed
+}
