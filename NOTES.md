@@ -1,7 +1,9 @@
 # Notes
 
 ## Open questions
-None.
+- Should a drop's room come back even if that puts a node's copies close together? Rules 8 and 17
+  can clash on a card whose sides are full of nothing but bookkeeping, such as empty files. We keep
+  rule 8, so such a card may refuse new lines while its middle eighth has room.
 
 ## Rules that must always hold
 1. The forward and reverse maps agree exactly after every completed call.
@@ -36,7 +38,7 @@ None.
     rescued just as it was. That includes nodes which have died since the volume read them.
 17. On a sound card, once 65,536 bytes or more have been dropped, at one go or in several drops in a
     row, at least three quarters as many fit again, as lines of a log or as one file. Dropped gaps
-    don't count.
+    don't count, and rule 8 comes first.
 
 ## Other rules
 - We assume that a card returns what was written or fails. Contents get no checksums.
