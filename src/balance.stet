@@ -34,7 +34,7 @@ fn Volume.room_for_unsaved_nodes(self) -> Int {
     + @catalog.children.changed_count()
     + @losses.tree.changed_count()
     + @store.reverse_map.tree.changed_count()
-  nodes + nodes * 5 / 4
+  cost_of(nodes)
 }
 
 // Moves up to `wanted` sectors of contents. Returns false if it met unreadable ones, and moved

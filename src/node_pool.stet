@@ -81,7 +81,7 @@ fn Store.place_nodes(edit self, edit places: List<Places>, steady_size: Int) {
   }
 }
 
-// Its old sectors aren't kept as spares, since their records would make it larger.
+// The old nodes' sectors aren't kept as spares, since their records would make the map larger.
 fn Store.pack_reverse_map(edit self) {
   @reverse_map.tree.pack_all(edit @card)
   @vacate_stale_nodes()
@@ -111,9 +111,6 @@ fn Store.should_pack(self, placed: Int, steady_size: Int) -> Bool {
   // Bad sectors may keep a side short for good, and packing at every change would be slow.
   @reverse_map.retired_sectors == 0 and Side.all.any(side => @headroom_on(side) < cost_of(unplaced))
 }
-
-// The headroom that new sectors of bookkeeping take: themselves, and the room to remove them.
-fn cost_of(sectors: Int) -> Int { sectors + sectors * 5 / 4 }
 
 // The other trees can't use spares, so those mustn't take up the room on either side.
 fn Store.has_too_many_spares(self, nodes: Int) -> Bool {

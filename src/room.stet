@@ -36,10 +36,9 @@ pub fn Volume.free_bytes(edit self) -> Int fails Problem {
 fn Volume.has_left_room(self, purpose: Purpose, before: Headroom) -> Bool {
   now = @headroom()
   leaves_removal_room = now.actual >= min(0, before.actual)
+  promised = @saved.promised_sectors
   match purpose {
-    :growth
-      if 0 < @saved.promised_sectors and before.steady - now.steady <= @saved.promised_sectors =>
-        leaves_removal_room
+    :growth if promised > 0 and before.steady - now.steady <= promised => leaves_removal_room
     :growth =>
       now.actual >= min(@reserve(), before.actual) and now.steady >= min(@reserve(), before.steady)
     // A rescue has to fit all that a full card held.

@@ -116,13 +116,16 @@ pub fn Store.removal_room(self) -> Int { room_to_remove(@bookkeeping_count()) }
 
 fn room_to_remove(bookkeeping: Int) -> Int { bookkeeping * 5 / 4 + 8 }
 
+// The headroom that new sectors of bookkeeping take: themselves, and the room to remove them.
+pub fn cost_of(sectors: Int) -> Int { sectors + sectors * 5 / 4 }
+
 // How many sectors are unused, beyond those that a removal may need.
 pub fn Store.headroom(self) -> Int { @space.unused_count() - @removal_room() }
 
 // What the headroom would be if the reverse map had its steady size.
 pub fn Store.steady_headroom(self) -> Int {
-  growth = @steady_size() - 2 * @node_count
-  @space.unused_count() - growth - room_to_remove(@bookkeeping_count() + growth)
+  extra = @steady_size() - 2 * @node_count
+  @space.unused_count() - extra - room_to_remove(@bookkeeping_count() + extra)
 }
 
 // How many sectors the reverse map would have with its nodes about four fifths full. That's more

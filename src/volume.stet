@@ -15,7 +15,7 @@ import ./reverse_map { ReverseMap, Run }
 import ./salvage { Item, Salvage }
 import ./sector_io { read_sector, write_sector }
 import ./sides { Side }
-import ./store { Store, retires }
+import ./store { Store, cost_of, retires }
 import ./tree { Record, Tree }
 
 // Even the calls that only read take `edit self`, since they keep the nodes that they've read.
