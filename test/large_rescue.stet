@@ -14,7 +14,7 @@ fn main() {
 
 fn rescue_a_large_file() {
   pieces = max_read_size / piece_size + 1
-  var source = Volume.format(Card((pieces + 2) * piece_size / sector_size))
+  var source = Volume.format(Card((pieces + 4) * piece_size / sector_size))
   var target = copy source, rng = random.new(1)
   pixels = rng.bytes(piece_size + pieces)
   source.write("/film", "")
