@@ -1,44 +1,36 @@
 # Notes
 
-## Open questions
-- Should a drop's room come back even if that puts a node's copies close together? Rules 8 and 17
-  can clash on a card whose sides are full of nothing but bookkeeping, such as empty files. We keep
-  rule 8, so such a card may refuse new lines while its middle eighth has room.
-
 ## Rules that must always hold
 1. The forward and reverse maps agree exactly after every completed call.
 2. A retired sector is never allocated again, even after a `format`. The exception is
    `format_lossy`, which forgets those whose record is lost.
-3. Lost bytes are reported as an exact range and give an error when read, while the rest of the
-   file stays readable.
+3. A read returns the bytes that the file holds, or fails. Only the lossy calls give that up. Lost
+   bytes are reported as an exact range and give an error when read, while the rest of the file
+   stays readable.
 4. A repair loses nothing that could still be read, and a rebuilt file map gives back the same file.
+   On a card that was sound, any one dead sector of a file's map can be repaired, however full the
+   card is, and whatever was dropped before.
 5. Finding a sector's owner takes one tree search.
-6. A change happens wholly or not at all, even if the power is cut. If it fails with `:no_power`, it
-   may have happened. After any other failure, it didn't.
-7. A read returns the bytes that the file holds, or fails. Only the lossy calls give that up.
+6. A change happens wholly or not at all, even if the power is cut, and a rescue is one change. If
+   it fails with `:no_power`, it may have happened. Any other failure leaves everything that could
+   be read, repaired or rescued just as it was, including nodes that have died since they were read.
+7. What a successful call saved or retired is never silently undone. Whichever header slots die,
+   `mount` gives its result, or that of later calls, or fails. Only `mount_lossy` and
+   `format_lossy` give that up.
 8. On a card that was sound, one bad patch of up to an eighth of it costs only the bytes that lay in
    the patch, however full the card is. No such run holds both copies of any shared bookkeeping.
    Keeping them apart never refuses a removal or a repair. README.md gives the limit.
-9. What a successful call saved or retired is never silently undone. Whichever header slots die,
-   `mount` gives its result, or that of later calls, or fails. Only `mount_lossy` and
-   `format_lossy` give that up.
-10. A rescue never makes up a byte. Each byte of a copied file is the original's, or is lost:
-    reported exactly, and an error to read. The exceptions are the last resort, and up to 511 bytes
-    of padding on a file that has lost its name.
-11. A rescue saves every byte that the surviving bookkeeping leads to, and never writes to the old
-    card. On the new card it's one change, under all the rules above.
-12. A preview gives the report that the rescue would, and writes nothing.
-13. After a drop, the file reads as the old one did from that offset on, and no other file has
+9. A rescue saves every byte that the surviving bookkeeping leads to, and makes up none. Each byte
+   of a copied file is the original's, or is lost as in rule 3. The exceptions are the last resort,
+   and up to 511 bytes of padding on a file that has lost its name.
+10. A rescue never writes to the old card. A preview gives the same report, and writes nothing.
+11. After a drop, the file reads as the old one did from that offset on, and no other file has
     changed.
-14. Like a removal, a drop works on a full card, however much of the file stays. That holds while up
+12. Like a removal, a drop works on a full card, however much of the file stays. That holds while up
     to 1/28 of the card is weak. README.md gives the limit.
-15. On a card that was sound, any one dead sector of a file's map can be repaired, however full the
-    card is, and whatever was dropped before.
-16. Unless the power went, a call that fails leaves everything that could be read, repaired or
-    rescued just as it was. That includes nodes which have died since the volume read them.
-17. On a sound card, once 65,536 bytes or more have been dropped, at one go or in several drops in a
+13. On a sound card, once 65,536 bytes or more have been dropped, at one go or in several drops in a
     row, at least three quarters as many fit again, as lines of a log or as one file. Dropped gaps
-    don't count, and rule 8 comes first.
+    don't count. Keeping copies apart, by rule 8, comes before giving back a drop's room.
 
 ## Other rules
 - We assume that a card returns what was written or fails. Contents get no checksums.
@@ -86,8 +78,6 @@
 - `format` fails if the record of a retired sector may be lost. As a last resort, `format_lossy`
   forgets just those sectors. A card with no trace of a header, or with one for another size, counts
   as new.
-- No card from before the header's count of retired sectors is in use, so the count is trusted, and
-  needs no new header version.
 - `format` leaves the old volume whole until the new one is saved, so it needs a few free sectors.
   So does `format_lossy` if it can. If too few of them work, it writes over the old volume, and a
   power cut may then leave files with wrong bytes, or lose the record of retired sectors.
