@@ -1,18 +1,9 @@
 // Dropping the start of a file.
 
 import sectorfs { Card, FilePosition, Findings, Info, Range, Volume, max_file_size }
-import ./helpers { photo, remounted, sectors_of, sectors_where }
+import ./helpers { counting, photo, remounted, sectors_of, sectors_where, with_log }
 
 const tebibyte = 1 << 40
-
-fn counting(size: Size) -> List<u8> { List.filled_by(size, at => u8(at % 251)) }
-
-// The file's id is 1.
-fn with_log(size: Size = 2000) -> Volume {
-  var volume = Volume.format(Card(1024))
-  volume.write("/log", counting(size))
-  volume
-}
 
 test "what's left moves to the front, and can be added to" {
   var volume = with_log()

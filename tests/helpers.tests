@@ -24,6 +24,15 @@ pub fn van() -> Volume {
   volume
 }
 
+pub fn counting(size: Size) -> List<u8> { List.filled_by(size, at => u8(at % 251)) }
+
+// Returns a volume with only `/log`, whose id is 1.
+pub fn with_log(size: Size = 2000) -> Volume {
+  var volume = Volume.format(Card(1024))
+  volume.write("/log", counting(size))
+  volume
+}
+
 // Adds lines to `/log` until one doesn't fit, and returns them. No two are alike.
 pub fn fill_log(edit volume: Volume, line_size: Size = 300) -> List<u8> {
   start = volume.info("/log")?.size else panic("the log exists")
