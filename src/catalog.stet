@@ -6,7 +6,7 @@ import cursor { Cursor }
 import ./card { Card, sector_size }
 import ./owner { FileId }
 import ./problem { Problem }
-import ./tree { Address, Record, Tree, TreeKey, decode_address, encode_address }
+import ./tree/tree { Address, Record, Tree, TreeKey, decode_address, encode_address }
 
 // A name's size is stored in a byte.
 const max_name_size = 255

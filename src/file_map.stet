@@ -11,7 +11,7 @@ import ./range { Range }
 import ./reverse_map { ReverseMap, Run }
 import ./spans { Span }
 import ./store { Store, was_assigned }
-import ./tree { Address, Record, Tree, TreeKey }
+import ./tree/tree { Address, Record, Tree, TreeKey }
 
 // Both maps store an offset as a number of sectors, in 32 bits. That makes 2 TiB.
 pub const max_file_size = (1 << 32) * sector_size

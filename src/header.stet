@@ -11,7 +11,7 @@ import ./card { Card, sector_size }
 import ./owner { FileId }
 import ./problem { Problem }
 import ./sector_io { read_sector, write_sector }
-import ./tree { Address, decode_address, encode_address }
+import ./tree/tree { Address, decode_address, encode_address }
 
 const magic = "sectorfs1"
 const cleared_mark = "sectorfs: cleared"

@@ -6,7 +6,7 @@ import ./card { Card }
 import ./owner { FileId }
 import ./range { Range, gaps }
 import ./spans { Span }
-import ./tree { Address, Record, Tree, TreeKey }
+import ./tree/tree { Address, Record, Tree, TreeKey }
 
 pub data Loss { file: FileId, bytes: Range }
 

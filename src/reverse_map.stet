@@ -6,7 +6,7 @@ import ./card { Card, sector_size }
 import ./owner { FilePosition, Owner, Structure }
 import ./range { Range }
 import ./spans { Span }
-import ./tree { Address, Record, Tree, TreeKey }
+import ./tree/tree { Address, Record, Tree, TreeKey }
 
 const only_group = 0
 

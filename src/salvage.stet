@@ -8,7 +8,7 @@ import ./owner { FileId }
 import ./range { Range, covers, merged, outside, within }
 import ./reverse_map { Run }
 import ./sector_io { read_sector }
-import ./tree { Remains, Tree }
+import ./tree/tree { Remains, Tree }
 
 // A file or a folder, as its copy will be.
 pub data Item {

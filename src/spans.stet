@@ -3,7 +3,7 @@
 
 import ./card { Card }
 import ./range { Range }
-import ./tree { Record, Tree, TreeKey }
+import ./tree/tree { Record, Tree, TreeKey }
 
 pub trait Span: Record {
   // The positions that it covers, which start at its key's.

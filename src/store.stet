@@ -16,7 +16,7 @@ import ./sector_set { Placement }
 import ./sides { Side }
 import ./space { Places, Space }
 import ./spans
-import ./tree { Address, Record, Tree }
+import ./tree/tree { Address, Record, Tree }
 
 pub type Store {
   pub card: Card,

@@ -1,5 +1,5 @@
 import random
-import ./sample_record { Sample }
+import ./tree/sample_record { Sample }
 
 const start = FilePosition { file: 7, offset: 0 }
 

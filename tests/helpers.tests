@@ -4,7 +4,7 @@ import /src/catalog { Child, Entry }
 import /src/header
 import /src/loss_list { Loss }
 import /src/reverse_map { Run }
-import /src/tree { Tree }
+import /src/tree/tree { Tree }
 
 // Where a card of 1024 sectors has its headers.
 pub const slots = [0, 128, 256, 384, 512, 640, 768, 896]

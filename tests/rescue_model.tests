@@ -7,7 +7,7 @@ import /src/catalog { Entry }
 import /src/file_map { Extent }
 import /src/header { Header }
 import /src/loss_list { Loss }
-import /src/tree { Address, Record, Tree, TreeKey }
+import /src/tree/tree { Address, Record, Tree, TreeKey }
 import ./helpers { ranges_where, sectors_where }
 
 // A lost byte is none. A folder has no bytes.

@@ -7,10 +7,10 @@ part node, reuse, undo
 
 import crc
 import cursor { Cursor }
-import ./card { Card, sector_size }
-import ./problem { Problem }
-import ./range { Range }
-import ./sector_io { read_sector }
+import ../card { Card, sector_size }
+import ../problem { Problem }
+import ../range { Range }
+import ../sector_io { read_sector }
 
 pub type Tree<R: Record> { root: Link<R>?, journal: Journal<R> = Journal {} }
 
