@@ -88,8 +88,13 @@ fn Node.encode(self) -> List<u8> {
   page
 }
 
+// Returns none if the page isn't a node of this kind of tree.
 fn decode_node<R: Record>(page: [u8]) -> Node<R>? {
   var input = cursor.new(page)
+  decode_fields<R>(edit input) catch cursor.Error(_) { none }
+}
+
+fn decode_fields<R: Record>(edit input: Cursor) -> Node<R>? {
   var node = Node<R> { level: input.u8() }
   for _ in 0..input.u8() {
     if node.is_leaf() {
@@ -117,5 +122,5 @@ fn read_node<R: Record>(edit card: Card, address: Address) -> Node<R> {
   var page = [u8(0); sector_size]
   is_read = address.sectors().any(sector => address.read_copy(edit card, sector, edit page))
   if not is_read { fail R.if_lost }
-  (decode_node<R>(page) catch cursor.Error(_) { none }) else fail R.if_lost
+  decode_node<R>(page) else fail R.if_lost
 }

@@ -15,7 +15,7 @@ pub fn Tree.reuse<R: Record + Equal>(edit self, edit card: Card, sectors: [Int])
   var old_nodes = OldNodes<R>(), reused = Set<Int>(), page = [u8(0); sector_size]
   for sector in sectors {
     if not card.is_sound(sector) or not read_sector(edit card, sector, edit page) { continue }
-    node = (decode_node<R>(page) catch cursor.Error(_) { none }) else continue
+    node = decode_node<R>(page) else continue
     old_nodes[(node.level, node.least_key())] = (Address(sector, sector, page), node)
   }
 
