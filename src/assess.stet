@@ -24,10 +24,7 @@ pub fn Volume.assess(edit self, sectors: [Int]) -> Impact fails Problem {
   var file_maps = Set<FileId>(), structures = Set<Structure>()
   for run in @runs_in(@sector_ranges(sectors)) {
     match run.owner {
-      :contents(first) => {
-        extent = Extent { offset: first.offset, sectors: run.sectors }
-        contents.get_or_insert(first.file, []).push(extent.bytes())
-      }
+      :contents(first) => contents.get_or_insert(first.file, []).push(Extent.from_run(run).bytes())
       :file_map(file) => file_maps.add(file)
       :bookkeeping(structure) => structures.add(structure)
       :retired => {}

@@ -20,8 +20,9 @@ fn Volume.plant(edit self, sectors: Range) {
 
   run = Run { sectors, owner: :contents(FilePosition { file: entry.id, offset: 0 }) }
   @store.reverse_map.assign(edit @store.card, run)
-  map = FileMap.rebuild(edit @store, entry.id, [run])
-  @save_file(OpenFile { entry: Entry { ..entry, size: bytes.size }, map })
+  var file = OpenFile(Entry { ..entry, size: bytes.size })
+  file.map.rebuild(edit @store, [run])
+  @save_file(file)
 }
 
 // A card as an earlier version may have left it. Files have taken every free sector of its high

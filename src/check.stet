@@ -20,10 +20,10 @@ pub fn Volume.check(edit self) -> Findings fails Problem {
   var catalog = saved_catalog(@saved), reverse_map = saved_reverse_map(@saved)
   var losses = LossList.open(@saved.loss_list)
   var survey = Survey { failing: card.failing_sectors() }
-  survey.add_nodes(edit card, edit reverse_map.tree, :bookkeeping(:reverse_map))
-  survey.add_nodes(edit card, edit catalog.entries, :bookkeeping(:catalog))
-  survey.add_nodes(edit card, edit catalog.children, :bookkeeping(:name_index))
-  survey.add_nodes(edit card, edit losses.tree, :bookkeeping(:loss_list))
+  survey.add_nodes(edit card, reverse_map.tree.addresses(edit card), :bookkeeping(:reverse_map))
+  survey.add_nodes(edit card, catalog.entries.addresses(edit card), :bookkeeping(:catalog))
+  survey.add_nodes(edit card, catalog.children.addresses(edit card), :bookkeeping(:name_index))
+  survey.add_nodes(edit card, losses.tree.addresses(edit card), :bookkeeping(:loss_list))
   for slot in header.slots(card) {
     if reverse_map.owner_of(edit card, slot) == :retired { continue }
     survey.runs.push(Run { sectors: Range.only(slot), owner: :bookkeeping(:header) })
@@ -53,20 +53,17 @@ pub fn Volume.check(edit self) -> Findings fails Problem {
 // What the forward side holds, and which sectors are failing.
 type Survey { runs: List<Run> = [], failing: List<Int> }
 
-fn Survey.add_nodes<R: Record>(edit self, edit card: Card, edit tree: Tree<R>, owner: Owner) {
-  for address in tree.addresses(edit card) {
+fn Survey.add_nodes(edit self, edit card: Card, nodes: [Address], owner: Owner) {
+  for address in nodes {
     for sector in address.sectors() { @runs.push(Run { sectors: Range.only(sector), owner }) }
     @failing.append(address.bad_copies(edit card))
   }
 }
 
 fn Survey.add_file(edit self, edit card: Card, entry: Entry) {
-  var map = Tree<Extent>.open(entry.map)
-  @add_nodes(edit card, edit map, :file_map(entry.id))
-  for extent in map.records(edit card) {
-    position = FilePosition { file: entry.id, offset: extent.offset - entry.map_shift }
-    @runs.push(Run { sectors: extent.sectors, owner: :contents(position) })
-  }
+  var map = FileMap.open(entry)
+  @add_nodes(edit card, map.nodes(edit card), :file_map(entry.id))
+  @runs.append(map.runs(edit card))
 }
 
 // Both maps join their records by the same rule, so if they agree, they do so record for record.

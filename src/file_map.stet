@@ -2,10 +2,12 @@
 // edit here makes the matching edit in the reverse map, through the store.
 //
 // The offsets in the tree may all be ahead of the file's, by the map's shift. So the file's bytes
-// can move to the front without a second map, which a full card has no room for.
+// can move to the front without a second map, which a full card has no room for. The tree and the
+// shift are private, and the catalog only stores them, so no other module has to allow for that.
 
 import cursor { Cursor }
-import ./card { sector_size }
+import ./card { Card, sector_size }
+import ./catalog { Entry }
 import ./owner { FileId, FilePosition }
 import ./range { Range }
 import ./reverse_map { ReverseMap, Run }
@@ -16,16 +18,24 @@ import ./tree/tree { Address, Record, Tree, TreeKey }
 // Both maps store an offset as a number of sectors, in 32 bits. That makes 2 TiB.
 pub const max_file_size = (1 << 32) * sector_size
 
-pub const only_group = 0
+const only_group = 0
 
 // Whole sectors of a file, which lie in a row on the card.
 pub data Extent { offset: Int, sectors: Range }
 
+// The run must hold contents.
+pub fn Extent.from_run(run: Run) -> Extent {
+  :contents(first) = run.owner else panic("the run holds contents")
+  Extent { offset: first.offset, sectors: run.sectors }
+}
+
+fn Extent.to_run(self, file: FileId) -> Run {
+  Run { sectors: @sectors, owner: :contents(FilePosition { file, offset: @offset }) }
+}
+
 pub fn Extent.bytes(self) -> Range { Range(@offset, @offset + @sectors.size() * sector_size) }
 
-pub fn Extent.moved_by(self, distance: Int) -> Extent {
-  Extent { ..self, offset: @offset + distance }
-}
+fn Extent.moved_by(self, distance: Int) -> Extent { Extent { ..self, offset: @offset + distance } }
 
 // Adding this to the offset of a byte in the file gives its position on the card.
 spec fn Extent.displacement(self) -> Int { @sectors.start * sector_size - @offset }
@@ -76,37 +86,64 @@ pub Extent is Span {
 }
 
 // Its methods take and return the file's own offsets, and ranges of bytes that are whole sectors.
-pub type FileMap { file: FileId, tree: Tree<Extent>, pub readonly shift: Int }
+pub type FileMap { file: FileId, tree: Tree<Extent>, shift: Int }
 
-pub fn FileMap.open(file: FileId, root: Address?, shift: Int) -> FileMap {
-  FileMap { file, tree: Tree<Extent>.open(root), shift }
+pub fn FileMap.open(entry: Entry) -> FileMap {
+  FileMap { file: entry.id, tree: Tree<Extent>.open(entry.map), shift: entry.map_shift }
 }
 
-// Builds a map from all the runs that the file owns. A full card has no room for a second map, so
-// it keeps those of the old one's nodes that are right, for which it needs the old shift.
-pub fn FileMap.rebuild(edit store: Store, file: FileId, runs: [Run], shift: Int = 0) -> FileMap {
+// Builds the map again from all the runs that the file owns. A full card has no room for a second
+// map, so it keeps those of its old nodes that are right, and with them its shift.
+pub fn FileMap.rebuild(edit self, edit store: Store, runs: [Run]) {
   claim if succeeds {
     every run: Run {
       was_mapped(run) == (runs.has(run) and run.owner is :contents(_))
     }
   }
 
-  var map = FileMap.open(file, none, shift), nodes = List<Int>()
+  @tree = Tree<Extent>.open(none)
+  var nodes = List<Int>()
   for run in runs {
-    if run.owner is :contents(_) { map.add(edit store, run) } else { nodes.push(run.sectors.start) }
+    if run.owner is :contents(_) { @add(edit store, run) } else { nodes.push(run.sectors.start) }
   }
 
-  reused = map.tree.reuse(edit store.card, nodes)
+  reused = @tree.reuse(edit store.card, nodes)
   for sector in nodes {
     if not reused.has(sector) { store.release(Range.only(sector)) }
   }
-
-  map
 }
 
 pub fn FileMap.extents(edit self, edit store: Store, bytes: Range) -> List<Extent> {
-  found = spans.inside(edit @tree, edit store.card, only_group, bytes.moved_by(@shift))
-  found.map(extent => extent.moved_by(-@shift))
+  @unshifted(spans.inside(edit @tree, edit store.card, only_group, bytes.moved_by(@shift)))
+}
+
+// Gives extents from the tree the file's own offsets.
+fn FileMap.unshifted(self, take extents: List<Extent>) -> List<Extent> {
+  for edit extent in extents { extent.offset -= @shift }
+  extents
+}
+
+// Returns the file's contents as the reverse map should have them.
+pub fn FileMap.runs(edit self, edit card: Card) -> List<Run> {
+  @unshifted(@tree.records(edit card)).map(extent => extent.to_run(@file))
+}
+
+// Returns where every node of a saved map is.
+pub fn FileMap.nodes(edit self, edit card: Card) -> List<Address> { @tree.addresses(edit card) }
+
+// The nodes of a saved map that can still be reached, and their extents in order.
+pub data MapRemains {
+  nodes: List<Address>,
+  extents: List<Extent>,
+  // The bytes that the nodes which can't be read were in charge of. These may run past either end
+  // of the file.
+  missing: List<Range>,
+}
+
+pub fn FileMap.salvage(edit self, edit card: Card) -> MapRemains {
+  left = @tree.salvage(edit card)
+  missing = left.missing_in(only_group).map(bytes => bytes.moved_by(-@shift))
+  MapRemains { nodes: left.nodes, extents: @unshifted(left.records), missing }
 }
 
 pub fn FileMap.is_destroyed(edit self, edit store: Store) -> Bool {
@@ -167,10 +204,8 @@ fn FileMap.add(edit self, edit store: Store, run: Run) {
     }
   }
 
-  :contents(first) = run.owner else panic("the run holds contents")
-  if first.file != @file { panic("the run is this file's") }
-  extent = Extent { offset: first.offset + @shift, sectors: run.sectors }
-  spans.add(edit @tree, edit store.card, extent)
+  if run.owner.file() != @file { panic("the run is this file's") }
+  spans.add(edit @tree, edit store.card, Extent.from_run(run).moved_by(@shift))
 }
 
 pub fn FileMap.release(edit self, edit store: Store, bytes: Range) {
@@ -234,9 +269,9 @@ spec fn were_moved(extents: [Extent], shift: Int) -> Bool {
 
 pub fn FileMap.pack(edit self) { @tree.pack() }
 
-// Returns the new root.
-pub fn FileMap.save(edit self, edit store: Store) -> Address? {
-  root = store.save_tree(edit @tree, :file_map(@file))
-  if root is none { @shift = 0 }
-  root
+// Writes the changed nodes, and makes the file's entry lead to them.
+pub fn FileMap.save(edit self, edit store: Store, edit entry: Entry) {
+  entry.map = store.save_tree(edit @tree, :file_map(@file))
+  if entry.map is none { @shift = 0 }
+  entry.map_shift = @shift
 }

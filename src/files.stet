@@ -142,9 +142,7 @@ pub fn Volume.drop_start(edit self, path: Str, size: Size) fails Problem {
 // A file's map is read anew by each call, so the first call after it's destroyed will notice.
 type OpenFile { entry: Entry, map: FileMap }
 
-fn OpenFile.new(entry: Entry) -> OpenFile {
-  OpenFile { entry, map: FileMap.open(entry.id, entry.map, entry.map_shift) }
-}
+fn OpenFile.new(entry: Entry) -> OpenFile { OpenFile { entry, map: FileMap.open(entry) } }
 
 fn OpenFile.bytes(self) -> Range { Range(0, @entry.size) }
 
@@ -155,8 +153,7 @@ fn Volume.open_file(edit self, path: Str) -> OpenFile {
 }
 
 fn Volume.save_file(edit self, take file: OpenFile) {
-  file.entry.map = file.map.save(edit @store)
-  file.entry.map_shift = file.map.shift
+  file.map.save(edit @store, edit file.entry)
   @catalog.entries.put(edit @store.card, file.entry)
 }
 

@@ -42,11 +42,11 @@ pub fn Volume.remove(edit self, path: Str) fails Problem {
     volume.catalog.remove(edit volume.store.card, file.entry)
     if file.map.is_destroyed(edit volume.store) {
       runs = volume.runs_of([id])
-      file.map = FileMap.rebuild(edit volume.store, id, runs[id], file.map.shift)
+      file.map.rebuild(edit volume.store, runs[id])
     }
 
     volume.shrink(edit file, 0)
-    _ = file.map.save(edit volume.store)  // This releases the map's own sectors.
+    file.map.save(edit volume.store, edit file.entry)  // This releases the map's own sectors.
   })
 }
 

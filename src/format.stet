@@ -142,10 +142,10 @@ fn Volume.readable_in_use(edit self) -> List<Range> {
 
   var in_use = runs.records.filter(run => run.owner is :contents(_)).map(run => run.sectors)
   for entry in entries.records {
-    var map = Tree<Extent>.open(entry.map)
-    extents = map.salvage(edit card)
-    nodes.append(extents.nodes)
-    in_use.append(extents.records.map(extent => extent.sectors))
+    var map = FileMap.open(entry)
+    left = map.salvage(edit card)
+    nodes.append(left.nodes)
+    in_use.append(left.extents.map(extent => extent.sectors))
   }
 
   merged(in_use + nodes.flat_map(node => node.sectors()).map(sector => Range.only(sector)))

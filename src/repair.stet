@@ -62,9 +62,10 @@ fn Volume.runs_of(edit self, files: [FileId]) -> Map<FileId, List<Run>> {
 }
 
 fn Volume.rebuild_maps(edit self, files: [FileId]) {
-  for file, runs in @runs_of(files) {
-    entry = @catalog.entry(edit @store.card, file)
-    @save_file(OpenFile { entry, map: FileMap.rebuild(edit @store, file, runs, entry.map_shift) })
+  for id, runs in @runs_of(files) {
+    var file = OpenFile(@catalog.entry(edit @store.card, id))
+    file.map.rebuild(edit @store, runs)
+    @save_file(file)
   }
 }
 

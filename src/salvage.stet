@@ -2,13 +2,13 @@
 
 import ./card { Card, sector_size }
 import ./catalog { Entry, Kind, top_folder }
-import ./file_map { Extent }
+import ./file_map { Extent, FileMap }
 import ./loss_list { Loss }
 import ./owner { FileId }
 import ./range { Range, covers, merged, outside, within }
 import ./reverse_map { Run }
 import ./sector_io { read_sector }
-import ./tree/tree { Remains, Tree }
+import ./tree/tree { Remains }
 
 // A file or a folder, as its copy will be.
 pub data Item {
@@ -93,7 +93,7 @@ fn extents_by_file(runs: [Run]) -> Map<FileId, List<Extent>> {
   var found = Map<FileId, List<Extent>>()
   for run in runs {
     :contents(first) = run.owner else continue
-    found.get_or_insert(first.file, []).push(Extent { offset: first.offset, sectors: run.sectors })
+    found.get_or_insert(first.file, []).push(Extent.from_run(run))
   }
 
   found
@@ -136,16 +136,15 @@ fn Salvage.add_all(edit self, edit card: Card, clues: Clues, entries: [Entry], f
 }
 
 fn Clues.item_for(self, edit card: Card, entry: Entry, folder: Int?) -> Item {
-  var tree = Tree<Extent>.open(entry.map)
-  map = tree.salvage(edit card)
+  var map = FileMap.open(entry)
+  left = map.salvage(edit card)
   whole = Range(0, entry.size)
 
   // A file's map is lost with its entry, so it shows no gaps.
-  missing = map.missing_in(file_map.only_group).map(bytes => bytes.moved_by(-entry.map_shift))
-  unmapped = if @named.has(entry.id) { missing } else { [whole] }
+  unmapped = if @named.has(entry.id) { left.missing } else { [whole] }
 
   // Both maps join their records by the same rule, so an extent that's in both is alike in both.
-  var extents = map.records.map(extent => extent.moved_by(-entry.map_shift))
+  var extents = left.extents
   extents.extend(@extents.get(entry.id) else [])
   extents.sort_by(extent => extent.offset)
   extents.dedup()

@@ -16,7 +16,7 @@ import ./salvage { Item, Salvage }
 import ./sector_io { read_sector, write_sector }
 import ./sides { Side }
 import ./store { Store, cost_of, retires }
-import ./tree/tree { Record, Tree }
+import ./tree/tree { Address, Record, Tree }
 
 // Even the calls that only read take `edit self`, since they keep the nodes that they've read.
 pub type Volume {
