@@ -29,13 +29,7 @@ fn Volume.balance_sides(edit self, purpose: Purpose) -> Bool {
 
 // What this change's nodes will take of each side's headroom: a sector each, and room to remove
 // them. Only a rescue has so many that the usual margin isn't enough.
-fn Volume.room_for_unsaved_nodes(self) -> Int {
-  nodes = @catalog.entries.changed_count()
-    + @catalog.children.changed_count()
-    + @losses.tree.changed_count()
-    + @store.reverse_map.tree.changed_count()
-  cost_of(nodes)
-}
+fn Volume.room_for_unsaved_nodes(edit self) -> Int { cost_of(@unsaved_node_count()) }
 
 // Moves up to `wanted` sectors of contents. Returns false if it met unreadable ones, and moved
 // fewer. Each map is saved just once, since the sectors of one that's replaced aren't free until

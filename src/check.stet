@@ -16,14 +16,13 @@ pub data Findings {
 pub fn Volume.check(edit self) -> Findings fails Problem {
   claim Card.write never called
 
-  edit card = @store.card
   var catalog = saved_catalog(@saved), reverse_map = saved_reverse_map(@saved)
   var losses = LossList.open(@saved.loss_list)
-  var survey = Survey { failing: card.failing_sectors() }
-  survey.add_nodes(edit card, reverse_map.tree.addresses(edit card), :bookkeeping(:reverse_map))
-  survey.add_nodes(edit card, catalog.entries.addresses(edit card), :bookkeeping(:catalog))
-  survey.add_nodes(edit card, catalog.children.addresses(edit card), :bookkeeping(:name_index))
-  survey.add_nodes(edit card, losses.tree.addresses(edit card), :bookkeeping(:loss_list))
+  var survey = Survey { failing: @store.card.failing_sectors() }
+  survey.visit(edit @store, edit reverse_map.tree, :reverse_map)
+  visit_trees(edit survey, edit @store, edit catalog, edit losses)
+
+  edit card = @store.card
   for slot in header.slots(card) {
     if reverse_map.owner_of(edit card, slot) == :retired { continue }
     survey.runs.push(Run { sectors: Range.only(slot), owner: :bookkeeping(:header) })
@@ -52,6 +51,13 @@ pub fn Volume.check(edit self) -> Findings fails Problem {
 
 // What the forward side holds, and which sectors are failing.
 type Survey { runs: List<Run> = [], failing: List<Int> }
+
+Survey is TreeJob {
+  fn visit<R: Record>(edit self, edit store: Store, edit tree: Tree<R>, structure: Structure)
+      fails Problem {
+    @add_nodes(edit store.card, tree.addresses(edit store.card), :bookkeeping(structure))
+  }
+}
 
 fn Survey.add_nodes(edit self, edit card: Card, nodes: [Address], owner: Owner) {
   for address in nodes {

@@ -133,20 +133,27 @@ fn Volume.readable_retired(edit self) -> List<Range> {
 
 // A file can be read from its own map or rebuilt from the reverse map, so this looks at both.
 fn Volume.readable_in_use(edit self) -> List<Range> {
-  edit card = @store.card
-  runs = @store.reverse_map.tree.salvage(edit card)
-  entries = @catalog.entries.salvage(edit card)
-  var nodes = runs.nodes + entries.nodes
-  nodes.append(@catalog.children.salvage(edit card).nodes)
-  nodes.append(@losses.tree.salvage(edit card).nodes)
+  runs = @store.reverse_map.tree.salvage(edit @store.card)
+  entries = @catalog.entries.salvage(edit @store.card)
+  var nodes = @visit(ReachableNodes { nodes: runs.nodes + entries.nodes }).nodes
 
   var in_use = runs.records.filter(run => run.owner is :contents(_)).map(run => run.sectors)
   for entry in entries.records {
     var map = FileMap.open(entry)
-    left = map.salvage(edit card)
+    left = map.salvage(edit @store.card)
     nodes.append(left.nodes)
     in_use.append(left.extents.map(extent => extent.sectors))
   }
 
   merged(in_use + nodes.flat_map(node => node.sectors()).map(sector => Range.only(sector)))
+}
+
+// It's given the catalog's nodes, which were found along with its entries, and adds the others.
+type ReachableNodes { nodes: List<Address> }
+
+ReachableNodes is TreeJob {
+  fn visit<R: Record>(edit self, edit store: Store, edit tree: Tree<R>, structure: Structure)
+      fails Problem {
+    if structure is not :catalog { @nodes.append(tree.salvage(edit store.card).nodes) }
+  }
 }

@@ -8,7 +8,7 @@
 import crc
 import cursor
 import ./card { Card, sector_size }
-import ./owner { FileId }
+import ./owner { FileId, Structure }
 import ./problem { Problem }
 import ./sector_io { read_sector, write_sector }
 import ./tree/tree { Address, decode_address, encode_address }
@@ -17,6 +17,9 @@ const magic = "sectorfs1"
 const cleared_mark = "sectorfs: cleared"
 const slot_count = 8
 const checksum_at = sector_size - 4
+
+// An empty tree has none.
+pub type Root = Address?
 
 pub data Header {
   // Counts the changes, to tell which copy is the newest.
@@ -39,6 +42,17 @@ pub data Header {
 // A header with no trees.
 pub fn Header.blank(card: Card, generation: u64) -> Header {
   Header { generation, sector_count: u32(card.sector_count) }
+}
+
+// Where the header keeps the root of one of the shared trees.
+pub fn Header.root_of(self, tree: Structure) -> edit Root {
+  match tree {
+    :header => panic("the header isn't a tree")
+    :reverse_map => @reverse_map
+    :catalog => @catalog
+    :name_index => @name_index
+    :loss_list => @loss_list
+  }
 }
 
 pub fn slots(card: Card) -> List<Int> {

@@ -95,10 +95,7 @@ fn Volume.copy_items(edit self, edit source: Card, items: [Item], top: FileId) {
 
   // The source's nodes may have been fuller than new ones are, and the copy has to fit where it
   // did.
-  @catalog.entries.pack()
-  @catalog.children.pack()
-  @losses.tree.pack()
-  @store.reverse_map.tree.pack()
+  @pack_trees()
 }
 
 fn sectors_needed(item: Item) -> Int {

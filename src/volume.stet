@@ -1,7 +1,7 @@
 // A file system on a card. Each call that changes it is saved before it returns, and one that fails
 // changes nothing, except that one which loses its power may be wholly done.
 
-part format, folders, files, assess, repair, rescue, check, balance, room
+part shared_trees, format, folders, files, assess, repair, rescue, check, balance, room
 
 import ./card { Card, sector_size }
 import ./catalog { Catalog, Child, Entry, Kind }
@@ -202,19 +202,6 @@ fn Volume.has_own_card(edit self) -> Bool {
   has_died and found.newest == last.replaced
 }
 
-// Returns the header that would commit the trees.
-fn Volume.save_trees(edit self) -> Header {
-  var next = Header { ..@saved, generation: @saved.generation + 1, last_id: @catalog.last_id }
-  next.catalog = @store.save_tree(edit @catalog.entries, :bookkeeping(:catalog))
-  next.name_index = @store.save_tree(edit @catalog.children, :bookkeeping(:name_index))
-  next.loss_list = @store.save_tree(edit @losses.tree, :bookkeeping(:loss_list))
-  next.reverse_map = @store.save_reverse_map()
-  next.bookkeeping_sectors = u32(@store.reverse_map.bookkeeping_sectors)
-  next.retired_sectors = u32(@store.reverse_map.retired_sectors)
-  if @side_headrooms().all(headroom => headroom >= 0) { next.has_had_room = true }
-  next
-}
-
 // `earlier_slots` are the ones that were live when the change began.
 fn Volume.commit(edit self, replaced: Header, next: Header, earlier_slots: [Int]) {
   proved require every slot in earlier_slots { not @is_retired(slot) }
@@ -240,25 +227,14 @@ fn Volume.commit(edit self, replaced: Header, next: Header, earlier_slots: [Int]
   written = next.commit(edit @store.card, live_slots)
   @last_commit = Commit { replaced, first_slot: written.first_slot }
   @saved = next
-  @store.finish()
-  @catalog.entries.finish()
-  @catalog.children.finish()
-  @losses.tree.finish()
+  @finish_trees()
 
   // The death of the few slots that have the header would undo the change, so the call fails. But
   // the volume keeps the change, since a slot that goes weak could never be rid of that header.
   if written.is_cut_short { fail Problem.no_power }
 }
 
-fn Volume.undo(edit self) {
-  @store.undo(saved_reverse_map(@saved))
-  var catalog = saved_catalog(@saved), losses = LossList.open(@saved.loss_list)
-  catalog.entries.recover_from(edit @catalog.entries)
-  catalog.children.recover_from(edit @catalog.children)
-  losses.tree.recover_from(edit @losses.tree)
-  @catalog = catalog
-  @losses = losses
-}
+fn Volume.undo(edit self) { @reopen_trees() }
 
 fn Volume.live_slots(self) -> List<Int> {
   claim every slot in result { not @is_retired(slot) }

@@ -72,3 +72,25 @@ test "a change fails if no header can be written" {
   expect volume.write("/a", "x") fails :worn_out
   expect volume.info("/a") is none and volume.check().disagreements.is_empty()
 }
+
+test "every kind of shared tree is saved, counted, checked, spared by a format and undone" {
+  var volume = Volume.format(Card(1024))
+  volume.write("/a", List.filled(1000, u8(1)))
+  volume.card().damage(32, :dead)
+  _ = volume.retire([32])
+  trees = Structure.all.filter(structure => structure is not :header)
+  in_use = volume.readable_in_use()
+  for tree in trees {
+    root = Int((try volume.saved.root_of(tree)).first)
+    expect volume.owner_of(root) == :bookkeeping(tree) and in_use.any(run => run.has(root))
+
+    var changed = copy volume
+    changed.move_bookkeeping(changed.runs_in([Range.only(root)]))
+    expect changed.unsaved_node_count() == 1
+    changed.undo()
+    expect changed.unsaved_node_count() == 0
+
+    changed.card().write(root, [u8(0); sector_size])
+    expect changed.check() == Findings { failing_sectors: [root] }
+  }
+}

@@ -71,7 +71,7 @@ fn Node.used_bytes(self) -> Int {
 }
 
 fn Node.encode(self) -> List<u8> {
-  require @used_bytes() <= capacity
+  if @used_bytes() > capacity { panic("a node fits in a sector") }
 
   var page = List<u8>()
   page.reserve(sector_size)

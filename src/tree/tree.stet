@@ -14,14 +14,14 @@ import ../problem { Problem }
 import ../range { Range }
 import ../sector_io { read_sector }
 
-pub type Tree<R: Record> { root: Link<R>?, journal: Journal<R> = Journal {} }
+pub type Tree<R: Record> { root: Link<R>?, journal: Journal<R> }
 
 const lowest_key = TreeKey { group: 0, position: 0 }
 const beyond_all_keys = TreeKey { group: u32.max_value(), position: Int.max_value() }
 
 // An empty tree has no root.
 pub fn Tree.open(root: Address?) -> Tree<R> {
-  Tree { root: root.map(address => Link<R> { key: lowest_key, address }) }
+  Tree { root: root.map(address => Link<R> { key: lowest_key, address }), journal: Journal {} }
 }
 
 fn link_to<R: Record>(take node: Node<R>) -> Link<R> {
