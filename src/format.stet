@@ -80,7 +80,9 @@ fn Volume.erase_lossy(edit self) {
 fn Volume.erase_sparing(edit self, retired: [Range]) {
   // Copying a header that's in doubt to a sound slot would make a mount trust it.
   if @saved.reverse_map is not none and not @is_in_doubt {
-    @saved.refresh(edit @store.card, @working_slots(retired))
+    live_slots = @slots_outside(retired)
+    header.require_two_sound(@store.card, live_slots)
+    @saved.refresh(edit @store.card, live_slots)
   }
 
   @erase(retired, @readable_in_use())
@@ -95,12 +97,11 @@ fn Volume.erase(edit self, retired: [Range], spared: [Range]) {
     }
   }
 
-  _ = @working_slots(retired)
+  // The commit would refuse a worn-out card too, but only after the new nodes had been written.
+  header.require_two_sound(@store.card, @slots_outside(retired))
 
-  // Carrying on from an earlier generation outranks any old header in a slot that can't be written.
   replaced = @saved
-  @saved = Header.blank(@store.card, replaced.generation)
-  @undo()
+  @open_blank()
   @store.begin()
   for slot in @live_slots() { @store.give_to_header(slot) }
   @store.retire(retired)
@@ -109,15 +110,17 @@ fn Volume.erase(edit self, retired: [Range], spared: [Range]) {
   @commit(replaced, @save_trees(), [])
 }
 
-fn Volume.working_slots(self, retired: [Range]) -> List<Int> {
-  claim if succeeds {
-    every slot in result { not covers(retired, slot) }
-  }
+// Puts a volume with no trees in place of this one, so far only in memory. Carrying on from the old
+// generation outranks any old header in a slot that can't be written.
+fn Volume.open_blank(edit self) {
+  @saved = Header.blank(@store.card, @saved.generation)
+  @reopen_trees()
+}
 
-  live_slots =
-    header.slots(@store.card).filter(slot => not retired.any(sectors => sectors.has(slot)))
-  header.require_two_sound(@store.card, live_slots)
-  live_slots
+fn Volume.slots_outside(self, retired: [Range]) -> List<Int> {
+  claim every slot in result { not covers(retired, slot) }
+
+  header.slots(@store.card).filter(slot => not retired.any(sectors => sectors.has(slot)))
 }
 
 fn Volume.readable_retired(edit self) -> List<Range> {

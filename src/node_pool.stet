@@ -9,7 +9,7 @@ part of store
 // Writes the reverse map's changed nodes, and returns its root. Saving any other tree changes this
 // one, so it comes last.
 pub fn Store.save_reverse_map(edit self) -> Address? {
-  @is_index_changed = true
+  @change.has_changed_index = true
   steady_size = @steady_size()
   var places = List<Places>()
   loop {
@@ -104,7 +104,7 @@ fn Store.should_pack(self, placed: Int, steady_size: Int) -> Bool {
   unplaced = changed - placed
   if 2 * unplaced > @space.available_count() { return true }
 
-  wanted = @wanted_headroom else return false
+  wanted = @change.wanted_headroom else return false
   is_loose = 2 * (@node_count + changed) > steady_size
   if @headroom() - cost_of(2 * unplaced) < (if is_loose { wanted } else { 0 }) { return true }
 

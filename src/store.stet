@@ -24,15 +24,10 @@ pub type Store {
   // This is loaded by the first change, so a volume can be read without its reverse map.
   pub readonly space: Space = Space(),
   is_indexed: Bool = false,
-  is_index_changed: Bool = false,
   // How many nodes the reverse map has, and how many records it had when this change began.
   node_count: Int = 0,
   saved_run_count: Int = 0,
-  // How many sectors this change's files will leave on each side, if it has said how many they
-  // need.
-  planned_room: Int? = none,
-  // The headroom that this change would pack the reverse map to keep.
-  wanted_headroom: Int? = none,
+  change: Change = Change {},
 }
   // The retired set only changes at either end of a change, and nothing in it is written.
   claim every method except [begin, finish] { identical(@space.retired, old @space.retired) }
@@ -44,6 +39,16 @@ pub type Store {
   }
   // Only `begin` can say that the index has been loaded.
   claim every method except [begin] { old @is_indexed or not @is_indexed }
+
+// What the store knows of the current change, and forgets when that's finished or undone.
+type Change {
+  // Whether it has taken sectors from the index, which an undo then has to have loaded again.
+  has_changed_index: Bool = false,
+  // How many sectors its files will leave on each side, if it has said how many they need.
+  planned_room: Int? = none,
+  // The headroom that it would pack the reverse map to keep.
+  wanted_headroom: Int? = none,
+}
 
 pub fn Store.new(take card: Card, take reverse_map: ReverseMap) -> Store {
   claim not result.is_indexed
@@ -92,17 +97,13 @@ pub fn Store.finish(edit self) {
   @space.finish()
   @saved_run_count += @reverse_map.tree.added_records()
   @reverse_map.tree.finish()
-  @planned_room = none
-  @wanted_headroom = none
-  @is_index_changed = false
+  @change = Change {}
 }
 
 pub fn Store.undo(edit self, take saved: ReverseMap) {
-  if @is_index_changed { @is_indexed = false }
-  @is_index_changed = false
+  if @change.has_changed_index { @is_indexed = false }
+  @change = Change {}
   @space.undo()
-  @planned_room = none
-  @wanted_headroom = none
   saved.tree.recover_from(edit @reverse_map.tree)
   @reverse_map = saved
 }
@@ -140,27 +141,27 @@ fn Store.steady_size(self) -> Int {
 pub fn Store.headroom_on(self, side: Side) -> Int { @space.unused_on(side) - @removal_room() / 2 }
 
 pub fn Store.give_to_header(edit self, sector: Int) {
-  @is_index_changed = true
+  @change.has_changed_index = true
   @space.take_free(sector)
   @assign(Range.only(sector), :bookkeeping(:header))
 }
 
 // Keeps whichever of these sectors are free from being allocated until the change is finished.
 pub fn Store.withhold(edit self, sectors: Range) {
-  @is_index_changed = true
+  @change.has_changed_index = true
   @space.withhold(sectors)
 }
 
 // Has files of about this many sectors leave the same room on both sides. A change that adds many
 // needs that, since their bookkeeping isn't counted until it's saved.
 pub fn Store.plan_for(edit self, sectors: Int) {
-  @planned_room = max(@space.available_count() - sectors, 0) / 2
+  @change.planned_room = max(@space.available_count() - sectors, 0) / 2
 }
 
 // Has this change pack the reverse map sooner than let it take this much headroom by growing past
 // its steady size, or take the room for removals at any size. A drop may split many leaves and free
 // nothing, again and again.
-pub fn Store.keep_headroom(edit self, sectors: Int) { @wanted_headroom = sectors }
+pub fn Store.keep_headroom(edit self, sectors: Int) { @change.wanted_headroom = sectors }
 
 pub fn Store.release(edit self, sectors: Range) {
   claim before ReverseMap.release(_, _, released) { released == sectors }
@@ -182,7 +183,7 @@ pub fn Store.retire(edit self, ranges: [Range]) {
     every sectors in ranges { was_recorded(Run { sectors, owner: :retired }) }
   }
 
-  @is_index_changed = true
+  @change.has_changed_index = true
   for sectors in ranges {
     @space.retire(sectors)
     @reverse_map.retire(edit @card, sectors)
@@ -280,7 +281,7 @@ fn Store.allocate_node(edit self, owner: Owner, placement: Placement) -> Int {
 // sides while it can, and then less and less, so that neither fills up before the other.
 fn Store.allocate_for_file(edit self, wanted: Int, from: Int) -> Range {
   needed = @removal_room() / 2
-  var kept = @planned_room else (needed + @card.sector_count / 8)
+  var kept = @change.planned_room else (needed + @card.sector_count / 8)
   loop {
     if @space.propose_run(from, kept) is some(run) {
       return @allocate(min(wanted, run.size()), :starting_at(run.start))
@@ -292,7 +293,7 @@ fn Store.allocate_for_file(edit self, wanted: Int, from: Int) -> Range {
 }
 
 fn Store.allocate(edit self, wanted: Int, placement: Placement) -> Range {
-  @is_index_changed = true
+  @change.has_changed_index = true
   @space.allocate(wanted, placement) else fail Problem.no_space
 }
 

@@ -234,6 +234,7 @@ fn Volume.commit(edit self, replaced: Header, next: Header, earlier_slots: [Int]
   if written.is_cut_short { fail Problem.no_power }
 }
 
+// The change has only written to unused sectors, so the saved header still leads to all that was.
 fn Volume.undo(edit self) { @reopen_trees() }
 
 fn Volume.live_slots(self) -> List<Int> {
