@@ -1,7 +1,8 @@
 // Keeps room on each side of the card, for that side's copies of the shared bookkeeping.
 //
 // New contents stay out of that room. But the bookkeeping grows on both sides, and removals may
-// have made space on only one, so contents sometimes have to be moved off the other.
+// have made space on only one, so contents sometimes have to be moved off the other. This file
+// moves them, and src/room.stet says when.
 
 part of volume
 
@@ -9,27 +10,22 @@ part of volume
 // that no call is held up for long.
 const batch_sectors = 128
 
-// Moves some contents off a side that has less than a quarter of the card's headroom, once that
-// side is getting short. It's done early, since this change has yet to save its own bookkeeping.
-// Returns false if unreadable contents were in the way.
-fn Volume.balance_sides(edit self, purpose: Purpose) -> Bool {
-  upcoming = if purpose is :rescue { @room_for_unsaved_nodes() } else { 0 }
-  share = (@store.space.available_count() - @store.removal_room() - 2 * upcoming) / 4
-  plenty = 16 + @reserve() / 4
-  var is_unhindered = true
+// Moves some contents off each side that's getting short. It's done early, since this change has
+// yet to save its own bookkeeping.
+fn Volume.balance_sides(edit self, purpose: Purpose) -> Moves {
+  // Only a rescue has so many unsaved nodes that the usual margin isn't enough.
+  goal = @store.side_goal(if purpose is :rescue { @unsaved_node_count() } else { 0 })
+  unmoved = @store.steady_headroom()
+  var was_hindered = false
   for side in Side.all {
-    if share <= 0 or @store.headroom_on(side) - upcoming >= min(share, plenty) { continue }
-    if not @move_off(@store.space.sides.get(side), min(share, batch_sectors)) {
-      is_unhindered = false
+    if not @store.is_getting_short(side, goal) { continue }
+    if not @move_off(@store.space.sides.get(side), min(goal.share, batch_sectors)) {
+      was_hindered = true
     }
   }
 
-  is_unhindered
+  Moves { cost: unmoved - @store.steady_headroom(), was_hindered }
 }
-
-// What this change's nodes will take of each side's headroom: a sector each, and room to remove
-// them. Only a rescue has so many that the usual margin isn't enough.
-fn Volume.room_for_unsaved_nodes(edit self) -> Int { cost_of(@unsaved_node_count()) }
 
 // Moves up to `wanted` sectors of contents. Returns false if it met unreadable ones, and moved
 // fewer. Each map is saved just once, since the sectors of one that's replaced aren't free until
@@ -82,17 +78,4 @@ fn Volume.move_contents(
   bytes = @read_sectors(edit file, covered) catch :dead_sector(_) { return false }
   file.map.write(edit @store, covered.start, bytes)
   true
-}
-
-fn Volume.side_headrooms(self) -> List<Int> { Side.all.map(side => @store.headroom_on(side)) }
-
-// Whether this change has taken room that a removal may need on one side, or has used up the free
-// sectors there, so that a copy may have gone elsewhere. That's only held against it if neither bad
-// sectors nor an earlier version's files can be the cause.
-fn Volume.has_crowded_a_side(self, headrooms_before: [Int]) -> Bool {
-  if @store.reverse_map.retired_sectors > 0 or not @saved.has_had_room { return false }
-  Side.all.any(side => {
-    is_short = @store.headroom_on(side) < min(0, headrooms_before[Int(side)])
-    is_short or @store.space.free.count_on(side) == 0
-  })
 }

@@ -127,5 +127,6 @@ test "bookkeeping can't grow into the room that a removal needs on either side" 
     volume.make_folder("/{number}") catch :no_space { break }
   }
 
-  expect volume.free_bytes() > 0 and volume.side_headrooms().all(headroom => 0 <= headroom < 16)
+  expect volume.free_bytes() > 0
+  expect Side.all.all(side => 0 <= volume.store.headroom_on(side) < 16)
 }

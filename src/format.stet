@@ -107,7 +107,9 @@ fn Volume.erase(edit self, retired: [Range], spared: [Range]) {
   @store.retire(retired)
   @store.finish()  // These were retired before the format, and not by it.
   for sectors in spared { @store.withhold(sectors) }
-  @commit(replaced, @save_trees(), [])
+  var next = @save_trees()
+  @store.note_room_on_sides(edit next)
+  @commit(replaced, next, [])
 }
 
 // Puts a volume with no trees in place of this one, so far only in memory. Carrying on from the old

@@ -97,21 +97,6 @@ fn Store.vacate_stale_nodes(edit self) {
   }
 }
 
-// Whether the changed nodes that have no places yet can't be written, or would take room that this
-// change has to keep.
-fn Store.should_pack(self, placed: Int, steady_size: Int) -> Bool {
-  changed = @reverse_map.tree.changed_count()
-  unplaced = changed - placed
-  if 2 * unplaced > @space.available_count() { return true }
-
-  wanted = @change.wanted_headroom else return false
-  is_loose = 2 * (@node_count + changed) > steady_size
-  if @headroom() - cost_of(2 * unplaced) < (if is_loose { wanted } else { 0 }) { return true }
-
-  // Bad sectors may keep a side short for good, and packing at every change would be slow.
-  @reverse_map.retired_sectors == 0 and Side.all.any(side => @headroom_on(side) < cost_of(unplaced))
-}
-
 // The other trees can't use spares, so those mustn't take up the room on either side.
 fn Store.has_too_many_spares(self, nodes: Int) -> Bool {
   @space.spare_count() > 2 * nodes or Side.all.any(side => @space.spares_on(side) > nodes)

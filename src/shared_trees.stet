@@ -44,7 +44,6 @@ fn Volume.save_trees(edit self) -> Header {
   next.last_id = @catalog.last_id
   next.bookkeeping_sectors = u32(@store.reverse_map.bookkeeping_sectors)
   next.retired_sectors = u32(@store.reverse_map.retired_sectors)
-  if @side_headrooms().all(headroom => headroom >= 0) { next.has_had_room = true }
   next
 }
 

@@ -4,9 +4,10 @@
 // it began, so the saved volume is intact until a new header replaces it. A sector that refuses a
 // write is retired, and the write goes elsewhere.
 
-part node_pool
+part node_pool, room
 
 import ./card { Card, sector_size }
+import ./header { Header }
 import ./owner { FilePosition, Owner }
 import ./problem { Problem }
 import ./range { Range, covers }
@@ -108,38 +109,6 @@ pub fn Store.undo(edit self, take saved: ReverseMap) {
   @reverse_map = saved
 }
 
-// How many sectors the shared bookkeeping has in use.
-fn Store.bookkeeping_count(self) -> Int { @reverse_map.bookkeeping_sectors - @space.spare_count() }
-
-// Even a removal needs unused sectors, and removing a scattered file may rewrite nearly all of the
-// shared bookkeeping and split some of it. It needs half of them on each side.
-pub fn Store.removal_room(self) -> Int { room_to_remove(@bookkeeping_count()) }
-
-fn room_to_remove(bookkeeping: Int) -> Int { bookkeeping * 5 / 4 + 8 }
-
-// The headroom that new sectors of bookkeeping take: themselves, and the room to remove them.
-pub fn cost_of(sectors: Int) -> Int { sectors + sectors * 5 / 4 }
-
-// How many sectors are unused, beyond those that a removal may need.
-pub fn Store.headroom(self) -> Int { @space.unused_count() - @removal_room() }
-
-// What the headroom would be if the reverse map had its steady size.
-pub fn Store.steady_headroom(self) -> Int {
-  extra = @steady_size() - 2 * @node_count
-  @space.unused_count() - extra - room_to_remove(@bookkeeping_count() + extra)
-}
-
-// How many sectors the reverse map would have with its nodes about four fifths full. That's more
-// than it has when it's packed, so many nodes can split before it has to be packed again. The
-// records of its own sectors are allowed for, and not counted, since they come and go.
-fn Store.steady_size(self) -> Int {
-  own_sectors = 2 * @node_count + @space.spare_count()
-  2 + (@saved_run_count + @reverse_map.tree.added_records() - own_sectors) / 10
-}
-
-// How many of a side's sectors are unused, beyond those that a removal may need.
-pub fn Store.headroom_on(self, side: Side) -> Int { @space.unused_on(side) - @removal_room() / 2 }
-
 pub fn Store.give_to_header(edit self, sector: Int) {
   @change.has_changed_index = true
   @space.take_free(sector)
@@ -151,17 +120,6 @@ pub fn Store.withhold(edit self, sectors: Range) {
   @change.has_changed_index = true
   @space.withhold(sectors)
 }
-
-// Has files of about this many sectors leave the same room on both sides. A change that adds many
-// needs that, since their bookkeeping isn't counted until it's saved.
-pub fn Store.plan_for(edit self, sectors: Int) {
-  @change.planned_room = max(@space.available_count() - sectors, 0) / 2
-}
-
-// Has this change pack the reverse map sooner than let it take this much headroom by growing past
-// its steady size, or take the room for removals at any size. A drop may split many leaves and free
-// nothing, again and again.
-pub fn Store.keep_headroom(edit self, sectors: Int) { @change.wanted_headroom = sectors }
 
 pub fn Store.release(edit self, sectors: Range) {
   claim before ReverseMap.release(_, _, released) { released == sectors }
@@ -280,8 +238,8 @@ fn Store.allocate_node(edit self, owner: Owner, placement: Placement) -> Int {
 // Takes one run of up to `wanted` sectors for a file's contents or map. It leaves plenty on both
 // sides while it can, and then less and less, so that neither fills up before the other.
 fn Store.allocate_for_file(edit self, wanted: Int, from: Int) -> Range {
-  needed = @removal_room() / 2
-  var kept = @change.planned_room else (needed + @card.sector_count / 8)
+  needed = @removal_room_per_side()
+  var kept = @room_kept_from_files()
   loop {
     if @space.propose_run(from, kept) is some(run) {
       return @allocate(min(wanted, run.size()), :starting_at(run.start))

@@ -1,7 +1,7 @@
 // A file system on a card. Each call that changes it is saved before it returns, and one that fails
 // changes nothing, except that one which loses its power may be wholly done.
 
-part shared_trees, format, folders, files, assess, repair, rescue, check, balance, room
+part shared_trees, format, folders, files, assess, repair, rescue, check, balance
 
 import ./card { Card, sector_size }
 import ./catalog { Catalog, Child, Entry, Kind }
@@ -15,7 +15,7 @@ import ./reverse_map { ReverseMap, Run }
 import ./salvage { Item, Salvage }
 import ./sector_io { read_sector, write_sector }
 import ./sides { Side }
-import ./store { Store, cost_of, retires }
+import ./store { Budget, Moves, Purpose, Room, Store, retires }
 import ./tree/tree { Address, Record, Tree }
 
 // Even the calls that only read take `edit self`, since they keep the nodes that they've read.
@@ -130,6 +130,12 @@ pub fn Volume.owner_of(edit self, sector: Int) -> Owner? fails Problem {
   @store.owner_of(sector)
 }
 
+// The room that's left for new files and their bookkeeping.
+pub fn Volume.free_bytes(edit self) -> Int fails Problem {
+  @store.begin()
+  @store.free_sectors(@saved) * sector_size
+}
+
 fn Volume.open(saved: Header, take card: Card) -> Volume {
   Volume {
     store: Store(card, saved_reverse_map(saved)),
@@ -155,26 +161,26 @@ fn saved_catalog(saved: Header) -> Catalog {
 fn Volume.change<T>(edit self, purpose: Purpose, work: fn(edit Volume) -> T fails Problem) -> T {
   live_slots = @begin_change()
   replaced = @saved
-  var headroom_before = @headroom()
-  sides_before = @side_headrooms()
+  room = @store.room(@saved)
   {
     outcome = work(edit self)
-    unmoved = @store.steady_headroom()
-    keeps_sides = purpose.adds_data() and @balance_sides(purpose)
-
-    // Moving contents may scatter them, but their new records don't come out of what's promised.
-    if @saved.promised_sectors > 0 { headroom_before.steady += @store.steady_headroom() - unmoved }
-    @protect_promise(purpose, headroom_before)
-    var next = @save_trees()
-    if not @has_left_room(purpose, headroom_before) { fail Problem.no_space }
-    if keeps_sides and @has_crowded_a_side(sides_before) { fail Problem.no_space }
-    next.promised_sectors = u32(@promised_after(purpose, headroom_before))
-    @commit(replaced, next, live_slots)
+    @commit(replaced, @save_change(purpose, room), live_slots)
     outcome
   } catch problem {
     if @saved == replaced { @undo() }
     fail problem
   }
+}
+
+// Writes all of a change but its header, which it returns. It fails if the change hasn't left as
+// much room as its purpose has to.
+fn Volume.save_change(edit self, purpose: Purpose, before: Room) -> Header {
+  moves = if purpose.adds_data() { @balance_sides(purpose) } else { Moves {} }
+  budget = Budget { purpose, before, moves }
+  budget.protect_promise(edit @store)
+  var next = @save_trees()
+  budget.settle(@store, edit next)
+  next
 }
 
 // Returns the header slots that are in service.
