@@ -135,7 +135,7 @@ pub fn Volume.drop_start(edit self, path: Str, size: Size) fails Problem {
 
   @change(:drop(size), volume => volume.save_without_start(file, size)) catch :no_space {
     // Bad sectors may have left too little room to pack the reverse map, but enough for the drop.
-    @change(:removal, volume => volume.save_without_start(file, size))
+    @change(:drop_without_packing, volume => volume.save_without_start(file, size))
   }
 }
 

@@ -85,8 +85,16 @@ pub fn Store.free_sectors(self, saved: Header) -> Int {
   max(min(@headroom(), @steady_headroom()) - @reserve(), saved.promised_sectors)
 }
 
-// What a change is for, which decides how much room it has to leave. A drop has its size in bytes.
-pub type Purpose = growth | rescue | repair | removal | drop(Int)
+// What a change is for, which decides how much room it has to leave.
+pub type Purpose =
+  | growth
+  | rescue
+  | repair
+  | removal
+  // It has its size in bytes.
+  | drop(Int)
+  // A drop that doesn't pack the reverse map to keep the room that it frees, and so promises none.
+  | drop_without_packing
 
 // Whether it has to leave room on each side of the card too.
 pub fn Purpose.adds_data(self) -> Bool { self is :growth | :rescue }
@@ -142,7 +150,7 @@ fn Budget.has_left_room(self, store: Store) -> Bool {
     // So it may have left no room for repairs. The room for removals has a few sectors to spare,
     // which are enough for the repair of a card's first bad one.
     :repair => leaves_removal_room or not store.is_worn(beyond: 1)
-    :removal | :drop(_) => true
+    :removal | :drop(_) | :drop_without_packing => true
   }
 }
 
@@ -165,7 +173,7 @@ fn Budget.promised_after(self, store: Store) -> Int {
   beyond_reserve = store.steady_headroom() - store.reserve()
   promised = match @purpose {
     :growth | :rescue => if earlier > 0 { earlier + gained } else { 0 }
-    :repair | :removal => earlier
+    :repair | :removal | :drop_without_packing => earlier
     // A rescue or an earlier version may have used the reserve. It's then made up only from the
     // bookkeeping that a drop frees, and the contents' own sectors are promised all the same.
     :drop(size) =>
