@@ -18,9 +18,6 @@ const cleared_mark = "sectorfs: cleared"
 const slot_count = 8
 const checksum_at = sector_size - 4
 
-// An empty tree has none.
-pub type Root = Address?
-
 pub data Header {
   // Counts the changes, to tell which copy is the newest.
   generation: u64,
@@ -44,8 +41,8 @@ pub fn Header.blank(card: Card, generation: u64) -> Header {
   Header { generation, sector_count: u32(card.sector_count) }
 }
 
-// Where the header keeps the root of one of the shared trees.
-pub fn Header.root_of(self, tree: Structure) -> edit Root {
+// Returns the root of one of the shared trees, or none if that tree is empty.
+pub fn Header.root_of(self, tree: Structure) -> Address? {
   match tree {
     :header => panic("the header isn't a tree")
     :reverse_map => @reverse_map

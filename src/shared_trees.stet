@@ -1,7 +1,7 @@
 // Goes through the trees that the whole volume shares.
 //
-// `visit_trees` is the one list of them, apart from the reverse map. That records the sectors of
-// all the others, so it belongs to the store, which saves, finishes and undoes it.
+// `visit_trees` lists them, apart from the reverse map. That records the sectors of all the others,
+// so it belongs to the store, which saves, finishes and undoes it.
 
 part of volume
 
@@ -36,24 +36,25 @@ fn Volume.visit<Job: TreeJob>(edit self, take job: Job) -> Job fails Job.Failure
   job
 }
 
-// Writes the changed nodes, and returns the header that would commit them.
+// Writes the changed nodes, and returns the header that would commit them. It isn't a job, since
+// the store's claims on writes can only be proved for a known kind of record. So it has a match of
+// its own, which can't leave a tree out either.
 fn Volume.save_trees(edit self) -> Header {
-  var next = @visit(Saving { header: @saved }).header
+  var next = Header { ..@saved, generation: @saved.generation + 1, last_id: @catalog.last_id }
+  for structure in Structure.all {
+    owner = Owner.bookkeeping(structure)
+    match structure {
+      :header | :reverse_map => {}
+      :catalog => next.catalog = @store.save_tree(edit @catalog.entries, owner)
+      :name_index => next.name_index = @store.save_tree(edit @catalog.children, owner)
+      :loss_list => next.loss_list = @store.save_tree(edit @losses.tree, owner)
+    }
+  }
+
   next.reverse_map = @store.save_reverse_map()
-  next.generation += 1
-  next.last_id = @catalog.last_id
   next.bookkeeping_sectors = u32(@store.reverse_map.bookkeeping_sectors)
   next.retired_sectors = u32(@store.reverse_map.retired_sectors)
   next
-}
-
-type Saving { header: Header }
-
-Saving is TreeJob {
-  fn visit<R: Record>(edit self, edit store: Store, edit tree: Tree<R>, structure: Structure)
-      fails Problem {
-    @header.root_of(structure) = store.save_tree(edit tree, :bookkeeping(structure))
-  }
 }
 
 // Makes a change final, once it has been committed.

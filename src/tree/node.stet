@@ -71,7 +71,7 @@ fn Node.used_bytes(self) -> Int {
 }
 
 fn Node.encode(self) -> List<u8> {
-  if @used_bytes() > capacity { panic("a node fits in a sector") }
+  require @used_bytes() <= capacity
 
   var page = List<u8>()
   page.reserve(sector_size)
