@@ -33,73 +33,62 @@
     don't count. Keeping copies apart, by rule 8, comes before giving back a drop's room.
 
 ## Other rules
-- We assume that a card returns what was written or fails. Contents get no checksums.
 - When both copies of shared bookkeeping are lost, the calls that need it fail with
   `:bookkeeping_lost`. Files can still be read without the reverse map.
-- A path starts at the top folder, with or without a `/`. Names are compared byte for byte, have at
-  most 255 bytes, and can't be `.` or `..`. `rename` never replaces anything.
-- A card has 128 to 2^32 - 1 sectors, and a file has at most 2 TiB. Gaps in a file take no room and
-  read as zeros.
-- A `read` or `read_at` that would return more than 1 GiB, gaps included, fails with
-  `:read_too_large`. If any of those bytes are lost, it fails with `:lost` instead.
+- A path starts at the top folder, with or without a `/`. Names are compared byte for byte, and
+  can't be `.` or `..`. `rename` never replaces anything.
+- Gaps in a file take no room and read as zeros.
+- A read that would return more than 1 GiB, gaps included, fails with `:read_too_large`. If any of
+  those bytes are lost, it fails with `:lost` instead.
 - Writing over lost bytes, or cutting them off, clears just those bytes from the list of losses.
 - A drop moves a file's losses and gaps along with its bytes, and `owner_of` gives the new offsets.
-  The file can then grow to 2 TiB again.
-- A drop checks its path, and then that its number is a multiple of 512, even one that's past the
-  file's end. Dropping 0 bytes writes nothing, so it succeeds on a volume that can only be read.
+  The file can then grow to 2 TiB again, but the first write that ends more than 2 TiB past where it
+  first began renumbers its map, and needs room for a second one while it does.
+- A drop checks its path first. Then a number that isn't a multiple of 512 fails with
+  `:not_whole_sectors`, even one that's past the file's end. Dropping 0 bytes writes nothing, so it
+  succeeds on a volume that can only be read.
 - A drop needs the file's map, as `resize` does, and fails with `:map_destroyed` until it's rebuilt.
-- The first write that ends more than 2 TiB past where the file began before its drops renumbers the
-  file's map, and needs room for a second one while it does.
+  `remove` works without the map, and `retire` rebuilds any that it needs.
+- A rebuilt map keeps each of its old nodes that's sound and right, so it needs room only for the
+  others and those above them.
 - A read never retires anything. A call that needs a dead sector's contents fails with
   `:dead_sector` until the caller retires it.
 - A sector that refuses a write is retired as part of that change, unless it's a header's.
-- `retire` does all or nothing. Without room for all of it, it fails with `:no_space`, and the
-  caller can pass fewer sectors, or remove a file.
-- `retire` rebuilds any destroyed map that it needs, and `remove` works without the map.
-- A rebuilt map keeps each of its old nodes that's sound and right, so it needs room only for the
-  others and those above them.
 - A file that's replaced needs room for both its old and its new contents.
-- New data leaves room for removals, and 16 sectors plus 1/28 of the card for repairs. A rescue may
-  use the room for repairs, so that a full card fits on a new one of its size. Once that's used up,
-  a repair fails with `:no_space` until something is removed, unless it leaves the card with at most
-  one retired sector.
+- A repair that needs more than is left of the room for repairs fails with `:no_space`, and the
+  caller can pass fewer sectors, or remove a file. If it leaves the card with at most one retired
+  sector, it may use the room for removals too.
 - What a drop frees is promised to new data, also after a mount, even if a rescue or an earlier
   version has used the room for repairs. But once a sector is retired, that room is made up first.
 - A call that adds data may also move up to 128 sectors of any files' contents off each side of the
-  card, to make room for bookkeeping. It skips those that it can't read, or whose part of their map
-  is lost, and gives up after 128 such runs. It then goes ahead even if that side is short of room.
+  card, to make room for bookkeeping, and fails with `:no_space` if that isn't enough. It skips
+  those that it can't read, or whose part of their map is lost, and gives up after 128 such runs. It
+  then goes ahead even if that side is short of room.
 - Shared bookkeeping stays out of the middle eighth of the card. So a card of nothing but empty
   files and folders refuses more while `free_bytes` still counts that eighth.
 - The reverse map keeps spare sectors for its nodes, and counts as their owner.
-- With fewer than two sound headers, a volume can only be read, and `retire` won't leave it so.
+- `retire` won't leave a volume with fewer than two sound headers.
 - If only weak slots have a header, and another slot may have had a newer one, `mount` fails with
-  `:header_lost`. As a last resort, `mount_lossy` opens such a card for reading, and may then return
-  wrong bytes.
-- `format` fails if the record of a retired sector may be lost. As a last resort, `format_lossy`
-  forgets just those sectors. A card with no trace of a header, or with one for another size, counts
-  as new.
+  `:header_lost`. `mount_lossy` opens such a card, for reading only.
+- A mount writes to the card only to put back copies of the header that are missing or old. `check`
+  doesn't report those.
+- After `:no_power`, a volume shows the call as done if any slot got its header. Its next successful
+  change makes what it shows final. Until then, a mount may give either.
+- `format` fails if the record of a retired sector may be lost, going by the header's count of them.
+  A card with no trace of a header, or with one for another size, counts as new.
 - `format` leaves the old volume whole until the new one is saved, so it needs a few free sectors.
   So does `format_lossy` if it can. If too few of them work, it writes over the old volume, and a
   power cut may then leave files with wrong bytes, or lose the record of retired sectors.
-- After `:no_power`, a volume shows the call as done if any slot got its header. Its next successful
-  change makes what it shows final. Until then, a mount may give either.
-- A mount writes to the card only to put back copies of the header that are missing or old.
-  `check` doesn't report those.
-- Unmount a volume before its card is swapped or used elsewhere. Otherwise a change fails with
-  `:wrong_card`, but a read isn't checked, and may return the other card's bytes. A rescue from it
-  fails too, if a sound slot has another header.
+- If a mounted volume's card is swapped or changed elsewhere, a change fails with `:wrong_card`. So
+  does a rescue from it, if a sound slot has another header.
 - A volume can't be mounted on a card of another size. Rescue its files instead.
-- A rescue fills an empty folder. Names, sizes, gaps and losses are kept, and bytes in dead sectors
-  become lost. Ids and retired sectors belong to their own card.
+- A rescue keeps names, sizes, gaps and losses. Ids and retired sectors belong to their own card.
 - A rescue finds a sector through the file's own map or the reverse map. Bytes that have none are a
   gap if the file's own map shows that, or the whole reverse map is readable. Otherwise they're
   lost. It doesn't need the name index, and it uses any nodes that the volume read before they died.
-- What has lost its name goes directly in `lost+found`, named by its old id: each file that the
-  reverse map has contents for, and each folder that something named is in. That folder is only made
-  when it's needed, as the first free one of `lost+found`, `lost+found.1` and so on.
-- A file that has lost its name ends with its last known sector or its last recorded loss, whichever
-  ends later. Losses alone don't get it copied.
-- A file's own map is lost with its name, since the checksum that vouches for it is kept there.
+- A file that has lost its name has lost its own map too, and is only copied if the reverse map has
+  contents for it. A nameless folder is copied if something named is in it. They go directly in the
+  first free one of `lost+found`, `lost+found.1` and so on, which is only made when it's needed.
 - A rescue fails with `:header_lost` if the old header may be out of date, and with
   `:bookkeeping_lost` if any of its list of lost bytes is unreadable. The last resort goes ahead,
   and any gap that the missing part of the list may have covered becomes lost.
