@@ -1,4 +1,5 @@
 import random
+import /tests/helpers { damage }
 import ./sides { Sides }
 
 const high_side = Sides(1024).high
@@ -82,7 +83,7 @@ test "contents that can't be read are left for a repair, and don't stop a write"
   var volume = lopsided()
   maps = planted.map(path => Int((volume.entry_at(path).map else panic("no map")).first))
   dead = each(maps, List.filled_by(400, at => 600 + at))
-  for sector in dead { volume.card().damage(sector, :dead) }
+  damage(edit volume.card(), dead, :dead)
   hit = volume.assess(dead)
   for number in 0..20 { volume.write("/new{number}", contents(number, 4)) }
 
@@ -94,7 +95,7 @@ test "contents that can't be read are left for a repair, and don't stop a write"
 test "bytes that were lost are still lost after their neighbors are moved" {
   var volume = lopsided()
   dead = [600, 700, 800, 900]
-  for sector in dead { volume.card().damage(sector, :dead) }
+  damage(edit volume.card(), dead, :dead)
   lost = volume.retire(dead).lost
   volume.write("/new", "x")
   for range in lost {

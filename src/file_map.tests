@@ -1,16 +1,7 @@
 import random
-import ./card { Card }
-import ./reverse_map { ReverseMap }
+import ./sample_store { new_store }
 
 const sector = [u8(1); sector_size]
-
-// Sector 0 is set aside, as it is on a volume. Contents start at sector 32.
-fn new_store() -> Store {
-  var store = Store(Card(1024), ReverseMap.open(none, 0, 0))
-  store.begin()
-  store.give_to_header(0)
-  store
-}
 
 fn entry_with_shift(map_shift: Int) -> Entry {
   Entry { id: 7, parent: 0, name: "log", kind: :file, map_shift }

@@ -1,5 +1,7 @@
 // `format` drops the card if it fails, so these tests make the call that it's built on.
 
+import /tests/helpers { card_with_dead }
+
 const retired = [2, 128, 300, 1020]
 
 type Method = safe | lossy
@@ -51,8 +53,7 @@ test "the same goes for files whose part of the reverse map is lost" {
   method = each(Method.all)
   files = volume.list("/").size
   for node in volume.store.reverse_map.tree.addresses(edit volume.store.card) {
-    var card = copy volume.card()
-    for sector in node.sectors() { card.damage(sector, :dead) }
+    card = card_with_dead(volume, node.sectors())
     _ = Volume.format(card) catch :bookkeeping_lost(_) { continue }
     expect_old_or_empty(card, files, method)
     tried += 1

@@ -1,15 +1,9 @@
 import random
+import /tests/helpers { damage, numbers }
+import ./sample_store { new_store }
 import ./tree/sample_record { Sample }
 
 const start = FilePosition { file: 7, offset: 0 }
-
-// Sector 0 is set aside, as it is on a volume.
-fn new_store() -> Store {
-  var store = Store(Card(1024), ReverseMap.open(none, 0, 0))
-  store.begin()
-  store.give_to_header(0)
-  store
-}
 
 fn sectors_of_ones(count: Int) -> List<u8> { List.filled(count * sector_size, u8(1)) }
 
@@ -19,7 +13,7 @@ fn Store.write_ones(edit self, count: Int) -> List<Range> {
 
 test "contents go around the sectors that refuse them, which are retired" {
   var store = new_store()
-  for sector in [32, 35, 36] { store.card.damage(sector, :weak) }
+  damage(edit store.card, [32, 35, 36], :weak)
   expect store.write_ones(5) == [Range(33, 35), Range(37, 40)]
   expect store.owner_of(36) == :retired
   expect store.owner_of(38) == :contents(FilePosition { file: 7, offset: 3 * 512 })
@@ -54,9 +48,7 @@ test "undoing a change gives back what it took" {
 test "a saved reverse map records its own nodes, even when their first places are bad" {
   var store = new_store()
   bad = each(0, 1, 40)
-  for distance in 1..=bad {
-    for sector in [distance, 1024 - distance] { store.card.damage(sector, :dead) }
-  }
+  damage(edit store.card, numbers(1, 1 + bad) + numbers(1024 - bad, 1024), :dead)
 
   for file in 0..60 {
     _ = store.write_contents(FilePosition { file: u32(file), offset: 0 }, sectors_of_ones(1))

@@ -1,4 +1,4 @@
-fn remounted(volume: Volume) -> Volume { Volume.mount(volume.card()) }
+import /tests/helpers { damage, remounted }
 
 test "a new volume knows who owns its own sectors" {
   var volume = remounted(Volume.format(Card(each(128, 1000, 0xffff_ffff))))
@@ -17,10 +17,7 @@ test "a blank card can't be mounted" { expect Volume.mount(Card(128)) fails :not
 test "any one header is enough to mount, but a change needs two" {
   var card = Volume.format(Card(128)).unmount()
   kept = each(0..8) * 16
-  for slot in header.slots(card) {
-    if slot != kept { card.damage(slot, :dead) }
-  }
-
+  damage(edit card, header.slots(card).filter(slot => slot != kept), :dead)
   var volume = Volume.mount(card)
   expect volume.change(:growth, _ => ()) fails :worn_out
 }
@@ -35,7 +32,7 @@ test "a garbled header is ignored, and mended by a mount or the next change" {
   expect volume.saved.generation == 1 and header.search(edit volume.card()).by_slot.size == 8
   volume.card().write(0, page)
   volume.change(:growth, _ => ())
-  for slot in 16..128 by 16 { volume.card().damage(slot, :dead) }
+  damage(edit volume.card(), header.slots(card)[1..], :dead)
   expect remounted(volume).saved.generation == 2
 }
 
@@ -68,7 +65,8 @@ test "nothing is written to a card that's swapped in under a volume" {
 
 test "a change fails if no header can be written" {
   var volume = Volume.format(Card(128))
-  for slot in 0..128 by 16 { volume.card().damage(slot, :weak) }
+  slots = header.slots(volume.card())
+  damage(edit volume.card(), slots, :weak)
   expect volume.write("/a", "x") fails :worn_out
   expect volume.info("/a") is none and volume.check().disagreements.is_empty()
 }

@@ -1,5 +1,5 @@
 import sectorfs { Card, FileRange, Impact, Range, Volume }
-import ./helpers { door_bytes, photo, remounted, sectors_of, van }
+import ./helpers { door_bytes, numbers, photo, sectors_of, van }
 
 test "failing sectors are named as exact ranges of bytes" {
   var volume = van()
@@ -14,7 +14,7 @@ test "the whole card holds every file and structure, under its latest name" {
   var volume = van()
   volume.write_at("/van/door.jpg", 2000, "puts the file in three pieces")
   volume.rename("/van/name.sig", "/a.sig")
-  expect volume.assess(List.filled_by(1024, sector => sector)) == Impact {
+  expect volume.assess(numbers(0, 1024)) == Impact {
     contents: [FileRange { path: "/a.sig", bytes: Range(0, 700) }, door_bytes(0, 5000)],
     file_maps: ["/a.sig", "/van/door.jpg"],
     bookkeeping: [:header, :reverse_map, :catalog, :name_index],

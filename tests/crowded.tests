@@ -2,7 +2,7 @@
 
 import random
 import sectorfs { Card, Findings, Volume }
-import ./helpers { photo, sectors_where }
+import ./helpers { card_with_dead, damage, numbers, photo, sectors_where }
 
 fn path_for(number: Int) -> Text { "/{number}" + "x".repeat(number) }
 
@@ -39,7 +39,7 @@ test "all the nodes at either end of the card can die together" {
   for number in 0..200 { volume.write(path_for(number), photo(number * 7)) }
 
   first = each(0, 16_384 - 512)
-  for sector in first..first + 512 { volume.card().damage(sector, :dead) }
+  damage(edit volume.card(), numbers(first, first + 512), :dead)
   volume = Volume.mount(volume.unmount())
   failing = volume.check().failing_sectors
   repair = volume.retire(failing)
@@ -79,10 +79,8 @@ test "any two sectors in a row can die on a card that's just over half full" {
   for _ in 0..70 { volume.write("/{rng.below(100)}", photo(rng.below(8000))) }
 
   for sector in 0..1023 {
-    var card = copy volume.card()
     dead = [sector, sector + 1]
-    for doomed in dead { card.damage(doomed, :dead) }
-    var damaged = Volume.mount(card)
+    var damaged = Volume.mount(card_with_dead(volume, dead))
     _ = damaged.retire(dead)
     expect damaged.check() == Findings {}
   }

@@ -3,7 +3,7 @@
 
 import random { Rng }
 import sectorfs { Card, Findings, Rescue, SectorCount, Volume }
-import ./helpers { expect_far_apart, photo }
+import ./helpers { damage, expect_far_apart, numbers, photo }
 
 // Returns false if there's no room.
 fn try_write(edit volume: Volume, path: Str, bytes: [u8]) -> Bool {
@@ -97,7 +97,7 @@ test "copies stay apart on a full card that has a few retired sectors" {
 test "calls go ahead when bad sectors have taken a whole side" {
   var volume = Volume.format(Card(1024)), count = 0
   first = each(0, 512)
-  for sector in first..first + 512 { volume.card().damage(sector, :weak) }
+  damage(edit volume.card(), numbers(first, first + 512), :weak)
   _ = volume.retire(volume.check().failing_sectors)
   while volume.free_bytes() > 20 * 512 {
     volume.write("/{count}", photo(3000))

@@ -1,7 +1,9 @@
 // Dropping the start of a file.
 
 import sectorfs { Card, FilePosition, Findings, Info, Range, Volume, max_file_size }
-import ./helpers { counting, photo, remounted, sectors_of, sectors_where, with_log }
+import ./helpers {
+  counting, damage, owned_by, photo, remounted, sectors_of, sectors_where, with_log,
+}
 
 const tebibyte = 1 << 40
 
@@ -87,7 +89,7 @@ test "the bytes that stay keep their sectors, which name their new offsets" {
 test "losses move with the file, and dead sectors don't stop a drop" {
   var volume = with_log(5000), target = Volume.format(Card(1024))
   sectors = sectors_of(edit volume, 1)
-  for at in [0, 1, 2, 3, 6, 9] { volume.card().damage(sectors[at], :dead) }
+  damage(edit volume.card(), [0, 1, 2, 3, 6, 9].map(at => sectors[at]), :dead)
   _ = volume.retire([sectors[0], sectors[2], sectors[3], sectors[6]])
   volume.drop_start("/log", 1536)
   expect volume.lost_ranges("/log") == [Range(0, 512), Range(1536, 2048)]
@@ -104,9 +106,8 @@ test "losses move with the file, and dead sectors don't stop a drop" {
 test "a drop needs the file's map, which can be rebuilt after an earlier drop" {
   var volume = with_log()
   volume.drop_start("/log", 512)
-  for sector in sectors_where(edit volume, owner => owner == :file_map(1)) {
-    volume.card().damage(sector, :dead)
-  }
+  maps = owned_by(edit volume, :file_map(1))
+  damage(edit volume.card(), maps, :dead)
 
   expect volume.drop_start("/log", 512) fails :map_destroyed
   volume.rebuild_map("/log")
@@ -119,7 +120,7 @@ test "a rescue finds what's left at its new offsets, with or without the file's 
   source.drop_start("/log", 1024)
   (lost, path) = each(("catalog", "/lost+found/1"), ("reverse_map", "/log"))
   dead = sectors_where(edit source, owner => owner is :bookkeeping(kind) and kind.name == lost)
-  for sector in dead { source.card().damage(sector, :dead) }
+  damage(edit source.card(), dead, :dead)
   source = remounted(source)
   expect target.rescue_from(edit source, "/").lost.is_empty()
   expect target.read(path) == counting(2048)[1024..]

@@ -1,7 +1,7 @@
 // A drop works on a full card, however much of the file stays and however scattered that is.
 
 import sectorfs { Card, Findings, Range, SectorCount, Volume }
-import ./helpers { expect_far_apart, on_smallest_card, photo, sectors_of }
+import ./helpers { damage, expect_far_apart, numbers, on_smallest_card, photo, sectors_of }
 
 // Adds a gap of one sector and then some sectors, so that no two pieces share a record. Returns
 // false if there's no room.
@@ -70,9 +70,9 @@ test "a small drop works as a small removal does, when half of a full card's roo
   volume.write("/log", photo(10_000))
   while add_piece(edit volume, "/other", 1) {}
   volume = on_smallest_card(edit volume)
-  for sector in 0..volume.card().sector_count / 2 {
-    if volume.owner_of(sector) is none { volume.card().damage(sector, :dead) }
-  }
+  low_half = numbers(0, volume.card().sector_count / 2)
+  free = low_half.filter(sector => volume.owner_of(sector) is none)
+  damage(edit volume.card(), free, :dead)
 
   var removed = copy volume
   removed.remove("/log")
@@ -83,7 +83,8 @@ test "a log of nothing but losses can be dropped from on a full card" {
   set_time_limit(120s)
   var volume = with_empty_files(8192, ["/log"])
   for _ in 0..2000 { expect add_piece(edit volume, "/log", 1) }
-  for sector in sectors_of(edit volume, 1) { volume.card().damage(sector, :dead) }
+  contents = sectors_of(edit volume, 1)
+  damage(edit volume.card(), contents, :dead)
   volume = on_smallest_card(edit volume)
   for dropped in 1..=6 {
     volume.drop_start("/log", 1024)
@@ -111,7 +112,7 @@ test "a drop works when the reverse map's leaves are full, and all that's free i
   while add_piece(edit volume, "/log", 1) {}
 
   // Repairs use up all the other room.
-  all = List.filled_by(sector_count, sector => sector)
+  all = numbers(0, sector_count)
   free = all.filter(sector => volume.owner_of(sector) is none)
   volume.remove("/holes")
   for sector in free + all {

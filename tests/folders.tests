@@ -1,5 +1,6 @@
 import crc
 import sectorfs { Card, Volume }
+import ./helpers { names_in }
 
 fn with_folders(paths: [Str]) -> Volume {
   var volume = Volume.format(Card(4096))
@@ -7,12 +8,10 @@ fn with_folders(paths: [Str]) -> Volume {
   Volume.mount(volume.unmount())
 }
 
-fn names(edit volume: Volume, path: Str) -> List<Text> { volume.list(path).map(info => info.name) }
-
 test "folders nest, and are listed by name" {
   var volume = with_folders(["/van2", "van1", "/van1/tue/", "/van1//mon"])
-  expect names(edit volume, "/") == ["van1", "van2"]
-  expect names(edit volume, "/van1") == ["mon", "tue"]
+  expect names_in(edit volume, "/") == ["van1", "van2"]
+  expect names_in(edit volume, "/van1") == ["mon", "tue"]
   expect volume.info("/van1/mon")?.kind == :folder
   expect volume.info("/van2/mon") is none
   expect volume.path_of(4) == "/van1/mon" and volume.path_of(5) is none
@@ -28,13 +27,13 @@ test "a path that can't be used is refused" {
   expect volume.remove("/a") fails :not_empty("/a")
   expect volume.rename("/a/b", "/a") fails :already_exists(_)
   expect volume.rename(each("/", "/a"), "/a/b/c") fails :inside_itself(_)
-  expect names(edit volume, "/") == ["a"]
+  expect names_in(edit volume, "/") == ["a"]
 }
 
 test "a folder takes what's in it when it moves" {
   var volume = with_folders(["/a", "/a/b", "/c"])
   volume.rename("/a", "/c/d")
-  expect names(edit volume, "/") == ["c"]
+  expect names_in(edit volume, "/") == ["c"]
   expect volume.path_of(2) == "/c/d/b"
 }
 
@@ -44,7 +43,7 @@ test "names with the same hash are told apart" {
   var volume = with_folders([first, second])
   expect volume.info(second)?.name == second
   volume.remove(first)
-  expect volume.info(first) is none and names(edit volume, "/") == [second]
+  expect volume.info(first) is none and names_in(edit volume, "/") == [second]
 }
 
 test "names of every size can be stored, and removing them gives the space back" {
@@ -54,7 +53,7 @@ test "names of every size can be stored, and removing them gives the space back"
   for name in all_names { volume.make_folder(name) }
 
   volume = Volume.mount(volume.unmount())
-  expect names(edit volume, "/") == all_names.sorted()
+  expect names_in(edit volume, "/") == all_names.sorted()
   for name in all_names { volume.remove(name) }
   expect volume.free_bytes() == free
 }

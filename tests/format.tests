@@ -1,5 +1,5 @@
 import sectorfs { Card, Findings, Volume }
-import ./helpers { photo, remounted, sectors_where, van }
+import ./helpers { card_with_dead, damage, numbers, owned_by, photo, remounted, sectors_where, van }
 
 // Its reverse map has several leaves.
 fn with_many_files(retired: [Int]) -> Volume {
@@ -26,7 +26,7 @@ fn expect_never_used(take volume: Volume, retired: [Int]) {
 // Returns the two copies of each node that the reverse map has, or once had.
 fn node_copies(edit volume: Volume) -> List<List<Int>> {
   var by_contents = Map<List<u8>, List<Int>>(), page = List.filled(512, u8(0))
-  for sector in sectors_where(edit volume, owner => owner == :bookkeeping(:reverse_map)) {
+  for sector in owned_by(edit volume, :bookkeeping(:reverse_map)) {
     volume.card().read(sector, edit page)
     by_contents.get_or_insert(page, []).push(sector)
   }
@@ -34,14 +34,8 @@ fn node_copies(edit volume: Volume) -> List<List<Int>> {
   by_contents.values()
 }
 
-fn without(volume: Volume, dead: [Int]) -> Card {
-  var card = copy volume.card()
-  for sector in dead { card.damage(sector, :dead) }
-  card
-}
-
 test "a format keeps a sector retired when another part of the reverse map is lost" {
-  var volume = Volume.mount(without(with_many_files([4000]), [1, 8191]))
+  var volume = Volume.mount(card_with_dead(with_many_files([4000]), [1, 8191]))
   expect volume.check() fails :bookkeeping_lost(:reverse_map)
   expect volume.owner_of(4000) == :retired
   expect_never_used(Volume.format(volume.unmount()), [4000])
@@ -52,7 +46,7 @@ test "whichever node is lost, a format is refused just when a retirement went wi
   retired = [300, 301, 4000]
   var intact = with_many_files(retired), counts_kept = Set<Int>()
   for copies in node_copies(edit intact) {
-    card = without(intact, copies)
+    card = card_with_dead(intact, copies)
     var damaged = Volume.mount(card)
     kept = retired.filter(sector => (damaged.owner_of(sector) catch _ { none }) == :retired)
     counts_kept.add(kept.size)
@@ -74,14 +68,14 @@ test "a format gives back all the room that the old files took" {
 
 test "a card with no retired sectors can be formatted without any of its reverse map" {
   var volume = van()
-  nodes = sectors_where(edit volume, owner => owner == :bookkeeping(:reverse_map))
-  volume = Volume.format(without(volume, nodes))
+  nodes = owned_by(edit volume, :bookkeeping(:reverse_map))
+  volume = Volume.format(card_with_dead(volume, nodes))
   expect volume.list("/").is_empty() and volume.check().disagreements.is_empty()
 }
 
 test "sectors that refused a write, or were retired twice, are each counted once" {
   var volume = van()
-  for sector in 44..47 { volume.card().damage(sector, :weak) }
+  damage(edit volume.card(), numbers(44, 47), :weak)
   volume.write("/new", photo(2000))
   _ = volume.retire([46, 47, 47])
   _ = volume.retire([47, 48])
@@ -93,7 +87,7 @@ test "sectors that refused a write, or were retired twice, are each counted once
 test "a card whose only sound header slots are retired isn't taken for a new one" {
   var volume = van()
   _ = volume.retire([0, 128])
-  card = without(volume, [256, 384, 512, 640, 768, 896])
+  card = card_with_dead(volume, [256, 384, 512, 640, 768, 896])
   expect Volume.format(card) fails :header_lost
   expect Volume.format_lossy(card) succeeds
 }
@@ -112,10 +106,8 @@ test "a card with no free sector that works takes a lossy format" {
   retired = [128, 300]
   _ = volume.retire(retired)
   kept = sectors_where(edit volume, owner => owner is :contents(_) | :bookkeeping(:header))
-  for sector in 0..1024 {
-    if not kept.has(sector) and not retired.has(sector) { volume.card().damage(sector, :weak) }
-  }
-
+  others = numbers(0, 1024).filter(sector => not kept.has(sector) and not retired.has(sector))
+  damage(edit volume.card(), others, :weak)
   expect Volume.format(volume.card()) fails :no_space
   volume = remounted(Volume.format_lossy(volume.unmount()))
   expect volume.list("/").is_empty() and volume.check().disagreements.is_empty()

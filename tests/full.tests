@@ -1,7 +1,7 @@
 // A van's card is full for most of its life.
 
 import sectorfs { Card, FileRange, Findings, Range, Volume }
-import ./helpers { photo }
+import ./helpers { damage, photo }
 
 const photo_size = 200_000
 
@@ -35,7 +35,7 @@ fn bytes_in(edit volume: Volume, sectors: [Int]) -> Map<Text, List<Range>> {
 fn expect_only_patch_lost(take volume: Volume, pixels: [u8], first: Int, size: Size) {
   patch = List.filled_by(size, at => first + at)
   (count, hit) = (volume.list("/").size, bytes_in(edit volume, patch))
-  for sector in patch { volume.card().damage(sector, :dead) }
+  damage(edit volume.card(), patch, :dead)
   volume = Volume.mount(volume.unmount())
   expect volume.list("/").size == count
 

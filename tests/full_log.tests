@@ -3,8 +3,8 @@
 import random { Rng }
 import sectorfs { Card, Findings, Repair, SectorCount, Volume }
 import ./helpers {
-  expect_far_apart, fill_log, on_smallest_card, photo, remounted, root_of_log, sectors_of,
-  sectors_where, with_full_log,
+  damage, expect_far_apart, fill_log, numbers, on_smallest_card, owned_by, photo, remounted,
+  root_of_log, sectors_of, sectors_where, with_full_log,
 }
 
 test "a dead sector in the map of a log that was filled again after a drop can be repaired" {
@@ -13,7 +13,7 @@ test "a dead sector in the map of a log that was filled again after a drop can b
   log = full.read("/log")[65_536..].list()
   full.drop_start("/log", 65_536)
   expected = log + fill_log(edit full)
-  map = sectors_where(edit full, owner => owner == :file_map(1))
+  map = owned_by(edit full, :file_map(1))
   for at in 0..map.size by 200 {
     var retired = copy full
     retired.card().damage(map[at], :dead)
@@ -95,7 +95,7 @@ test "a drop from a full card succeeds, wherever 292 sectors in a row are weak" 
     if first % 100 != 0 { continue }
     for size in [4096, 512, 65_536, 262_144] {
       var volume = copy full
-      for sector in first..first + 292 { volume.card().damage(sector, :weak) }
+      damage(edit volume.card(), numbers(first, first + 292), :weak)
       volume.drop_start("/log", size)
       expect volume.read("/log") == log[size..]
       volume = remounted(volume)
@@ -108,7 +108,7 @@ test "drops succeed on a full card while up to 1/28 of it is weak" (seed: u32) {
   set_time_limit(120s)
   var rng = random.new(seed), volume = some_full_card(edit rng)
   count = volume.card().sector_count
-  all = List.filled_by(count, sector => sector)
+  all = numbers(0, count)
 
   // A drop can only miss the sectors that it might have written to.
   unused = all.filter(sector => volume.owner_of(sector) is none)
@@ -119,7 +119,7 @@ test "drops succeed on a full card while up to 1/28 of it is weak" (seed: u32) {
     rng.sample(unused, min(count / 28, unused.size))
   }
 
-  for sector in weak { volume.card().damage(sector, :weak) }
+  damage(edit volume.card(), weak, :weak)
 
   var log = volume.read("/log")
   for _ in 0..6 {

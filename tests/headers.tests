@@ -3,15 +3,11 @@
 
 import random { Rng }
 import sectorfs { Card, Fault, Findings, Volume }
-import ./helpers { changes_saved, photo, remounted, sectors_where, slots, van }
-
-const door = "/van/door.jpg"
+import ./helpers {
+  card_with_dead, changes_saved, damage, door, owned_by, photo, remounted, slots, van,
+}
 
 type Neglect = weak | retired | weak_and_retired
-
-fn damage(edit volume: Volume, sectors: [Int], fault: Fault) {
-  for sector in sectors { volume.card().damage(sector, fault) }
-}
 
 // Each rewrite goes in the sectors that the one before it gave up.
 fn rewrite_files(edit volume: Volume, times: Int) {
@@ -29,13 +25,13 @@ test "a volume isn't mounted from a header that was left behind" {
   rewrite_files(edit volume, each(1, 2, 5))
   expect remounted(volume).list("/van") == volume.list("/van")
 
-  damage(edit volume, slots.filter(slot => slot != left_behind), :dead)
+  damage(edit volume.card(), slots.filter(slot => slot != left_behind), :dead)
   expect remounted(volume) fails :header_lost
 }
 
 test "one newer header that dies is enough to cast doubt on an older one" {
   var volume = van()
-  damage(edit volume, slots[2..], :weak)
+  damage(edit volume.card(), slots[2..], :weak)
   rewrite_files(edit volume, 3)
   volume.card().damage(slots[0], :weak)
   volume.card().damage(slots[1], :dead)
@@ -47,7 +43,7 @@ test "headers that all went weak can still be trusted, even beside a retired one
   volume.card().damage(slots[3], each(Fault.all))
   _ = volume.retire([slots[3], slots[4]])
   volume.write(door, photo(900))
-  damage(edit volume, slots, :weak)
+  damage(edit volume.card(), slots, :weak)
   volume = remounted(volume)
   expect volume.read(door) == photo(900)
 }
@@ -74,7 +70,7 @@ test "a lossy mount of a sound card is an ordinary one" {
 
 test "a change that could tear the last sound header is refused" {
   var volume = van()
-  damage(edit volume, slots[1..], :weak)
+  damage(edit volume.card(), slots[1..], :weak)
   expect volume.remove(door) fails :worn_out
   volume = remounted(volume)
   expect volume.read(door) == photo(5000)
@@ -118,8 +114,7 @@ test "whatever happens to the headers, a mount gives the latest file or fails" (
     volume.card().restore_power()
     volume.rebuild_map(door) catch :worn_out {}
 
-    var card = copy volume.card()
-    for doomed in rng.sample(slots, rng.below(9)) { card.damage(doomed, :dead) }
+    card = card_with_dead(volume, rng.sample(slots, rng.below(9)))
     has_sound_slot = slots.any(left => card.is_sound(left) and not retired.has(left))
     var later = Volume.mount(card) catch :header_lost | :not_formatted {
       expect not has_sound_slot
@@ -162,8 +157,8 @@ test "a mount writes only the headers that are missing" {
 
 test "a card whose headers can't be finished can still be read" {
   var volume = with_one_new_header()
-  nodes = sectors_where(edit volume, owner => owner == :bookkeeping(:reverse_map))
-  damage(edit volume, each(nodes[..], slots[..7]), each(Fault.all))
+  nodes = owned_by(edit volume, :bookkeeping(:reverse_map))
+  damage(edit volume.card(), each(nodes[..], slots[..7]), each(Fault.all))
   volume = remounted(volume)
   expect volume.read(door) == photo(5000)
 }

@@ -1,5 +1,5 @@
 import random
-import sectorfs { Card, FileRange, Owner, Range, SectorCount, Volume }
+import sectorfs { Card, Fault, FileRange, Owner, Range, SectorCount, Volume }
 import /src/catalog { Child, Entry }
 import /src/header
 import /src/loss_list { Loss }
@@ -8,6 +8,12 @@ import /src/tree/tree { Tree }
 
 // Where a card of 1024 sectors has its headers.
 pub const slots = [0, 128, 256, 384, 512, 640, 768, 896]
+
+// The photo in `van`.
+pub const door = "/van/door.jpg"
+
+// The numbers from `start` up to `end`, which isn't included.
+pub fn numbers(start: Int, end: Int) -> List<Int> { List.filled_by(end - start, at => start + at) }
 
 // Bytes that differ from sector to sector, and from one size to another.
 pub fn photo(size: Size) -> List<u8> {
@@ -21,6 +27,15 @@ pub fn van() -> Volume {
   volume.make_folder("/van")
   volume.write("/van/door.jpg", photo(5000))
   volume.write("/van/name.sig", photo(700))
+  volume
+}
+
+// The same, but bytes 1024..2048 of the photo are lost.
+pub fn with_loss() -> Volume {
+  var volume = van()
+  dead = copy sectors_of(edit volume, 2)[2..4]
+  damage(edit volume.card(), dead, :dead)
+  _ = volume.retire(dead)
   volume
 }
 
@@ -72,6 +87,21 @@ pub fn on_smallest_card(edit source: Volume) -> Volume {
 // Mounts a copy of the card, so that only what was saved is seen.
 pub fn remounted(volume: Volume) -> Volume { Volume.mount(volume.card()) }
 
+pub fn damage(edit card: Card, sectors: [Int], fault: Fault) {
+  for sector in sectors { card.damage(sector, fault) }
+}
+
+// Returns a copy of the volume's card, on which the sectors are dead.
+pub fn card_with_dead(volume: Volume, sectors: [Int]) -> Card {
+  var card = copy volume.card()
+  damage(edit card, sectors, :dead)
+  card
+}
+
+pub fn names_in(edit volume: Volume, folder: Str) -> List<Text> {
+  volume.list(folder).map(info => info.name)
+}
+
 // How many changes the card has had. This tells whether a call that lost its power was done.
 pub fn changes_saved(edit volume: Volume) -> u64 {
   header.search(edit volume.card()).newest?.generation else 0
@@ -108,13 +138,17 @@ pub fn sectors_where(edit volume: Volume, matches: fn(Owner) -> Bool) -> List<In
   found
 }
 
+pub fn owned_by(edit volume: Volume, wanted: Owner) -> List<Int> {
+  sectors_where(edit volume, owner => owner == wanted)
+}
+
 // Returns the sectors that hold a file's contents, in the card's order.
 pub fn sectors_of(edit volume: Volume, file: Int) -> List<Int> {
   sectors_where(edit volume, owner => owner is :contents(position) and position.file == file)
 }
 
 pub fn door_bytes(start: Int, end: Int) -> FileRange {
-  FileRange { path: "/van/door.jpg", bytes: Range(start, end) }
+  FileRange { path: door, bytes: Range(start, end) }
 }
 
 pub fn ranges_where<T>(items: [T], matches: fn(T) -> Bool) -> List<Range> {

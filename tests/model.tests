@@ -2,8 +2,8 @@
 // bytes and a lost byte is none.
 
 import random { Rng }
-import sectorfs { Card, Fault, FileRange, Problem, Range, Repair, SectorCount, Structure, Volume }
-import ./helpers { changes_saved, ranges_where, sectors_of, sectors_where }
+import sectorfs { Card, Fault, FileRange, Problem, Repair, SectorCount, Structure, Volume }
+import ./helpers { changes_saved, damage, owned_by, ranges_where, sectors_of, sectors_where }
 
 type World {
   rng: Rng,
@@ -62,7 +62,7 @@ fn deep_world(seed: u32) -> World {
 
   _ = world.volume.retire(dead)
   for structure in [Structure.reverse_map, :catalog, :name_index, :loss_list] {
-    expect sectors_where(edit world.volume, owner => owner == :bookkeeping(structure)).size >= 6
+    expect owned_by(edit world.volume, :bookkeeping(structure)).size >= 6
   }
 
   expect world.maps_of(["/van/scattered"]).size >= 3
@@ -227,7 +227,8 @@ fn World.maybe_remount(edit self) {
 fn World.destroy_and_rebuild_maps(edit self, path: Str) {
   others = @files.keys().filter(other => other != path)
   victims = others.last_items(2).list() + [path]
-  for sector in @maps_of(victims) { @volume.card().damage(sector, :dead) }
+  maps = @maps_of(victims)
+  damage(edit @volume.card(), maps, :dead)
   for victim in victims {
     @repair(volume => volume.rebuild_map(victim)) catch :no_space { return @empty_full_card() }
   }

@@ -2,7 +2,8 @@
 
 import sectorfs { Card, FileRange, Findings, Range, Repair, Rescue, SectorCount, Volume }
 import ./helpers {
-  counting, fill_log, photo, remounted, sectors_where, slots, with_full_log, with_log,
+  counting, damage, fill_log, owned_by, photo, remounted, sectors_where, slots, with_full_log,
+  with_log,
 }
 
 test "a new card holds exactly so many photos or signatures" {
@@ -39,7 +40,7 @@ test "a format forgets the room that a drop promised" {
 
 test "a drop checks its number before it finds that the card is worn out" {
   var volume = with_log(5000)
-  for slot in slots[1..] { volume.card().damage(slot, :weak) }
+  damage(edit volume.card(), slots[1..], :weak)
   volume.drop_start("/log", 0)
   expect volume.drop_start("/log", 100) fails :not_whole_sectors
   expect volume.drop_start("/log", 512) fails :worn_out
@@ -47,8 +48,7 @@ test "a drop checks its number before it finds that the card is worn out" {
 }
 
 fn only_map_sector(edit volume: Volume) -> Int {
-  [sector] = sectors_where(edit volume, owner => owner == :file_map(1))
-    else panic("the log's map is one sector")
+  [sector] = owned_by(edit volume, :file_map(1)) else panic("the log's map is one sector")
   sector
 }
 
@@ -81,9 +81,9 @@ test "a log whose map dies after a drop is named by a check, and can be removed"
 
 test "a catalog that dies while it's mounted stops a check, but can be mended" {
   var volume = with_log(5000)
-  catalog = sectors_where(edit volume, owner => owner == :bookkeeping(:catalog))
+  catalog = owned_by(edit volume, :bookkeeping(:catalog))
   expect catalog.size == 2
-  for sector in catalog { volume.card().damage(sector, :dead) }
+  damage(edit volume.card(), catalog, :dead)
   expect volume.check() fails :bookkeeping_lost(:catalog)
   expect volume.retire(catalog) == Repair {}
 
@@ -99,7 +99,7 @@ test "a rescue by the file's own map gives losses and gaps at their offsets afte
     (owner is :contents(at) and at.offset == 512) or owner == :bookkeeping(:reverse_map)
   })
 
-  for sector in dead { source.card().damage(sector, :dead) }
+  damage(edit source.card(), dead, :dead)
   source = remounted(source)
   lost = FileRange { path: "/log", bytes: Range(512, 1024) }
   expect target.rescue_from(edit source, "/") == Rescue { file_count: 1, lost: [lost] }

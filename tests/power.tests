@@ -1,9 +1,8 @@
 import sectorfs { Info, Problem, Range, Volume, sector_size }
 import ./helpers {
-  changes_saved, door_bytes, photo, remounted, sectors_of, sectors_where, slots, van,
+  changes_saved, damage, door, door_bytes, owned_by, photo, remounted, sectors_of, sectors_where,
+  slots, van, with_loss,
 }
-
-const door = "/van/door.jpg"
 
 type Call =
   | create
@@ -72,10 +71,7 @@ fn expect_every_slot_gives(volume: Volume, expected: View) {
   for kept in slots {
     if expected.retired.has(kept) { continue }
     var worn = copy volume
-    for slot in slots {
-      if slot != kept { worn.card().damage(slot, :dead) }
-    }
-
+    damage(edit worn.card(), slots.filter(slot => slot != kept), :dead)
     expect saved_view(worn) == expected
   }
 }
@@ -106,15 +102,6 @@ fn expect_all_or_nothing(start: Volume, call: Call, sectors: [Int]) {
   expect not_begun > 0
 }
 
-// Bytes 1024..2048 of the photo are lost.
-fn with_loss() -> Volume {
-  var volume = van()
-  dead = copy sectors_of(edit volume, 2)[2..4]
-  for sector in dead { volume.card().damage(sector, :dead) }
-  _ = volume.retire(dead)
-  volume
-}
-
 test "a power cut at any write leaves a call either done or not begun" {
   set_time_limit(120s)
   var start = if each(false, true) { with_loss() } else { van() }
@@ -128,7 +115,7 @@ test "a power cut while a loss is recorded never turns lost bytes into zeros" {
   others = sectors_where(edit start, owner => owner is :file_map(2) | :bookkeeping(:loss_list))
   var failing = [contents[2], contents[7]].list()
   if each(false, true) { failing.extend(others[..2]) }
-  for sector in failing { start.card().damage(sector, :dead) }
+  damage(edit start.card(), failing, :dead)
   start.card().damage(contents[0], :weak)
   failing.push(contents[0])
 
@@ -143,9 +130,8 @@ test "a power cut while headers are retired leaves enough of them" {
 
 test "a power cut while a destroyed map is rebuilt leaves it destroyed or whole" {
   var start = with_loss()
-  for sector in sectors_where(edit start, owner => owner == :file_map(2)) {
-    start.card().damage(sector, :dead)
-  }
+  maps = owned_by(edit start, :file_map(2))
+  damage(edit start.card(), maps, :dead)
 
   expect_all_or_nothing(start, each(Call.rebuild, :remove), [])
 }

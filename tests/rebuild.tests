@@ -1,5 +1,5 @@
 import sectorfs { Findings, Volume }
-import ./helpers { photo, remounted, sectors_where, van }
+import ./helpers { owned_by, photo, remounted, sectors_where, van }
 
 // Writes every other sector, so that the file has gaps, and its map has several nodes.
 fn with_scattered_file() -> Volume {
@@ -14,7 +14,7 @@ fn with_scattered_file() -> Volume {
 test "a destroyed map is rebuilt, and gives back the same file" {
   var volume = with_scattered_file()
   contents = volume.read("/van/door.jpg")
-  nodes = sectors_where(edit volume, owner => owner == :file_map(2))
+  nodes = owned_by(edit volume, :file_map(2))
   expect nodes.size == 3
 
   is_dead = each(true, false)
@@ -51,9 +51,7 @@ test "rebuilding a sound map, or an empty file's, does no harm" {
 
 test "a file can be removed without its map" {
   var volume = with_scattered_file()
-  for sector in sectors_where(edit volume, owner => owner == :file_map(2)) {
-    volume.card().write(sector, photo(512))
-  }
+  for sector in owned_by(edit volume, :file_map(2)) { volume.card().write(sector, photo(512)) }
 
   volume.remove("/van/door.jpg")
   expect sectors_where(edit volume, owner => owner.file() == 2).is_empty()

@@ -3,14 +3,14 @@
 
 import random { Rng }
 import sectorfs { Card, Info, Owner, Problem, Repair, Rescue, Volume }
-import ./helpers { photo, remounted, sectors_where, van }
+import ./helpers { damage, owned_by, photo, remounted, sectors_where, van }
 
 test "a refused call doesn't lose the files of a catalog that died while it was mounted" {
   var volume = Volume.format(Card(1024)), fresh = copy volume
   volume.make_folder("/van")
   volume.write("/van/door.jpg", photo(5000))
-  dead = sectors_where(edit volume, owner => owner == :bookkeeping(:catalog))
-  for sector in dead { volume.card().damage(sector, :dead) }
+  dead = owned_by(edit volume, :bookkeeping(:catalog))
+  damage(edit volume.card(), dead, :dead)
 
   for call in each([0][..], [1][..], [2][..], [0, 1, 2][..]) {
     match call {
@@ -40,7 +40,7 @@ fn with_deep_trees() -> Volume {
   for folder in ["/van", "/empty"] { volume.make_folder(folder) }
   for number in 0..file_count { volume.write(path_for(number), photo(1500 + number)) }
   dead = sectors_where(edit volume, owner => owner is :contents(at) and at.offset == 512)
-  for sector in dead { volume.card().damage(sector, :dead) }
+  damage(edit volume.card(), dead, :dead)
   _ = volume.retire(dead)
   volume.write("/filler", photo(volume.free_bytes() - 4096))
   volume
@@ -112,7 +112,7 @@ test "a call that fails changes nothing that could be read, repaired or rescued"
 
   share = [0.3, 0.7, 1.0][rng.below(3)]
   dead = nodes.filter(_ => rng.chance(share))
-  for sector in dead { volume.card().damage(sector, :dead) }
+  damage(edit volume.card(), dead, :dead)
   for _ in 0..4 {
     untouched = copy volume
     some_call(edit volume, edit rng) catch _ {

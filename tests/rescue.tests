@@ -1,36 +1,33 @@
 // Copying what's left of a failing card to another.
 
 import sectorfs {
-  Card, FileRange, Findings, Info, Owner, Range, Rescue, SectorCount, Structure, Volume,
-  max_file_size,
+  Card, FileRange, Findings, Info, Range, Rescue, SectorCount, Structure, Volume, max_file_size,
 }
-import ./helpers { photo, remounted, sectors_of, sectors_where, slots, van }
+import ./helpers {
+  card_with_dead, damage, names_in, numbers, owned_by, photo, remounted, sectors_of, sectors_where,
+  slots, van,
+}
 
 fn blank(sector_count: SectorCount = 1024) -> Volume { Volume.format(Card(sector_count)) }
 
 // Returns a new mount of the card, on which the sectors are dead.
-fn without(take volume: Volume, sectors: [Int]) -> Volume {
-  for sector in sectors { volume.card().damage(sector, :dead) }
-  Volume.mount_lossy(volume.unmount())
-}
-
-fn owned_by(edit volume: Volume, wanted: Owner) -> List<Int> {
-  sectors_where(edit volume, owner => owner == wanted)
+fn mount_with_dead(volume: Volume, sectors: [Int]) -> Volume {
+  Volume.mount_lossy(card_with_dead(volume, sectors))
 }
 
 fn holding(edit volume: Volume, offset: Int) -> List<Int> {
   sectors_where(edit volume, owner => owner is :contents(position) and position.offset == offset)
 }
 
-fn without_all(take volume: Volume, structure: Structure) -> Volume {
+fn mount_with_lost(take volume: Volume, structure: Structure) -> Volume {
   sectors = owned_by(edit volume, :bookkeeping(structure))
-  without(volume, sectors)
+  mount_with_dead(volume, sectors)
 }
 
 // Kills and retires the sector that holds this byte of the only file.
 fn lose(edit volume: Volume, offset: Int) {
   sectors = holding(edit volume, offset)
-  volume = without(volume, sectors)
+  volume = mount_with_dead(volume, sectors)
   _ = volume.retire(sectors)
 }
 
@@ -62,10 +59,6 @@ fn expect_healthy(edit volume: Volume) {
   expect volume.check() == Findings {}
   volume = Volume.mount(volume.unmount())
   expect volume.check() == Findings {}
-}
-
-fn names_in(edit volume: Volume, folder: Str) -> List<Text> {
-  volume.list(folder).map(info => info.name)
 }
 
 test "folders and files keep their names, sizes and bytes, and gaps take no room" {
@@ -131,9 +124,9 @@ fn worn_out() -> Volume {
   lose(edit volume, 512)
   volume.write_at("/a", 600, "xy")
   dead = holding(edit volume, 1024) + holding(edit volume, 4608)
-  for sector in 0..1024 { volume.card().damage(sector, :weak) }
+  damage(edit volume.card(), numbers(0, 1024), :weak)
   maps = owned_by(edit volume, :file_map(1))
-  without(volume, dead + maps)
+  mount_with_dead(volume, dead + maps)
 }
 
 const worn_losses = [Range(512, 600), Range(602, 1536), Range(4608, 5000)]
@@ -189,7 +182,7 @@ test "a card whose ends are dead is rescued whole, but only where there's room" 
     source.write("/{number}.sig", pixels[number..number + 3000])
   }
 
-  source = without(source, List.filled_by(32, at => if at < 16 { at } else { 65_504 + at }))
+  source = mount_with_dead(source, List.filled_by(32, at => if at < 16 { at } else { 65_504 + at }))
   expect rescue(edit source, edit target) == Rescue { file_count: 120 }
   for number in 0..60 {
     expect target.read("/{number}.jpg") == pixels[number..number + 200_000]
@@ -208,7 +201,7 @@ fn without_a_map() -> Volume {
   for path in ["/a", "/b"] { volume.write(path, photo(1024)) }
   for path in ["/a", "/b"] { volume.resize(path, 4096) }
   maps = owned_by(edit volume, :file_map(2))
-  without(volume, maps)
+  mount_with_dead(volume, maps)
 }
 
 test "the reverse map stands in for a file's map, gaps and all" {
@@ -220,7 +213,7 @@ test "the reverse map stands in for a file's map, gaps and all" {
 }
 
 test "a file that neither map is left for is all lost" {
-  var source = without_all(without_a_map(), :reverse_map), target = blank()
+  var source = mount_with_lost(without_a_map(), :reverse_map), target = blank()
   all = Range(0, 4096)
   expect rescue(edit source, edit target) == Rescue { file_count: 2, lost: losses("/b", [all]) }
   expect target.read("/a") == photo(1024) + List.filled(3072, u8(0))
@@ -231,7 +224,7 @@ test "losses are in order of path, and then of offset" {
   var source = van()
   source.write("/van.txt", "x")
   dead = sectors_of(edit source, 3) + holding(edit source, 0) + holding(edit source, 2048)
-  source = without(source, dead)
+  source = mount_with_dead(source, dead)
   expect source.preview_rescue().lost.map(range => "{range}") == [
     "/van.txt bytes 0..1",
     "/van/door.jpg bytes 0..512",
@@ -249,14 +242,14 @@ fn small_van() -> Volume {
 }
 
 test "losing the name index costs nothing" {
-  var source = without_all(small_van(), :name_index), target = blank()
+  var source = mount_with_lost(small_van(), :name_index), target = blank()
   expect rescue(edit source, edit target) == Rescue { file_count: 2 }
   expect names_in(edit target, "/") == ["van"] and names_in(edit target, "/van") == ["a", "none"]
   expect target.read("/van/a") == photo(1000) and target.read("/van/none").is_empty()
 }
 
 test "a file that has lost its name is found by the reverse map, and ends with its last sector" {
-  var source = without_all(small_van(), :catalog), target = blank()
+  var source = mount_with_lost(small_van(), :catalog), target = blank()
   expect rescue(edit source, edit target)
     == Rescue { file_count: 1, nameless: ["/lost+found/2"], has_lost_names: true }
   expect names_in(edit target, "/") == ["lost+found"]
@@ -267,7 +260,7 @@ test "a file that has lost its name is found by the reverse map, and ends with i
 test "names can be lost with nothing to put in lost+found" {
   var source = blank(), target = blank()
   source.write("/none", "")
-  source = without_all(source, :catalog)
+  source = mount_with_lost(source, :catalog)
   expect rescue(edit source, edit target) == Rescue { has_lost_names: true }
   expect target.list("/").is_empty()
 }
@@ -277,7 +270,7 @@ test "a file that has lost its name keeps its gaps and its losses" {
   source.write("/a", photo(1536))
   source.write_at("/a", 2048, photo(1024))
   for offset in [512, 2560] { lose(edit source, offset) }
-  source = without_all(source, :catalog)
+  source = mount_with_lost(source, :catalog)
   expect rescue(edit source, edit target).lost
     == losses("/lost+found/1", [Range(512, 1024), Range(2560, 3072)])
   expect target.info("/lost+found/1")?.size == 3072
@@ -289,7 +282,7 @@ test "a file that has lost its name and its end doesn't look whole" {
   var source = blank(), target = blank()
   source.write("/a", photo(1000))
   lose(edit source, 512)
-  source = without_all(source, :catalog)
+  source = mount_with_lost(source, :catalog)
   (path, end) = ("/lost+found/1", Range(512, 1000))
   expect rescue(edit source, edit target)
     == Rescue { file_count: 1, lost: losses(path, [end]), nameless: [path], has_lost_names: true }
@@ -302,15 +295,14 @@ test "a file that has lost its name and all its sectors isn't copied" {
   var source = blank(), target = blank()
   source.write("/a", photo(500))
   lose(edit source, 0)
-  source = without_all(source, :catalog)
+  source = mount_with_lost(source, :catalog)
   expect rescue(edit source, edit target) == Rescue { has_lost_names: true }
 }
 
 test "a mounted volume still has the names that it read before they died" {
   var source = small_van(), target = blank()
-  for sector in owned_by(edit source, :bookkeeping(:catalog)) {
-    source.card().damage(sector, :dead)
-  }
+  nodes = owned_by(edit source, :bookkeeping(:catalog))
+  damage(edit source.card(), nodes, :dead)
 
   expect rescue(edit source, edit target) == Rescue { file_count: 2 }
 }
@@ -328,7 +320,7 @@ fn signatures() -> Volume {
 }
 
 test "a folder that has lost its name keeps what's named in it" {
-  var source = without(signatures(), [22, 8190]), target = blank()
+  var source = mount_with_dead(signatures(), [22, 8190]), target = blank()
   nameless = List.filled_by(7, at => "/lost+found.1/{at + 1}")
   expect rescue(edit source, edit target)
     == Rescue { file_count: 40, nameless, has_lost_names: true }
@@ -356,7 +348,7 @@ test "the folder for lost names takes the first name that's free in the copy" {
     page.contains("xxx") and not page.contains("lost+found")
   })
 
-  source = without(source, first_leaves)
+  source = mount_with_dead(source, first_leaves)
   for folder in ["/lost+found.2", "/old"] { target.make_folder(folder) }
   nameless = rescue(edit source, edit target, "/old").nameless
   expect nameless.starts_with(["/lost+found.2/1", "/lost+found.2/10"]) and nameless.is_sorted()
@@ -367,13 +359,13 @@ fn without_loss_list() -> Volume {
   volume.write("/a", photo(2048))
   lose(edit volume, 512)
   volume.resize("/a", 4096)
-  without_all(volume, :loss_list)
+  mount_with_lost(volume, :loss_list)
 }
 
 fn in_doubt() -> Volume {
   var volume = van()
   volume.card().damage(slots[0], :weak)
-  without(volume, slots[1..])
+  mount_with_dead(volume, slots[1..])
 }
 
 test "only the last resort goes ahead without the list of losses, and then gaps are lost" {
@@ -405,7 +397,7 @@ test "the last resort keeps the gaps that the missing part of the list can't hav
     page.starts_with([0, 13])
   })
 
-  source = without(source, first_leaf)
+  source = mount_with_dead(source, first_leaf)
   expect source.preview_rescue() fails :bookkeeping_lost(:loss_list)
   expect rescue_lossy(edit source, edit target).lost.size == 30
   for number in 1..=30 {
@@ -418,7 +410,7 @@ test "the last resort gives zeros for lost bytes whose sector was partly written
   source.write("/a", photo(512))
   lose(edit source, 0)
   source.write_at("/a", 1, "xy")
-  source = without_all(source, :loss_list)
+  source = mount_with_lost(source, :loss_list)
   expect rescue_lossy(edit source, edit target) == Rescue { file_count: 1 }
   expect target.read_at("/a", 0, 4) == [0, 'x', 'y', 0]
 }

@@ -8,7 +8,7 @@ import /src/file_map { Extent }
 import /src/header { Header }
 import /src/loss_list { Loss }
 import /src/tree/tree { Address, Record, Tree, TreeKey }
-import ./helpers { ranges_where, sectors_where }
+import ./helpers { damage, numbers, ranges_where, sectors_where }
 
 // A lost byte is none. A folder has no bytes.
 data Original { entry: Entry, bytes: List<u8?> = [], sector_by_offset: Map<Int, Int> = Map() }
@@ -43,7 +43,7 @@ fn deep_volume(edit rng: Rng) -> Volume {
   }
 
   lost = sectors_where(edit volume, owner => owner is :contents(_) and rng.chance(0.25))
-  for sector in lost { volume.card().damage(sector, :dead) }
+  damage(edit volume.card(), lost, :dead)
   _ = volume.retire(lost)
   for _ in 0..10 { volume.write_at("/scattered", rng.below(72_000), "xy") }
   volume.drop_start("/scattered", rng.below(4) * 1536)
@@ -86,7 +86,7 @@ fn bytes_of(edit volume: Volume, path: Str) -> List<u8?> {
 }
 
 // Kills sectors at random. It spares one header slot, for the mount.
-fn World.damage(edit self) {
+fn World.kill_sectors(edit self) {
   rate = [0.02, 0.15, 0.3, 0.5][@rng.below(4)]
   for sector in 1..1024 {
     if not @rng.chance(rate) { continue }
@@ -203,7 +203,7 @@ fn paths_in(edit volume: Volume, folder: Str) -> List<Text> {
 }
 
 fn World.expect_copy(edit self, edit target: Volume, report: Rescue) {
-  has_reverse_map = List.filled_by(1024, at => at).all(sector => @is_in_reverse_map(sector))
+  has_reverse_map = numbers(0, 1024).all(sector => @is_in_reverse_map(sector))
   is_taken = @has_name(@saved.last_id)  // The last thing to be made was `/lost+found`.
   lost_and_found = if is_taken { "/lost+found.1" } else { "/lost+found" }
   var expected = Rescue {}, paths = List<Text>()
@@ -259,6 +259,6 @@ fn World.rescue(edit self) {
 test "a rescue saves just what the surviving bookkeeping leads to" (seed: u32) {
   set_time_limit(120s)
   var world = World(seed)
-  world.damage()
+  world.kill_sectors()
   world.rescue()
 }

@@ -1,10 +1,10 @@
-import sectorfs { Card, Fault, Findings, Impact, Range, Repair, Volume }
-import ./helpers { door_bytes, photo, remounted, sectors_of, sectors_where, van }
-
-const door = "/van/door.jpg"
+import sectorfs { Fault, Findings, Impact, Range, Repair, Volume }
+import ./helpers {
+  damage, door, door_bytes, owned_by, photo, remounted, sectors_of, sectors_where, van, with_loss,
+}
 
 fn damage_and_retire(edit volume: Volume, sectors: [Int], fault: Fault) -> Repair {
-  for sector in sectors { volume.card().damage(sector, fault) }
+  damage(edit volume.card(), sectors, fault)
   volume = remounted(volume)
   repair = volume.retire(sectors)
   volume = remounted(volume)
@@ -13,18 +13,10 @@ fn damage_and_retire(edit volume: Volume, sectors: [Int], fault: Fault) -> Repai
   repair
 }
 
-// Bytes 1024..2048 of the photo are lost.
-fn with_loss() -> Volume {
-  var volume = van()
-  sectors = sectors_of(edit volume, 2)
-  _ = damage_and_retire(edit volume, sectors[2..4], :dead)
-  volume
-}
-
 test "weak sectors are moved, and dead ones are reported as lost" {
   var volume = van()
   sectors = sectors_of(edit volume, 2)
-  for at in [1, 9] { volume.card().damage(sectors[at], :dead) }
+  damage(edit volume.card(), [sectors[1], sectors[9]], :dead)
   expect volume.read(door) fails :dead_sector(_)
   expect damage_and_retire(edit volume, sectors, :weak) == Repair {
     moved: [door_bytes(0, 512), door_bytes(1024, 4608)],
@@ -35,8 +27,14 @@ test "weak sectors are moved, and dead ones are reported as lost" {
   expect volume.retire(sectors) == Repair {} and volume.assess(sectors) == Impact {}
 }
 
+test "dead sectors in a row are lost as one range" {
+  var volume = van()
+  sectors = sectors_of(edit volume, 2)
+  expect damage_and_retire(edit volume, sectors[2..4], :dead).lost == [door_bytes(1024, 2048)]
+}
+
 test "exactly the lost bytes give an error, even after the map is rebuilt" {
-  var volume = with_loss()
+  var volume = remounted(with_loss())
   if each(false, true) { volume.rebuild_map(door) }
   expect volume.lost_ranges(door) == [Range(1024, 2048)]
   expect volume.read(door) fails :lost(Range { start: 1024, end: 2048 })
@@ -46,7 +44,7 @@ test "exactly the lost bytes give an error, even after the map is rebuilt" {
 }
 
 test "writing over lost bytes mends just those bytes" {
-  var volume = with_loss()
+  var volume = remounted(with_loss())
   volume.write_at(door, 1100, "new")
   expect volume.lost_ranges(door) == [Range(1024, 1100), Range(1103, 2048)]
   expect volume.read_at(door, 1100, 3) == "new".bytes
@@ -57,7 +55,7 @@ test "writing over lost bytes mends just those bytes" {
 }
 
 test "lost bytes go when they're cut off or replaced" {
-  var volume = with_loss()
+  var volume = remounted(with_loss())
   volume.resize(door, 1500)
   volume.resize(door, 3000)
   expect volume.lost_ranges(door) == [Range(1024, 1500)]
@@ -66,7 +64,7 @@ test "lost bytes go when they're cut off or replaced" {
 }
 
 test "any one sector of bookkeeping can die, and nothing is lost" {
-  var intact = with_loss()
+  var intact = remounted(with_loss())
   for sector in sectors_where(edit intact, owner => owner is :bookkeeping(_) | :file_map(_)) {
     var volume = copy intact
     repair = damage_and_retire(edit volume, [sector], :dead)
@@ -79,7 +77,7 @@ test "any one sector of bookkeeping can die, and nothing is lost" {
 
 test "contents can be moved even if the file's map is destroyed" {
   var volume = van()
-  map = sectors_where(edit volume, owner => owner == :file_map(2))
+  map = owned_by(edit volume, :file_map(2))
   volume.card().write(map[0], photo(512))
   sectors = sectors_of(edit volume, 2)
   expect damage_and_retire(edit volume, sectors[..1], :weak).rebuilt_maps == [door]
@@ -88,8 +86,8 @@ test "contents can be moved even if the file's map is destroyed" {
 
 test "without its reverse map, a volume can be read but not changed" {
   var volume = van()
-  nodes = sectors_where(edit volume, owner => owner == :bookkeeping(:reverse_map))
-  for sector in nodes { volume.card().damage(sector, :dead) }
+  nodes = owned_by(edit volume, :bookkeeping(:reverse_map))
+  damage(edit volume.card(), nodes, :dead)
   volume = remounted(volume)
   expect volume.read(door) == photo(5000)
   expect volume.retire(nodes) fails :bookkeeping_lost(:reverse_map)

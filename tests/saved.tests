@@ -2,7 +2,7 @@
 
 import random
 import sectorfs { Card, Fault, Problem, Volume }
-import ./helpers { photo, remounted, slots }
+import ./helpers { card_with_dead, numbers, photo, slots }
 
 // A new volume after a call that may have lost its power.
 data Attempt { volume: Volume, has_succeeded: Bool }
@@ -23,19 +23,14 @@ fn attempts(call: fn(edit Volume) fails Problem) -> List<Attempt> {
   found
 }
 
-// Copies the card, and kills the slots whose bits are set.
-fn without_slots(volume: Volume, doomed: Int) -> Card {
-  var card = copy volume.card()
-  for at, slot in slots {
-    if (doomed >> at) & 1 == 1 { card.damage(slot, :dead) }
-  }
-
-  card
+// Returns the slots whose bits are set.
+fn slots_in(bits: Int) -> List<Int> {
+  numbers(0, slots.size).filter(at => (bits >> at) & 1 == 1).map(at => slots[at])
 }
 
 // The mount may only fail if the call did.
 fn Attempt.mount_without(self, doomed: Int) -> Volume? {
-  Volume.mount(without_slots(@volume, doomed)) catch _ {
+  Volume.mount(card_with_dead(@volume, slots_in(doomed))) catch _ {
     expect not @has_succeeded
     return none
   }
@@ -76,12 +71,7 @@ test "what a volume shows after a power cut is made final by its next change" {
     volume.write("/next", "x")
 
     for kept in slots[1..] {
-      var worn = copy volume
-      for slot in slots[1..] {
-        if slot != kept { worn.card().damage(slot, :dead) }
-      }
-
-      var later = remounted(worn)
+      var later = Volume.mount(card_with_dead(volume, slots[1..].filter(slot => slot != kept)))
       expect later.list("/") == volume.list("/") and (later.info("/sig") is not none) == is_shown
       if is_shown { expect later.read("/sig") == photo(3000) }
     }
@@ -133,10 +123,8 @@ test "a mount gives the last call that succeeded, or a later one, or fails" (see
     expect shown == after or (shown == before and not has_succeeded)
 
     for doomed in [0, 1, 3, rng.below(0x100), rng.below(0x100)] {
-      var later = Volume.mount(without_slots(volume, doomed)) catch :header_lost | :not_formatted {
-        continue
-      }
-
+      card = card_with_dead(volume, slots_in(doomed))
+      var later = Volume.mount(card) catch :header_lost | :not_formatted { continue }
       expect allowed.has(state_of(edit later, candidates))
     }
 

@@ -3,7 +3,7 @@
 
 import random
 import sectorfs { Card, Findings, SectorCount, Volume }
-import ./helpers { expect_far_apart, fill_log, photo, root_of_log, sectors_of, sectors_where }
+import ./helpers { damage, expect_far_apart, fill_log, owned_by, photo, root_of_log, sectors_of }
 
 // Returns a card whose high side is full of `/log`, whose id is 1, and whose low side has room.
 fn with_log_on_high_side(sector_count: SectorCount, photos: Int) -> Volume {
@@ -34,7 +34,7 @@ test "a dead sector in the log's map doesn't slow the writes of other files" {
   set_time_limit(240s)
   var sound = with_log_on_high_side(131_072, 200), damaged = copy sound
   log = sound.read("/log")
-  map = sectors_where(edit sound, owner => owner == :file_map(1))
+  map = owned_by(edit sound, :file_map(1))
   dead = map[map.size / 2]
   damaged.card().damage(dead, :dead)
   expect_about_as_quick(edit damaged, sound, 1000)
@@ -47,7 +47,7 @@ test "a dead sector in the log's map doesn't slow the writes of other files" {
 test "writes succeed about as quickly, whatever has died of another file" (seed: u32) {
   set_time_limit(120s)
   var rng = random.new(seed), sound = with_log_on_high_side(8192, 12), damaged = copy sound
-  map = sectors_where(edit sound, owner => owner == :file_map(1))
+  map = owned_by(edit sound, :file_map(1))
   contents = sectors_of(edit sound, 1)
   dead: List<Int> = match rng.below(4) {
     0 => [root_of_log(edit sound)]
@@ -57,7 +57,7 @@ test "writes succeed about as quickly, whatever has died of another file" (seed:
   }
 
   hit = sound.assess(dead)
-  for sector in dead { damaged.card().damage(sector, :dead) }
+  damage(edit damaged.card(), dead, :dead)
   expect_about_as_quick(edit damaged, sound, 200)
 
   expect damaged.retire(dead).lost == hit.contents and damaged.check() == Findings {}
