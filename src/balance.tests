@@ -1,5 +1,5 @@
 import random
-import /tests/helpers { damage }
+import /tests/helpers { damage, repeat_until_full }
 import ./sides { Sides }
 
 const high_side = Sides(1024).high
@@ -124,10 +124,7 @@ test "a power cut while contents are moved loses none of them" {
 
 test "bookkeeping can't grow into the room that a removal needs on either side" {
   var volume = Volume.format(Card(512))
-  for number in 0..512 {
-    volume.make_folder("/{number}") catch :no_space { break }
-  }
-
+  _ = repeat_until_full(number => volume.make_folder("/{number}"))
   expect volume.free_bytes() > 0
   expect Side.all.all(side => 0 <= volume.store.headroom_on(side) < 16)
 }

@@ -1,6 +1,6 @@
 // `format` drops the card if it fails, so these tests make the call that it's built on.
 
-import /tests/helpers { card_with_dead }
+import /tests/helpers { card_with_dead, repeat_until_full }
 
 const retired = [2, 128, 300, 1020]
 
@@ -12,10 +12,7 @@ fn contents(number: Int) -> List<u8> { List.filled(1500, u8(number)) }
 fn full_volume() -> Volume {
   var volume = Volume.format(Card(1024))
   _ = volume.retire(retired)
-  for number in 0..256 {
-    volume.write("/{number}", contents(number)) catch :no_space { break }
-  }
-
+  _ = repeat_until_full(number => volume.write("/{number}", contents(number)))
   volume
 }
 

@@ -2,7 +2,7 @@
 
 import random
 import sectorfs { Card, Findings, Volume }
-import ./helpers { card_with_dead, damage, numbers, photo, sectors_where }
+import ./helpers { card_with_dead, damage, numbers, photo, repeat_until_full, sectors_where }
 
 fn path_for(number: Int) -> Text { "/{number}" + "x".repeat(number) }
 
@@ -52,9 +52,7 @@ test "a file that's scattered all over a full card can be removed" {
   var volume = Volume.format(Card(4096))
   for number in 0..8 { volume.write("/{number}", "") }
   sector = photo(512)
-  for count in 0..4096 {
-    volume.write_at("/{count % 8}", count / 8 * 512, sector) catch :no_space { break }
-  }
+  _ = repeat_until_full(count => volume.write_at("/{count % 8}", count / 8 * 512, sector))
 
   // The write that was refused may have had to split several nodes too.
   expect volume.free_bytes() < 16 * 512

@@ -3,7 +3,7 @@
 
 import random { Rng }
 import sectorfs { Card, Findings, Rescue, SectorCount, Volume }
-import ./helpers { damage, expect_far_apart, numbers, photo }
+import ./helpers { damage, expect_far_apart, numbers, photo, repeat_until_full }
 
 // Returns false if there's no room.
 fn try_write(edit volume: Volume, path: Str, bytes: [u8]) -> Bool {
@@ -19,9 +19,10 @@ fn remove(edit volume: Volume, path: Str) {
 
 // Returns how many files fit.
 fn fill(edit volume: Volume, prefix: Str, bytes: [u8]) -> Int {
-  var count = 0
-  while try_write(edit volume, "{prefix}{count}", bytes) { count += 1 }
-  count
+  repeat_until_full(number => {
+    volume.write("{prefix}{number}", bytes)
+    expect_far_apart(edit volume)
+  })
 }
 
 test "copies stay apart while photos and signatures push out the oldest files" {
@@ -221,10 +222,9 @@ test "a card that has been full for a long time fits on a new one of its size to
       if rng.chance(0.3) { source.remove(info.name) }
     }
 
-    for number in 0..1024 {
-      bytes = List.filled(rng.between(size / 2, size), u8(1))
-      source.write("/{round}-{number}", bytes) catch :no_space { break }
-    }
+    _ = repeat_until_full(number => {
+      source.write("/{round}-{number}", List.filled(rng.between(size / 2, size), u8(1)))
+    })
   }
 
   _ = target.rescue_from(edit source, "/")

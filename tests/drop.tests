@@ -2,7 +2,8 @@
 
 import sectorfs { Card, FilePosition, Findings, Info, Range, Volume, max_file_size }
 import ./helpers {
-  counting, damage, owned_by, photo, remounted, sectors_of, sectors_where, with_log,
+  counting, damage, owned_by, photo, remounted, repeat_until_full, sectors_of, sectors_where,
+  with_log,
 }
 
 const tebibyte = 1 << 40
@@ -127,13 +128,10 @@ test "a rescue finds what's left at its new offsets, with or without the file's 
 }
 
 test "a drop makes room on a full card" {
-  var volume = Volume.format(Card(8192)), count = 0
+  var volume = Volume.format(Card(8192))
   (log, pixels) = (photo(3_000_000), photo(800_000))
   volume.write("/log", log)
-  loop {
-    volume.write("/{count}", pixels[count..count + 3000]) catch :no_space { break }
-    count += 1
-  }
+  count = repeat_until_full(number => volume.write("/{number}", pixels[number..number + 3000]))
 
   volume.drop_start("/log", 1_024_000)
   volume.write("/new", pixels)

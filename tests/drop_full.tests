@@ -1,21 +1,8 @@
 // A drop works on a full card, however much of the file stays and however scattered that is.
 
 import sectorfs { Card, Findings, Range, SectorCount, Volume }
-import ./helpers { damage, expect_far_apart, numbers, on_smallest_card, photo, sectors_of }
-
-// Adds a gap of one sector and then some sectors, so that no two pieces share a record. Returns
-// false if there's no room.
-fn add_piece(edit volume: Volume, path: Str, sectors: Int) -> Bool {
-  end = volume.info(path)?.size else panic("the file exists")
-  volume.write_at(
-    path,
-    end + 512,
-    photo(end / 512 + sectors * 512).last_items(sectors * 512),
-  ) catch :no_space {
-    return false
-  }
-
-  true
+import ./helpers {
+  add_piece, damage, expect_far_apart, numbers, on_smallest_card, photo, sectors_of,
 }
 
 fn with_empty_files(sector_count: SectorCount, paths: [Str]) -> Volume {
@@ -40,7 +27,7 @@ test "a log whose every sector has its own record can be dropped from on a full 
   set_time_limit(120s)
   paths: List<Str> = each<List<Str>>(["/log"], ["/log", "/other"])
   var volume = with_empty_files(4096, paths)
-  while paths.all(path => add_piece(edit volume, path, 1)) {}
+  while paths.all(path => add_piece(edit volume, path)) {}
   if each(false, true) { volume = on_smallest_card(edit volume) }
 
   others = paths[1..].map(path => volume.read(path))
@@ -54,7 +41,7 @@ test "drop after drop doesn't use up the room on a card that a rescue only just 
   (sector_count, logs) = each<(SectorCount, Int)>((733, 1), (820, 1), (388, 8), (577, 8))
   paths = List.filled_by(logs, number => "/{number}")
   var volume = with_empty_files(sector_count, paths.map(path => path[..]))
-  while paths.all(path => add_piece(edit volume, path, 1)) {}
+  while paths.all(path => add_piece(edit volume, path)) {}
   volume = on_smallest_card(edit volume)
   for round in 0..60 {
     volume.drop_start(paths[round % logs], 512)
@@ -68,7 +55,7 @@ test "a small drop works as a small removal does, when half of a full card's roo
   set_time_limit(120s)
   var volume = with_empty_files(4096, ["/other"])
   volume.write("/log", photo(10_000))
-  while add_piece(edit volume, "/other", 1) {}
+  while add_piece(edit volume, "/other") {}
   volume = on_smallest_card(edit volume)
   low_half = numbers(0, volume.card().sector_count / 2)
   free = low_half.filter(sector => volume.owner_of(sector) is none)
@@ -82,7 +69,7 @@ test "a small drop works as a small removal does, when half of a full card's roo
 test "a log of nothing but losses can be dropped from on a full card" {
   set_time_limit(120s)
   var volume = with_empty_files(8192, ["/log"])
-  for _ in 0..2000 { expect add_piece(edit volume, "/log", 1) }
+  for _ in 0..2000 { expect add_piece(edit volume, "/log") }
   contents = sectors_of(edit volume, 1)
   damage(edit volume.card(), contents, :dead)
   volume = on_smallest_card(edit volume)
@@ -109,7 +96,7 @@ test "a drop works when the reverse map's leaves are full, and all that's free i
   pattern = List<(Str, Int)>.filled(pieces, ("/log", 1)) + [("/filler", filler), ("/holes", hole)]
   while pattern.all(((path, sectors)) => add_piece(edit volume, path, sectors)) {}
   volume.remove("/filler")
-  while add_piece(edit volume, "/log", 1) {}
+  while add_piece(edit volume, "/log") {}
 
   // Repairs use up all the other room.
   all = numbers(0, sector_count)

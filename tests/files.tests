@@ -1,5 +1,5 @@
 import sectorfs { Card, FilePosition, Volume, max_file_size }
-import ./helpers { photo, remounted, sectors_of, van }
+import ./helpers { fill_with_files, photo, remounted, sectors_of, van }
 
 test "a file reads back, and each of its sectors names it" {
   var volume = remounted(van())
@@ -56,14 +56,10 @@ test "a write that doesn't fit changes nothing" {
 }
 
 test "a full card can be emptied, and then has all its room again" {
-  var volume = Volume.format(Card(each(128, 600))), count = 0
+  var volume = Volume.format(Card(each(128, 600)))
   free = volume.free_bytes()
   bytes = photo(each(1, 3000))
-  loop {
-    volume.write("/{count}", bytes) catch :no_space { break }
-    count += 1
-  }
-
+  count = fill_with_files(edit volume, bytes)
   expect count > 0 and volume.free_bytes() < bytes.size + 8 * 512  // Bookkeeping takes some too.
   for number in 0..count { volume.remove("/{number}") }
   expect volume.free_bytes() == free

@@ -1,7 +1,7 @@
 // A van's card is full for most of its life.
 
 import sectorfs { Card, FileRange, Findings, Range, Volume }
-import ./helpers { damage, photo }
+import ./helpers { damage, photo, repeat_until_full }
 
 const photo_size = 200_000
 
@@ -61,10 +61,7 @@ test "a bad patch on a card that's full of photos costs only the bytes in it" {
   set_time_limit(120s)
   var volume = Volume.format(Card(65_536))
   pixels = photo(photo_size + 200)
-  for number in 0..200 {
-    volume.write("/{number}", photo_in(pixels, number)) catch :no_space { break }
-  }
-
+  _ = repeat_until_full(number => volume.write("/{number}", photo_in(pixels, number)))
   expect volume.list("/").size >= 157
   expect_only_patch_lost(volume, pixels, 1024, 1024)
   for first in 0..=57_344 by 4096 { expect_only_patch_lost(volume, pixels, first, 8192) }

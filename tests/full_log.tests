@@ -3,8 +3,8 @@
 import random { Rng }
 import sectorfs { Card, Findings, Repair, SectorCount, Volume }
 import ./helpers {
-  damage, expect_far_apart, fill_log, numbers, on_smallest_card, owned_by, photo, remounted,
-  root_of_log, sectors_of, sectors_where, with_full_log,
+  add_piece, damage, expect_far_apart, fill_log, numbers, on_smallest_card, owned_by, photo,
+  remounted, root_of_log, sectors_of, sectors_where, with_full_log,
 }
 
 test "a dead sector in the map of a log that was filled again after a drop can be repaired" {
@@ -45,21 +45,14 @@ fn some_full_card(edit rng: Rng) -> Volume {
       if info.name != "log" and rng.chance(0.2) { volume.remove(info.name) }
     }
 
-    if rng.chance(0.4) { fill_with_pieces(edit volume) }
+    if rng.chance(0.4) {
+      while add_piece(edit volume, "/log") {}
+    }
+
     _ = fill_log(edit volume, [300, 1000, 4096][rng.below(3)])
   }
 
   volume
-}
-
-// Leaves a gap before each sector, so that every one has a record of its own in both maps.
-fn fill_with_pieces(edit volume: Volume) {
-  end = volume.info("/log")?.size else panic("the log exists")
-  var offset = end.round_up(512) + 512
-  loop {
-    volume.write_at("/log", offset, "{offset}".pad_end(512)) catch :no_space { return }
-    offset += 1024
-  }
 }
 
 test "any one dead sector of a file's map can be repaired, however full the card is" (seed: u32) {

@@ -1,5 +1,5 @@
 import random
-import sectorfs { Card, Fault, FileRange, Owner, Range, SectorCount, Volume }
+import sectorfs { Card, Fault, FileRange, Owner, Problem, Range, SectorCount, Volume }
 import /src/catalog { Child, Entry }
 import /src/header
 import /src/loss_list { Loss }
@@ -48,15 +48,41 @@ pub fn with_log(size: Size = 2000) -> Volume {
   volume
 }
 
+// Makes a call with 0, 1, 2 and so on, until the card is full. Returns how many succeeded.
+pub fn repeat_until_full(call: fn(Int) fails Problem) -> Int {
+  var count = 0
+  loop {
+    call(count) catch :no_space { return count }
+    count += 1
+  }
+}
+
+// Writes `/0`, `/1` and so on, and returns how many fit.
+pub fn fill_with_files(edit volume: Volume, bytes: [u8]) -> Int {
+  repeat_until_full(number => volume.write("/{number}", bytes))
+}
+
 // Adds lines to `/log` until one doesn't fit, and returns them. No two are alike.
 pub fn fill_log(edit volume: Volume, line_size: Size = 300) -> List<u8> {
   start = volume.info("/log")?.size else panic("the log exists")
   var rng = random.new(volume.card().writes), added = List<u8>()
-  loop {
+  _ = repeat_until_full(_ => {
     line = rng.bytes(line_size)
-    volume.write_at("/log", start + added.size, line) catch :no_space { return added }
+    volume.write_at("/log", start + added.size, line)
     added.extend(line)
-  }
+  })
+
+  added
+}
+
+// Adds a gap of one sector and then some sectors, so that no two pieces share a record in either
+// map. Returns false if there's no room.
+pub fn add_piece(edit volume: Volume, path: Str, sectors: Int = 1) -> Bool {
+  end = volume.info(path)?.size else panic("the file exists")
+  offset = end.round_up(512) + 512
+  var rng = random.new(offset)
+  volume.write_at(path, offset, rng.bytes(sectors * 512)) catch :no_space { return false }
+  true
 }
 
 // Returns a new card that's full of `/log`, whose id is 1.

@@ -2,8 +2,8 @@
 
 import sectorfs { Card, FileRange, Findings, Range, Repair, Rescue, SectorCount, Volume }
 import ./helpers {
-  counting, damage, fill_log, owned_by, photo, remounted, sectors_where, slots, with_full_log,
-  with_log,
+  counting, damage, fill_log, fill_with_files, owned_by, photo, remounted, sectors_where, slots,
+  with_full_log, with_log,
 }
 
 test "a new card holds exactly so many photos or signatures" {
@@ -11,9 +11,7 @@ test "a new card holds exactly so many photos or signatures" {
   (sector_count, size, count) =
     each<(SectorCount, Size, Int)>((65_536, 200_000, 160), (8192, 3000, 900))
   var volume = Volume.format(Card(sector_count))
-  bytes = photo(size)
-  for number in 0..count { volume.write("/{number}", bytes) }
-  expect volume.write("/{count}", bytes) fails :no_space
+  expect fill_with_files(edit volume, photo(size)) == count
 }
 
 test "a full log has exactly so many bytes, and a drop gives exactly so many back" {

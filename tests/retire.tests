@@ -1,6 +1,7 @@
 import sectorfs { Fault, Findings, Impact, Range, Repair, Volume }
 import ./helpers {
-  damage, door, door_bytes, owned_by, photo, remounted, sectors_of, sectors_where, van, with_loss,
+  damage, door, door_bytes, fill_with_files, owned_by, photo, remounted, sectors_of, sectors_where,
+  van, with_loss,
 }
 
 fn damage_and_retire(edit volume: Volume, sectors: [Int], fault: Fault) -> Repair {
@@ -96,10 +97,7 @@ test "without its reverse map, a volume can be read but not changed" {
 
 test "a full card still has room to move a few weak sectors" {
   var volume = van()
-  for number in 0..1024 {
-    volume.write("/{number}", photo(2000)) catch :no_space { break }
-  }
-
+  _ = fill_with_files(edit volume, photo(2000))
   sectors = sectors_of(edit volume, 2)
   expect damage_and_retire(edit volume, sectors, :weak).moved == [door_bytes(0, 5000)]
   expect volume.read(door) == photo(5000)
@@ -113,10 +111,7 @@ test "a retired sector isn't used again, even by a card that's filled after a fo
 
   volume.remove(door)
   if each(false, true) { volume = Volume.format(volume.unmount()) }
-  for number in 0..1024 {
-    volume.write("/{number}", photo(9000)) catch :no_space { break }
-  }
-
+  _ = fill_with_files(edit volume, photo(9000))
   expect volume.write("/tries every free sector", photo(1024 * 512)) fails :no_space
   for sector in sectors {
     volume.card().read(sector, edit page)
