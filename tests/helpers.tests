@@ -1,4 +1,4 @@
-import random
+import random { Rng }
 import sectorfs { Card, Fault, FileRange, Owner, Problem, Range, SectorCount, Volume }
 import /src/catalog { Child, Entry }
 import /src/header
@@ -189,4 +189,30 @@ pub fn ranges_where<T>(items: [T], matches: fn(T) -> Bool) -> List<Range> {
   }
 
   ranges
+}
+
+// Returns a sound card that `/log` has filled, beside other files and after any drops.
+pub fn some_full_card(edit rng: Rng) -> Volume {
+  sizes: List<SectorCount> = [700, 1024, 2048, 4096]
+  var volume = Volume.format(Card(sizes[rng.below(sizes.size)]))
+  volume.write("/log", photo([0, 0, 100_000][rng.below(3)]))
+  other_size = [600, 3000, 20_000][rng.below(3)]
+  for number in 0..rng.below(volume.free_bytes() / (other_size + 2000) / 2) {
+    volume.write("/{number}", photo(other_size))
+  }
+
+  for round in 0..rng.between(1, 4) {
+    if round > 0 { volume.drop_start("/log", [512, 4096, 65_536][rng.below(3)]) }
+    for info in volume.list("/") {
+      if info.name != "log" and rng.chance(0.2) { volume.remove(info.name) }
+    }
+
+    if rng.chance(0.4) {
+      while add_piece(edit volume, "/log") {}
+    }
+
+    _ = fill_log(edit volume, [300, 1000, 4096][rng.below(3)])
+  }
+
+  volume
 }

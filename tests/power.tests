@@ -1,4 +1,5 @@
 import sectorfs { Info, Problem, Range, Volume, sector_size }
+import ./filing { remove }
 import ./helpers {
   changes_saved, damage, door, door_bytes, owned_by, photo, remounted, sectors_of, sectors_where,
   slots, van, with_loss,

@@ -1,7 +1,8 @@
-// A van's card is full for most of its life.
+// A patch of dead sectors costs only the bytes in it. A van's card is full for most of its life.
 
+import random
 import sectorfs { Card, FileRange, Findings, Range, Volume }
-import ./helpers { damage, photo, repeat_until_full }
+import ./helpers { card_with_dead, damage, photo, repeat_until_full }
 
 const photo_size = 200_000
 
@@ -65,4 +66,17 @@ test "a bad patch on a card that's full of photos costs only the bytes in it" {
   expect volume.list("/").size >= 157
   expect_only_patch_lost(volume, pixels, 1024, 1024)
   for first in 0..=57_344 by 4096 { expect_only_patch_lost(volume, pixels, first, 8192) }
+}
+
+test "any two sectors in a row can die on a card that's just over half full" {
+  set_time_limit(120s)
+  var volume = Volume.format(Card(1024)), rng = random.new(1)
+  for _ in 0..70 { volume.write("/{rng.below(100)}", photo(rng.below(8000))) }
+
+  for sector in 0..1023 {
+    dead = [sector, sector + 1]
+    var damaged = Volume.mount(card_with_dead(volume, dead))
+    _ = damaged.retire(dead)
+    expect damaged.check() == Findings {}
+  }
 }

@@ -2,7 +2,7 @@
 
 import random
 import sectorfs { Card, Findings, Volume }
-import ./helpers { card_with_dead, damage, numbers, photo, repeat_until_full, sectors_where }
+import ./helpers { damage, numbers, photo, sectors_where }
 
 fn path_for(number: Int) -> Text { "/{number}" + "x".repeat(number) }
 
@@ -46,40 +46,4 @@ test "all the nodes at either end of the card can die together" {
   expect repair.lost.is_empty() and repair.rebuilt_maps.size == if first == 0 { 199 } else { 0 }
   expect volume.check() == Findings {}
   for number in 0..200 { expect volume.read(path_for(number)) == photo(number * 7) }
-}
-
-test "a file that's scattered all over a full card can be removed" {
-  var volume = Volume.format(Card(4096))
-  for number in 0..8 { volume.write("/{number}", "") }
-  sector = photo(512)
-  _ = repeat_until_full(count => volume.write_at("/{count % 8}", count / 8 * 512, sector))
-
-  // The write that was refused may have had to split several nodes too.
-  expect volume.free_bytes() < 16 * 512
-  volume.remove("/3")
-  expect volume.check() == Findings {}
-}
-
-test "a small change writes few sectors, however many holes the removals have left" {
-  set_time_limit(120s)
-  var volume = Volume.format(Card(1 << 20))
-  for number in 0..4000 { volume.write("/{number}", "x") }
-  for number in 0..4000 by 20 {
-    writes = volume.card().writes
-    volume.remove("/{number}")
-    expect volume.card().writes - writes < 120
-  }
-}
-
-test "any two sectors in a row can die on a card that's just over half full" {
-  set_time_limit(120s)
-  var volume = Volume.format(Card(1024)), rng = random.new(1)
-  for _ in 0..70 { volume.write("/{rng.below(100)}", photo(rng.below(8000))) }
-
-  for sector in 0..1023 {
-    dead = [sector, sector + 1]
-    var damaged = Volume.mount(card_with_dead(volume, dead))
-    _ = damaged.retire(dead)
-    expect damaged.check() == Findings {}
-  }
 }
