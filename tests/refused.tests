@@ -3,7 +3,10 @@
 
 import random { Rng }
 import sectorfs { Card, Info, Owner, Problem, Repair, Rescue, Volume }
-import ./helpers { damage, owned_by, photo, remounted, sectors_where, van }
+import ./filing { remove }
+import ./helpers { damage, numbers, owned_by, photo, remounted, sectors_where, van }
+
+type Refusal = already_exists | no_space | worn_out
 
 test "a refused call doesn't lose the files of a catalog that died while it was mounted" {
   var volume = Volume.format(Card(1024)), fresh = copy volume
@@ -12,11 +15,11 @@ test "a refused call doesn't lose the files of a catalog that died while it was 
   dead = owned_by(edit volume, :bookkeeping(:catalog))
   damage(edit volume.card(), dead, :dead)
 
-  for call in each([0][..], [1][..], [2][..], [0, 1, 2][..]) {
-    match call {
-      0 => expect volume.make_folder("/van") fails :already_exists(_)
-      1 => expect volume.write("/big", photo(1_000_000)) fails :no_space
-      else => expect volume.retire(List.filled_by(900, at => 100 + at)) fails :worn_out
+  for refusal in each<List<Refusal>>([:already_exists], [:no_space], [:worn_out], Refusal.all) {
+    match refusal {
+      :already_exists => expect volume.make_folder("/van") fails :already_exists(_)
+      :no_space => expect volume.write("/big", photo(1_000_000)) fails :no_space
+      :worn_out => expect volume.retire(numbers(100, 1000)) fails :worn_out
     }
 
     expect volume.read("/van/door.jpg") == photo(5000)
@@ -46,20 +49,22 @@ fn with_deep_trees() -> Volume {
   volume
 }
 
+type Call = make_folder | replace | create | patch | rename | remove | drop_start | retire | rescue
+
 // Most of these fail, some at once and some after they've written all but the header.
 fn some_call(edit volume: Volume, edit rng: Rng) {
   path = path_for(rng.below(file_count))
   size = [3000, 6000, 12_000, 400_000][rng.below(4)]
-  match rng.below(9) {
-    0 => volume.make_folder(path)
-    1 => volume.write(path, photo(size))
-    2 => volume.write("/van/new", photo(size))
-    3 => volume.write_at(path, 700, photo(size))
-    4 => volume.rename(path, path_for(rng.below(2 * file_count)))
-    5 => volume.remove(if rng.chance(0.5) { path } else { "/van" })
-    6 => volume.drop_start(path, 512)
-    7 => _ = volume.retire(List.filled_by(min(size / 100, 600), at => 100 + at))
-    else => {
+  match Call.all[rng.below(Call.all.size)] {
+    :make_folder => volume.make_folder(path)
+    :replace => volume.write(path, photo(size))
+    :create => volume.write("/van/new", photo(size))
+    :patch => volume.write_at(path, 700, photo(size))
+    :rename => volume.rename(path, path_for(rng.below(2 * file_count)))
+    :remove => volume.remove(if rng.chance(0.5) { path } else { "/van" })
+    :drop_start => volume.drop_start(path, 512)
+    :retire => _ = volume.retire(numbers(100, 100 + min(size / 100, 600)))
+    :rescue => {
       var source = van()
       _ = volume.rescue_from(edit source, "/empty")
     }

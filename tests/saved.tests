@@ -2,6 +2,7 @@
 
 import random
 import sectorfs { Card, Fault, Problem, Volume }
+import ./filing { remove }
 import ./helpers { card_with_dead, numbers, photo, slots }
 
 // A new volume after a call that may have lost its power.
@@ -87,11 +88,13 @@ fn state_of(edit volume: Volume, candidates: [Int]) -> State {
   State { size, retired: Set.of(candidates.filter(sector => volume.owner_of(sector) == :retired)) }
 }
 
-fn make_call(edit volume: Volume, kind: Int, sector: Int, size: Size) {
-  match kind {
-    0 => _ = volume.retire([sector])
-    1 => volume.remove("/sig")
-    else => volume.write("/sig", photo(size))
+type Call = retire | remove | write
+
+fn make_call(edit volume: Volume, call: Call, sector: Int, size: Size) {
+  match call {
+    :retire => _ = volume.retire([sector])
+    :remove => volume.remove("/sig")
+    :write => volume.write("/sig", photo(size))
   }
 }
 
@@ -105,17 +108,18 @@ test "a mount gives the last call that succeeded, or a later one, or fails" (see
       volume.card().damage(slots[rng.below(8)], Fault.all[rng.below(2)])
     }
 
-    (kind, sector) = (rng.below(5), candidates[rng.below(candidates.size)])
+    call = [Call.retire, :remove, :write, :write, :write][rng.below(5)]
+    sector = candidates[rng.below(candidates.size)]
     size = rng.between(1, 2000)
     var finished = copy volume
-    make_call(edit finished, kind, sector, size) catch :worn_out | :not_found(_) { continue }
+    make_call(edit finished, call, sector, size) catch :worn_out | :not_found(_) { continue }
     (before, after) = (state_of(edit volume, candidates), state_of(edit finished, candidates))
 
     // Most cuts fall among the headers, which are written last.
     writes = finished.card().writes - volume.card().writes
     volume.card().cut_power_after(max(writes - rng.below(if rng.chance(0.8) { 10 } else { 30 }), 0))
     var has_succeeded = true
-    make_call(edit volume, kind, sector, size) catch :no_power { has_succeeded = false }
+    make_call(edit volume, call, sector, size) catch :no_power { has_succeeded = false }
     volume.card().restore_power()
     if has_succeeded { allowed.clear() }
     allowed.push(after)
